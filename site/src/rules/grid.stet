@@ -1,0 +1,68 @@
+// The delta is a grid of square cells, each a boat's length across. Row 0 is in the north, at sea.
+import vectors { Vec2 }
+
+pub const columns = 112
+pub const rows = 128
+
+pub type Column = Int where 0 <= it < columns
+pub type Row = Int where 0 <= it < rows
+pub data Cell { x: Column, y: Row }
+
+// A position in boat lengths. Whole numbers are the middles of cells.
+pub type Point = Vec2<F64>
+
+pub table Direction | dx: Int | dy: Int {
+  north             | 0       | -1
+  east              | 1       | 0
+  south             | 0       | 1
+  west              | -1      | 0
+}
+
+pub fn Cell.at(x: Int, y: Int) -> Cell? { Cell { x: try Column.of(x), y: try Row.of(y) } }
+
+// A point that's off the grid gets a cell on its edge.
+pub fn Cell.nearest(point: Point) -> Cell {
+  Cell {
+    x: point.x.round().to_int_clamped(0, columns - 1),
+    y: point.y.round().to_int_clamped(0, rows - 1),
+  }
+}
+
+pub fn Cell.middle(self) -> Point { Point { x: F64(@x), y: F64(@y) } }
+
+pub fn Cell.next(self, direction: Direction) -> Cell? {
+  claim if result is some(next) { @touches(next) }
+
+  Cell.at(@x + direction.dx, @y + direction.dy)
+}
+
+// Whether the two share a side. Water doesn't pass through a corner.
+pub fn Cell.touches(self, other: Cell) -> Bool { (@x - other.x).abs() + (@y - other.y).abs() == 1 }
+
+pub fn Cell.is_within(self, radius: u8, other: Cell) -> Bool {
+  (dx, dy) = (@x - other.x, @y - other.y)
+  dx * dx + dy * dy <= Int(radius) * radius
+}
+
+// Returns each cell that's within `radius` of this one, once.
+pub fn Cell.around(self, radius: u8) -> List<Cell> {
+  var cells = List<Cell>()
+  for y in max(0, @y - radius)..min(rows, @y + radius + 1) {
+    for x in max(0, @x - radius)..min(columns, @x + radius + 1) {
+      if @is_within(radius, Cell { x, y }) { cells.push(Cell { x, y }) }
+    }
+  }
+
+  cells
+}
+
+// A value for every cell.
+pub type Grid<T> { values: List<T> } where values.size == columns * rows
+
+pub fn Grid.filled<T: Copy + Owned>(value: T) -> Grid<T> {
+  Grid { values: List.filled(columns * rows, value) }
+}
+
+pub fn Grid.at(self, cell: Cell) -> read T { @values[cell.y * columns + cell.x] }
+
+pub fn Grid.set(edit self, cell: Cell, take value: T) { @values[cell.y * columns + cell.x] = value }
