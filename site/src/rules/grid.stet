@@ -39,9 +39,17 @@ pub fn Cell.next(self, direction: Direction) -> Cell? {
 // Whether the two share a side. Water doesn't pass through a corner.
 pub fn Cell.touches(self, other: Cell) -> Bool { (@x - other.x).abs() + (@y - other.y).abs() == 1 }
 
-pub fn Cell.is_within(self, radius: u8, other: Cell) -> Bool {
+pub fn Cell.squared_distance(self, other: Cell) -> Int {
   (dx, dy) = (@x - other.x, @y - other.y)
-  dx * dx + dy * dy <= Int(radius) * radius
+  dx * dx + dy * dy
+}
+
+pub fn Cell.is_within(self, radius: u8, other: Cell) -> Bool {
+  claim if result {
+    (@x - other.x).abs() <= radius and (@y - other.y).abs() <= radius
+  }
+
+  @squared_distance(other) <= Int(radius) * radius
 }
 
 // Returns each cell that's within `radius` of this one, once.
