@@ -1,7 +1,9 @@
 // Small deltas, made by hand, for the tests of the rules.
 import ./bed { Bed, Depth }
 import ./chart { Chart, Sounding }
+import ./delta { Delta, Site }
 import ./grid { Cell, Grid }
+import ./voyage { Voyage }
 
 // The cell that's this far along the creek.
 pub fn along(distance: Int) -> Cell { Cell { x: 10 + distance, y: 50 } }
@@ -28,4 +30,10 @@ pub fn chart_of(spots: [Spot]) -> Chart {
   }
 
   made
+}
+
+// A voyage from the head of a creek, which has a village at its far end.
+pub fn voyage_down(depths: [Int]) -> Voyage {
+  village = Site { name: "Creek End", kind: :village, cell: along(depths.size - 1) }
+  Voyage(Delta(creek(depths), along(0), [village]))
 }
