@@ -23,6 +23,8 @@ main {
   height: 100dvh;
   min-height: 600px;
   padding: 10px 16px 16px;
+  background: var(--timber);
+  color: var(--cream);
 }
 
 main > header { grid-column: 1 / -1; display: flex; flex-wrap: wrap; align-items: center; gap: 4px 14px }

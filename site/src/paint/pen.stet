@@ -1,7 +1,7 @@
 // Shapes that both canvases use.
 import browser
 import math { tau }
-import ../rules/grid { Cell, Point }
+import ../rules/grid { Point }
 import ./color { Color }
 
 pub type Pen = CanvasRenderingContext2D
@@ -51,31 +51,16 @@ pub fn glow(pen: Pen, x: F64, y: F64, radius: F64, color: Color, strength: F64) 
   pen.fill_rect(x - radius, y - radius, 2.0 * radius, 2.0 * radius)
 }
 
-// Fills the ground where `value` is above 0, with an edge that runs smoothly between the cells.
-// Each of `cells` stands for the square to its south-east, and `place` puts a point on the canvas.
-pub fn fill_region(pen: Pen, cells: [Cell], value: fn(Cell) -> F64, place: fn(Point) -> Point) {
+// Makes the pen's path from closed loops, with their corners rounded off. `place` puts a point on
+// the canvas.
+pub fn set_loops(pen: Pen, loops: [List<Point>], place: fn(Point) -> Point) {
   pen.begin_path()
-  for cell in cells {
-    far = Cell.at(cell.x + 1, cell.y + 1) else continue
-    corners = [cell, Cell { x: far.x, y: cell.y }, far, Cell { x: cell.x, y: far.y }]
-    var is_begun = false
-    var previous = corners[3], before = value(corners[3])
-    for corner in corners {
-      here = value(corner)
-      if (here > 0.0) != (before > 0.0) {
-        edge = previous.middle().mix(corner.middle(), before / (before - here))
-        add_corner(pen, place(edge), edit is_begun)
-      }
-
-      if here > 0.0 { add_corner(pen, place(corner.middle()), edit is_begun) }
-      (previous, before) = (corner, here)
+  for points in loops {
+    start = place(points[points.size - 1].mix(points[0], 0.5))
+    pen.move_to(start.x, start.y)
+    for index, point in points {
+      (corner, end) = (place(point), place(point.mix(points[(index + 1) % points.size], 0.5)))
+      pen.quadratic_curve_to(corner.x, corner.y, end.x, end.y)
     }
   }
-
-  pen.fill()
-}
-
-fn add_corner(pen: Pen, point: Point, edit is_begun: Bool) {
-  if is_begun { pen.line_to(point.x, point.y) } else { pen.move_to(point.x, point.y) }
-  is_begun = true
 }
