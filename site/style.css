@@ -34,3 +34,42 @@ h1 { font-size: 1.6rem; font-style: italic; font-weight: 400; letter-spacing: 0 
 
 .lookout, .chart { position: relative; flex: 1; overflow: hidden; border-radius: 8px }
 canvas { position: absolute; inset: 0; width: 100%; height: 100% }
+
+/* The view from the boat */
+
+.lookout { border-radius: 8px 8px 0 0 }
+
+.lookout p {
+  position: absolute;
+  top: 10px;
+  padding: 2px 12px;
+  border-radius: 99px;
+  background: rgb(24 20 16 / 62%);
+  font-variant-numeric: lining-nums tabular-nums;
+  pointer-events: none;
+}
+
+.hour { left: 10px }
+.heading { right: 10px }
+
+.remark {
+  display: grid;
+  place-items: center;
+  min-height: 3.3rem;
+  margin-top: -10px;
+  padding: 4px 14px;
+  border-radius: 0 0 8px 8px;
+  background: var(--plank);
+  font-size: 1.05rem;
+  font-style: italic;
+  line-height: 1.25;
+  text-align: center;
+}
+
+/* The controls */
+
+.controls { display: flex; flex-wrap: wrap; justify-content: space-between; gap: 8px }
+.controls [role=group] { display: flex; gap: 4px }
+.controls button { min-height: 42px }
+.hold { width: 44px; padding: 0; touch-action: none; user-select: none }
+.held, .controls [aria-pressed=true] { background: #27585c; border-color: #6fb0b0 }

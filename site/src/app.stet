@@ -1,8 +1,14 @@
+import widgets/tooltips { Tooltips }
+import ./controls { Controls }
 import ./lookout_view { Lookout }
 
 view Page() {
-  <main class="dark">
+  <main class="dark" on.keydown={controls.press(event)} on.keyup={controls.lift(event)}>
     <header><h1>"Sounding the Delta"</h1></header>
-    <div class="boat-side"><Lookout/></div>
+    <div class="boat-side">
+      <Lookout/>
+      <Controls/>
+    </div>
+    <Tooltips/>
   </main>
 }

@@ -5,19 +5,24 @@ import ./lookout/camera { Camera }
 import ./lookout/reeds { Reeds }
 import ./lookout/scene
 import ./paint/pen { fit }
+import ./rules/compass
+import ./rules/grid { Point }
+import ./rules/tide
+
+fn camera_for(size: Point) -> Camera { Camera(game.helm.position, game.helm.heading, size) }
 
 fn animate(canvas: HTMLCanvasElement) {
   pen = canvas.get_context("2d") else return
   var reeds = Reeds() else return
+  var last_drawn: (Camera, Int, F64)? = none
   loop {
     now = await Window.next_frame()
-    scene.draw(
-      pen,
-      edit reeds,
-      Camera(game.voyage.boat.middle(), 0.0, fit(pen)),
-      game.voyage,
-      now / 1000.0,
-    )
+    is_still = Window.matches_media("(prefers-reduced-motion: reduce)")
+    seconds = if is_still { 0.0 } else { now / 1000.0 }
+    eye = camera_for(fit(pen))
+    if last_drawn == (eye, game.voyage.minute, seconds) { continue }
+    last_drawn = (eye, game.voyage.minute, seconds)
+    scene.draw(pen, edit reeds, eye, game.voyage, seconds)
   }
 }
 
@@ -28,5 +33,8 @@ pub view Lookout() {
       aria-label="The view from the boat"
       on.mount={await animate(element)}
     ></canvas>
+    <p class="hour">"Day {tide.day(game.voyage.minute)}, {tide.clock(game.voyage.minute)}"</p>
+    <p class="heading">"Heading {compass.name(game.helm.heading)}"</p>
   </section>
+  <p class="remark" role="status">{game.remark}</p>
 }

@@ -1,0 +1,31 @@
+// What the page says about each thing that happens.
+import ./rules/bed { draft }
+import ./rules/chart { Sounding }
+import ./rules/tide
+import ./rules/voyage { Outcome, Voyage, minutes_to_shove_off }
+
+pub const welcome =
+  "Your boat needs {draft} inches of water. Cast the line to learn what lies ahead."
+
+// With a true minus sign.
+pub fn signed(inches: Int) -> Text {
+  if inches < 0 { "−{-inches}" } else { "{inches}" }
+}
+
+pub fn on_outcome(outcome: Outcome, voyage: Voyage) -> Text {
+  match outcome {
+    :moved => ""
+    :grounded => "Aground! Shoving off costs {minutes_to_shove_off} minutes."
+    :stranded => "The ebb has stranded you. You'll float again at {tide.clock(voyage.afloat_at())}."
+    :at_edge => "Your paper ends here. Turn back to the delta."
+    :sounded(sounding) => on_sounding(sounding)
+    :dry => "The lead lands out of the water, so there's no reading."
+    :too_far => "The line won't reach that far."
+    :waited => "It's {tide.clock(voyage.minute)}, and the tide stands at {voyage.tide()} in."
+  }
+}
+
+fn on_sounding(sounding: Sounding) -> Text {
+  "{tide.clock(sounding.minute)} · {sounding.reading} in on the line"
+    + " − {tide.height(sounding.minute)} of tide = {signed(sounding.corrected())} on the chart"
+}

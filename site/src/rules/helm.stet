@@ -1,0 +1,56 @@
+// The boat's smooth motion. The voyage knows only which cell it's in, and is asked at each border.
+import ./compass
+import ./grid { Direction, Point }
+import ./voyage { Outcome, Voyage }
+
+// In boat lengths a second, and radians a second.
+const top_speed = 2.5
+const turning_speed = 1.6
+
+// In this many seconds, the boat can't cross more than one border each way.
+pub const longest_frame = 0.25
+
+pub table Control | label: Str    | push: F64 | turn: F64 {
+  left            | "Turn left"   | 0.0       | -1.0
+  ahead           | "Pole ahead"  | 1.0       | 0.0
+  astern          | "Pole astern" | -0.6      | 0.0
+  right           | "Turn right"  | 0.0       | 1.0
+}
+
+pub type Helm { pub readonly position: Point, pub readonly heading: F64, speed: F64 = 0.0 }
+
+pub fn Helm.new(voyage: Voyage, heading: F64) -> Helm {
+  Helm { position: voyage.boat.middle(), heading }
+}
+
+pub fn Helm.is_moving(self) -> Bool { @speed != 0.0 }
+
+pub fn Helm.stop(edit self) { @speed = 0.0 }
+
+// Returns what stopped the boat, if anything did.
+pub fn Helm.steer(edit self, edit voyage: Voyage, held: [Control], seconds: F64) -> Outcome? {
+  @heading += held.sum(control => control.turn) * turning_speed * seconds
+  wanted = held.sum(control => control.push) * top_speed
+  @speed += (wanted - @speed) * min(1.0, seconds * 6.0)
+  if wanted == 0.0 and @speed.abs() < 0.05 { @speed = 0.0 }
+
+  target = @position + compass.along(@heading) * (@speed * seconds)
+  for direction in Direction.all {
+    if (target - voyage.boat.middle()).dot(unit(direction)) <= 0.5 { continue }
+    outcome = voyage.perform(:pole(direction))
+    if outcome != :moved { return @halt(voyage, outcome) }
+  }
+
+  @position = target
+  none
+}
+
+// The boat rebounds a little from the border, which leaves it room to turn away.
+fn Helm.halt(edit self, voyage: Voyage, outcome: Outcome) -> Outcome {
+  slack = Point { x: 0.3, y: 0.3 }
+  @position = @position.max(voyage.boat.middle() - slack).min(voyage.boat.middle() + slack)
+  @stop()
+  outcome
+}
+
+fn unit(direction: Direction) -> Point { Point { x: F64(direction.dx), y: F64(direction.dy) } }

@@ -1,0 +1,24 @@
+import math { pi }
+import ./samples { along, voyage_down }
+import ./terrain
+
+test "the boat runs down a creek, and stops at a shoal" {
+  var trip = voyage_down([60, 60, 60, 0, 60])
+  var helm = Helm(trip, pi / 2.0)
+  stops = List.filled_by(5, _ => helm.steer(edit trip, [:ahead], 0.24))
+  expect stops == [none, none, none, none, :grounded]
+  expect trip.boat == along(2) and not helm.is_moving()
+}
+
+test "however it's steered, the boat is drawn in the cell that it's in" (
+  moves: List<(Control, u8)>,
+) {
+  var trip = Voyage(terrain.generate(3))
+  var helm = Helm(trip, 0.0)
+  for (control, time) in moves {
+    for _ in 0..6 {
+      _ = helm.steer(edit trip, [control], F64(time) / 255.0 * longest_frame)
+      expect (helm.position - trip.boat.middle()).max_abs_component() <= 0.5
+    }
+  }
+}
