@@ -39,6 +39,8 @@ canvas { position: absolute; inset: 0; width: 100%; height: 100% }
 
 .lookout { border-radius: 8px 8px 0 0 }
 
+.lookout canvas { cursor: crosshair }
+
 .lookout p {
   position: absolute;
   top: 10px;
@@ -73,3 +75,4 @@ canvas { position: absolute; inset: 0; width: 100%; height: 100% }
 .controls button { min-height: 42px }
 .hold { width: 44px; padding: 0; touch-action: none; user-select: none }
 .held, .controls [aria-pressed=true] { background: #27585c; border-color: #6fb0b0 }
+button kbd { padding: 0 5px; border: 1px solid; background: none; box-shadow: none; color: inherit; font: 0.7rem/1.5 system-ui, sans-serif; opacity: 0.7 }

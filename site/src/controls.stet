@@ -1,7 +1,27 @@
 // The buttons under the view, and the keys that do the same.
 import icons { Icon }
+import widgets/shortcuts { Command }
+import ./rules/leadsman { Aim }
 import ./game
 import ./rules/helm { Control }
+
+type Order = cast(Aim) | toggle_sounding
+
+const commands: List<Command<Order>> = [
+  Command { id: :cast(:ahead), label: "Cast ahead", keys: "space" },
+  Command { id: :cast(:left), label: "Cast to the left", keys: "q" },
+  Command { id: :cast(:right), label: "Cast to the right", keys: "e" },
+  Command { id: :toggle_sounding, label: "Keep sounding as you go", keys: "k" },
+]
+
+var listener = shortcuts.Listener()
+
+fn obey(order: Order) {
+  match order {
+    :cast(aim) => game.cast(aim)
+    :toggle_sounding => game.toggle_sounding()
+  }
+}
 
 // These go by where a key is, so that W, A, S and D make a cross on any keyboard.
 table control_for(code: Str) -> Control? {
@@ -14,9 +34,12 @@ table control_for(code: Str) -> Control? {
 
 pub fn press(event: KeyEvent) {
   if event.ctrl or event.meta or event.alt { return }
-  control = control_for(event.code) else return
-  event.prevent_default()
-  if not event.repeat { game.hold(control) }
+  if control_for(event.code) is some(control) {
+    event.prevent_default()
+    if not event.repeat { game.hold(control) }
+  } else if @listener.press(event, commands) is some(order) and not event.repeat {
+    obey(order)
+  }
 }
 
 pub fn lift(event: KeyEvent) { game.release(control_for(event.code) else return) }
@@ -38,6 +61,21 @@ pub view Controls() {
       <HoldButton control={:astern}><Icon name={icons.arrow_down}/></HoldButton>
       <HoldButton control={:right}><Icon name={icons.arrow_right}/></HoldButton>
     </div>
+    <div role="group" aria-label="Cast the line">
+      <button aria-label="Cast left" on.click={game.cast(:left)}>"Left" <kbd>"Q"</kbd></button>
+      <button class="primary" aria-label="Cast ahead" on.click={game.cast(:ahead)}>
+        "Cast ahead" <kbd>"Space"</kbd>
+      </button>
+      <button aria-label="Cast right" on.click={game.cast(:right)}>"Right" <kbd>"E"</kbd></button>
+    </div>
+    <button
+      aria-label="Keep sounding"
+      aria-pressed={game.keeps_sounding}
+      data-tip="Cast again and again as the boat moves"
+      on.click={game.toggle_sounding()}
+    >
+      "Keep sounding" <kbd>"K"</kbd>
+    </button>
   </section>
 }
 

@@ -1,4 +1,4 @@
-import test_tabs { wait }
+import test_tabs { css, wait }
 import ./playing { hold_key, set_out, text_of }
 
 with test_tabs
@@ -49,4 +49,49 @@ test "Enter on a button gives one short push" {
   tab.press_in("Pole ahead", "enter")
   wait(1500ms)
   expect text_of(tab, ".hour") == "Day 1, 07:01"
+}
+
+test "each cast is read, timed and corrected for the tide" {
+  tab = set_out()
+
+  // The bed is at −26 inches to the right, 41 ahead and 87 to the left.
+  tab.press("e")
+  expect text_of(tab, ".remark") == "The lead lands out of the water, so there's no reading."
+  tab.press("space")
+  expect text_of(tab, ".remark") == "07:02 · 65 in on the line − 24 of tide = 41 on the chart"
+  tab.click("Cast left")
+  expect text_of(tab, ".remark") == "07:04 · 112 in on the line − 25 of tide = 87 on the chart"
+}
+
+test "Space casts once, and doesn't press the button that was clicked last" {
+  tab = set_out()
+  tab.click("Keep sounding")
+  tab.key_down("space")
+  tab.key_repeat("space")
+  tab.key_up("space")
+  expect text_of(tab, ".hour") == "Day 1, 07:02"
+  expect tab.attribute("Keep sounding", "aria-pressed") == "true"
+}
+
+test "a click on the water casts there, if the line will reach" {
+  tab = set_out()
+  view = css(".lookout canvas")
+  box = tab.bounding_box(view)
+  for (share, hour) in [(0.2, "07:00"), (0.45, "07:00"), (0.75, "07:02")] {
+    tab.point_at(view, box.width / 2.0, box.height * share)
+    tab.pointer_down()
+    tab.pointer_up()
+    expect text_of(tab, ".hour") == "Day 1, {hour}"
+    expect tab.is_visible("The line won't reach that far.") == (share == 0.45)
+  }
+}
+
+test "with Keep sounding on, the line is cast as the boat moves" {
+  tab = set_out()
+  tab.press("k")
+  hold_key(tab, "up", 1500ms)
+
+  // In 3¾ lengths, the boat crosses four borders and there are three casts.
+  expect text_of(tab, ".hour") == "Day 1, 07:10"
+  expect tab.has_text(css(".remark"), "on the chart")
 }

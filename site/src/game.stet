@@ -1,13 +1,28 @@
 // The voyage that's under way, and all that the person can do to it.
+import ./rules/grid { Cell }
+import ./rules/leadsman { Aim }
 import ./remarks
 import ./rules/helm { Control, Helm, longest_frame }
 import ./rules/terrain
 import ./rules/voyage { Outcome, Voyage }
 
+// While the boatman keeps sounding, he casts each time that the boat has gone this many lengths.
+const sounding_interval = 1.2
+
+// A remark is dropped once the boat is this far from where it was made.
+const remark_range = 3
+
 pub var voyage = Voyage(terrain.generate(1))
 pub var helm = Helm(@voyage, 0.0)
 pub var remark: Text = remarks.welcome
+var remarked_at = @voyage.boat
 pub var held = List<Control>()
+pub var keeps_sounding = false
+
+// The latest throw of the line. Its number tells two throws at one spot apart.
+pub data Throw { number: Int, cell: Cell }
+pub var last_throw: Throw? = none
+var thrown_from = @helm.position
 
 pub fn hold(control: Control) {
   if not @held.has(control) { @held.push(control) }
@@ -40,14 +55,31 @@ task move_boat {
 }
 
 fn advance(seconds: F64) {
-  before = @voyage.boat
+  if not @voyage.boat.is_within(remark_range, @remarked_at) { @remark = "" }
   if @helm.steer(edit @voyage, @held, seconds) is some(obstacle) {
     // A key that's still down mustn't run the boat aground again.
     halt()
     report(obstacle)
-  } else if @voyage.boat != before {
-    report(:moved)
+  } else if @keeps_sounding and (@helm.position - @thrown_from).length() >= sounding_interval {
+    if leadsman.next_target(@voyage, @helm) is some(cell) { cast_at(cell) }
   }
 }
 
-fn report(outcome: Outcome) { @remark = remarks.on_outcome(outcome, @voyage) }
+pub fn cast(aim: Aim) { cast_at(aim.target(@helm)) }
+
+pub fn cast_at(cell: Cell) {
+  outcome = @voyage.perform(:cast(cell))
+  report(outcome)
+  if outcome == :too_far { return }
+  @last_throw = Throw { number: (@last_throw?.number else 0) + 1, cell }
+  @thrown_from = @helm.position
+}
+
+pub fn toggle_sounding() { @keeps_sounding = not @keeps_sounding }
+
+fn report(outcome: Outcome) { say(remarks.on_outcome(outcome, @voyage)) }
+
+fn say(text: Str) {
+  @remark = text
+  @remarked_at = @voyage.boat
+}

@@ -1,12 +1,13 @@
 // The view from the boat.
 import browser
+import ./lookout/lead_line
 import ./game
 import ./lookout/camera { Camera }
 import ./lookout/reeds { Reeds }
 import ./lookout/scene
 import ./paint/pen { fit }
 import ./rules/compass
-import ./rules/grid { Point }
+import ./rules/grid { Cell, Point }
 import ./rules/tide
 
 fn camera_for(size: Point) -> Camera { Camera(game.helm.position, game.helm.heading, size) }
@@ -15,6 +16,7 @@ fn animate(canvas: HTMLCanvasElement) {
   pen = canvas.get_context("2d") else return
   var reeds = Reeds() else return
   var last_drawn: (Camera, Int, F64)? = none
+  var throw = game.last_throw, thrown_at = 0.0
   loop {
     now = await Window.next_frame()
     is_still = Window.matches_media("(prefers-reduced-motion: reduce)")
@@ -23,7 +25,19 @@ fn animate(canvas: HTMLCanvasElement) {
     if last_drawn == (eye, game.voyage.minute, seconds) { continue }
     last_drawn = (eye, game.voyage.minute, seconds)
     scene.draw(pen, edit reeds, eye, game.voyage, seconds)
+    if throw != game.last_throw { (throw, thrown_at) = (game.last_throw, seconds) }
+    if throw is some(latest) and not is_still {
+      lead_line.draw_throw(pen, eye, latest.cell.middle(), seconds - thrown_at)
+    }
+
+    lead_line.draw_tags(pen, eye, game.voyage)
   }
+}
+
+fn cast_at_pointer(event: PointerEvent) {
+  eye = camera_for(Point { x: event.width, y: event.height })
+  point = eye.water_at(Point { x: event.x, y: event.y }) else return
+  game.cast_at(Cell.nearest(point))
 }
 
 pub view Lookout() {
@@ -31,6 +45,7 @@ pub view Lookout() {
     <canvas
       role="img"
       aria-label="The view from the boat"
+      on.click={cast_at_pointer(event)}
       on.mount={await animate(element)}
     ></canvas>
     <p class="hour">"Day {tide.day(game.voyage.minute)}, {tide.clock(game.voyage.minute)}"</p>

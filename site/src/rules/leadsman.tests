@@ -1,0 +1,10 @@
+import math { pi }
+import ./samples { along, voyage_down }
+
+test "the leadsman sounds new water, and leaves the banks alone" {
+  var trip = voyage_down([60, 60, 60, 60, 60])
+  helm = Helm(trip, pi / 2.0)
+  expect next_target(trip, helm) == along(4)
+  _ = trip.perform(:cast(along(4)))
+  expect next_target(trip, helm) is none
+}
