@@ -76,3 +76,35 @@ canvas { position: absolute; inset: 0; width: 100%; height: 100% }
 .hold { width: 44px; padding: 0; touch-action: none; user-select: none }
 .held, .controls [aria-pressed=true] { background: #27585c; border-color: #6fb0b0 }
 button kbd { padding: 0 5px; border: 1px solid; background: none; box-shadow: none; color: inherit; font: 0.7rem/1.5 system-ui, sans-serif; opacity: 0.7 }
+
+/* The chart */
+
+.chart { border-radius: 8px 8px 0 0; background: #f4ead0 }
+.chart canvas { cursor: pointer; touch-action: none }
+
+/* The paper has browned at its edges. */
+.chart::after {
+  content: "";
+  position: absolute;
+  inset: 0;
+  box-shadow: inset 0 0 46px rgb(130 88 32 / 34%);
+  pointer-events: none;
+}
+
+.key {
+  display: flex;
+  flex-wrap: wrap;
+  justify-content: center;
+  gap: 0 16px;
+  margin: -10px 0 0;
+  padding: 5px 8px;
+  border-radius: 0 0 8px 8px;
+  background: #e6d8b4;
+  color: #3a2d20;
+  font-size: 0.88rem;
+  list-style: none;
+}
+
+.key li { display: flex; align-items: center; gap: 5px; margin: 0 }
+.key i { width: 14px; height: 11px; border: 1px solid #3a2d2066; border-radius: 2px }
+.doubtful { background: linear-gradient(90deg, #d0dacd 50%, #eedbb7 50%) }

@@ -1,4 +1,5 @@
 import widgets/tooltips { Tooltips }
+import ./chart_view { ChartView }
 import ./controls { Controls }
 import ./lookout_view { Lookout }
 
@@ -8,6 +9,9 @@ view Page() {
     <div class="boat-side">
       <Lookout/>
       <Controls/>
+    </div>
+    <div class="chart-side">
+      <ChartView/>
     </div>
     <Tooltips/>
   </main>

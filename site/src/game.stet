@@ -12,7 +12,8 @@ const sounding_interval = 1.2
 // A remark is dropped once the boat is this far from where it was made.
 const remark_range = 3
 
-pub var voyage = Voyage(terrain.generate(1))
+pub var number: terrain.Number = 1
+pub var voyage = Voyage(terrain.generate(@number))
 pub var helm = Helm(@voyage, 0.0)
 pub var remark: Text = remarks.welcome
 var remarked_at = @voyage.boat

@@ -1,5 +1,9 @@
 // Steps and questions that the page's tests share.
 import test_tabs { BrowserTab, css, open_blank_tab, wait }
+import ./chart_view
+import ./rules/grid { Point }
+import ./rules/network
+import ./viewport { Viewport }
 
 // Delta no. 1, at four frames a second. The boat then goes 0.625 lengths a frame. Frames are slow
 // to draw without a GPU, so the scenery is held still.
@@ -19,4 +23,39 @@ pub fn hold_key(tab: BrowserTab, key: Str, time: Duration) {
   wait(time)
   tab.key_up(key)
   wait(500ms)
+}
+
+// Where a point is on the chart, as it's framed at the start.
+pub fn pixel_on_chart(
+  tab: BrowserTab,
+  x: F64,
+  y: F64,
+  scale: F64 = chart_view.first_scale,
+) -> Point {
+  box = tab.bounding_box(css(".chart canvas"))
+  Viewport(scale)
+    .frame(Point { x: box.width, y: box.height }, network.head)
+    .pixel_of(Point { x, y })
+}
+
+const chart_colors: List<(Text, Int, Int, Int)> = [
+  ("paper", 244, 234, 208), ("pale", 208, 218, 205), ("sand", 220, 178, 115),
+  ("green", 165, 211, 192), ("blue", 111, 174, 196), ("marsh", 211, 212, 160), ("red", 165, 50, 31),
+  ("ink", 58, 45, 32),
+]
+
+// The name of the chart's color that's nearest to what's drawn at a point.
+pub fn color_on_chart(
+  tab: BrowserTab,
+  x: F64,
+  y: F64,
+  scale: F64 = chart_view.first_scale,
+) -> Text {
+  wait(250ms)
+  at = pixel_on_chart(tab, x, y, scale: scale)
+  seen = tab.color_at(css(".chart canvas"), at.x, at.y)
+  nearest = chart_colors.min_by(
+    ((_, r, g, b)) => (seen.r - r).abs() + (seen.g - g).abs() + (seen.b - b).abs()
+  )
+  (nearest else panic("there are no colors")).0
 }

@@ -1,0 +1,74 @@
+// The chart, and its key.
+import browser
+import extra/gestures { Motion }
+import extra/zoomable/buttons
+import ./game
+import ./paint/pen { fit }
+import ./paper/inks { Wash }
+import ./paper/marks
+import ./paper/sheet { Sheet }
+import ./rules/contours { Stroke }
+import ./rules/chart { Figure }
+import ./rules/grid { Point }
+import ./rules/helm { Helm }
+import ./viewport { Viewport }
+
+pub const first_scale = 2.2
+
+var framing = Viewport(first_scale)
+var pointers = gestures.Pointers()
+
+fn keep_drawn(canvas: HTMLCanvasElement) {
+  pen = canvas.get_context("2d") else return
+  var traced = List<Figure>(), strokes = List<Stroke>()
+  var last_drawn: (Sheet, Helm, Int)? = none
+  loop {
+    _ = await Window.next_frame()
+    frame = @framing.frame(fit(pen), game.helm.position)
+    page = Sheet { frame, number: game.number, height: game.voyage.tide() }
+
+    // Whatever changes the voyage moves its clock.
+    if last_drawn == (page, game.helm, game.voyage.minute) { continue }
+    last_drawn = (page, game.helm, game.voyage.minute)
+    if traced != game.voyage.chart.figures {
+      traced = game.voyage.chart.figures
+      strokes = contours.trace_all(game.voyage.chart)
+    }
+
+    page.draw(pen, game.voyage, strokes)
+    marks.draw_boat(pen, frame, game.helm)
+  }
+}
+
+fn follow(motion: Motion, event: PointerEvent) {
+  @framing.follow(motion, Point { x: event.width, y: event.height }, game.helm.position)
+}
+
+pub view ChartView() {
+  <section class="chart light">
+    <canvas
+      role="img"
+      aria-label="Your chart, with {game.voyage.chart.figures.size.with_noun("depth", "depths")}"
+      on.mount={await keep_drawn(element)}
+      on.pointerdown={if event.button == 0 { @pointers.press(event) }}
+      on.pointermove={if @pointers.move(event) is some(motion) { follow(motion, event) }}
+      on.pointerup={@pointers.lift(event)}
+      on.pointercancel={@pointers.cancel(event)}
+      on.wheel={
+        event.prevent_default()
+        follow(gestures.wheel(event, always_zooms: true), event)
+      }
+    ></canvas>
+    <buttons.Buttons
+      can_zoom_in={@framing.scale() < viewport.closest}
+      can_zoom_out={@framing.scale() > 1.0}
+      on.zoom={@framing.magnify(value)}
+    />
+  </section>
+  <ul class="key" aria-label="Key to the chart">
+    for wash in reverse Wash.all {
+      <li><i style.background-color={wash.color}></i>{wash.label}</li>
+    }
+    <li><i class="doubtful"></i>"Doubtful"</li>
+  </ul>
+}

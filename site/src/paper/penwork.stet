@@ -1,0 +1,69 @@
+// The contours and the figures.
+import browser
+import ../paint/pen { Pen, serif }
+import ../paint/scatter { scatter_at }
+import ../remarks { signed }
+import ../rules/chart { Figure }
+import ../rules/contours { Stroke }
+import ../rules/grid { Grid }
+import ./frame { Frame }
+import ./inks
+
+// Each stroke bows a little, as a hand's would.
+pub fn draw_contours(pen: Pen, frame: Frame, strokes: [Stroke]) {
+  area = frame.area()
+  pen.line_cap = :round
+  for level in contours.Level.all {
+    (color, weight) = match level {
+      :high_water => ("#8a5422", 1.0)
+      :half_tide => ("#5d6a55", 0.7)
+      :low_water => ("#1f4a5e", 1.3)
+      :fathom => ("#356f8a", 0.7)
+    }
+
+    pen.stroke_style = color
+    pen.line_width = weight * (frame.scale / 10.0).sqrt()
+    pen.begin_path()
+    for stroke in strokes {
+      if stroke.level != level or not area.has(stroke.from.deep.x, stroke.from.deep.y) { continue }
+      (from, to) = (frame.pixel_of(stroke.from.point), frame.pixel_of(stroke.to.point))
+      bow = from.mix(to, 0.5)
+        + (to - from).perpendicular() * (0.24 * scatter_at(stroke.from.deep, 0) - 0.12)
+      pen.move_to(from.x, from.y)
+      pen.quadratic_curve_to(bow.x, bow.y, to.x, to.y)
+    }
+
+    pen.stroke()
+  }
+}
+
+pub fn draw_figures(pen: Pen, frame: Frame, figures: [Figure]) {
+  size = (frame.scale * 0.9).clamp(10.5, 16.0)
+  pen.font = "italic {size}px {serif}"
+  pen.fill_style = inks.ink
+  area = frame.area()
+  for figure in spaced_out(figures, u8((size * 2.0 / frame.scale).to_int_clamped(0, 20))) {
+    if not area.has(figure.cell.x, figure.cell.y) { continue }
+    at = frame.pixel_of(figure.cell.middle())
+    pen.fill_text(signed(figure.depth), at.x, at.y)
+  }
+}
+
+// Leaves out each figure that's within `gap` of an earlier one that was kept.
+fn spaced_out(figures: [Figure], gap: u8) -> List<Figure> {
+  var is_crowded = Grid.filled(false)
+  var kept = List<Figure>()
+  for figure in figures {
+    if is_crowded.at(figure.cell) { continue }
+    kept.push(figure)
+    for cell in figure.cell.around(gap) { is_crowded.set(cell, true) }
+  }
+
+  kept
+}
+
+test "crowded figures are thinned, and all show when there's room" {
+  figures = List.filled_by(7, x => Figure { cell: grid.Cell { x, y: 0 }, depth: x })
+  expect spaced_out(figures, 2).map(figure => figure.depth) == [0, 3, 6]
+  expect spaced_out(figures, 0) == figures
+}

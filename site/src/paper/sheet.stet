@@ -1,0 +1,29 @@
+// The whole chart, layer by layer.
+import browser
+import ../paint/pen { Pen }
+import ../rules/contours { Stroke }
+import ../rules/tide
+import ../rules/voyage { Voyage }
+import ./frame { Frame }
+import ./inks
+import ./marks
+import ./ornaments
+import ./penwork
+import ./washes
+
+// `number` is the delta's, and `height` is the tide at which to color the channels.
+pub data Sheet { frame: Frame, number: Int, height: tide.Height }
+
+pub fn Sheet.draw(self, pen: Pen, voyage: Voyage, strokes: [Stroke]) {
+  pen.text_align = :center
+  pen.text_baseline = :middle
+  pen.fill_style = inks.paper
+  pen.fill_rect(0, 0, @frame.size.x, @frame.size.y)
+  washes.draw_depths(pen, @frame, @height, cell => voyage.chart.depth(cell))
+  washes.pale_doubts(pen, @frame, voyage.chart)
+  washes.draw_marsh(pen, @frame, voyage)
+  ornaments.draw(pen, @frame, @number)
+  penwork.draw_contours(pen, @frame, strokes)
+  penwork.draw_figures(pen, @frame, voyage.chart.figures)
+  marks.draw_groundings(pen, @frame, voyage.groundings)
+}
