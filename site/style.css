@@ -22,6 +22,7 @@ main {
   gap: 10px 14px;
   height: 100dvh;
   min-height: 600px;
+  outline: none;
   padding: 10px 16px 16px;
   background: var(--timber);
   color: var(--cream);
@@ -41,17 +42,18 @@ canvas { position: absolute; inset: 0; width: 100%; height: 100% }
 
 .lookout canvas { cursor: crosshair }
 
-.lookout p {
+.hour, .heading, .foreseen {
   position: absolute;
   top: 10px;
   padding: 2px 12px;
   border-radius: 99px;
   background: rgb(24 20 16 / 62%);
+  color: var(--cream);
   font-variant-numeric: lining-nums tabular-nums;
   pointer-events: none;
 }
 
-.hour { left: 10px }
+.hour, .foreseen { left: 10px }
 .heading { right: 10px }
 
 .remark {
@@ -108,3 +110,21 @@ button kbd { padding: 0 5px; border: 1px solid; background: none; box-shadow: no
 .key li { display: flex; align-items: center; gap: 5px; margin: 0 }
 .key i { width: 14px; height: 11px; border: 1px solid #3a2d2066; border-radius: 2px }
 .doubtful { background: linear-gradient(90deg, #d0dacd 50%, #eedbb7 50%) }
+
+/* The tide */
+
+.tide { display: flex; flex-wrap: wrap; align-items: center; gap: 4px; padding: 8px 12px 4px; border-radius: 8px; background: var(--plank) }
+.tide-now { flex: 1 0 11rem }
+.tide-now strong { color: var(--brass); font-size: 1.25rem }
+.waits { display: flex; flex-wrap: wrap; align-items: center; gap: 6px }
+.waits span, .curve-legend { color: var(--faded) }
+
+.curve { position: relative; width: 100%; height: 46px }
+.curve svg, .curve input { position: absolute; inset: 0; width: 100%; height: 100%; margin: 0 }
+.curve path { fill: #35605f; stroke: #a5d3c0; stroke-width: 1.5; vector-effect: non-scaling-stroke }
+.curve input { appearance: none; background: none; cursor: ew-resize }
+.curve input::-webkit-slider-runnable-track { height: 100%; background: none }
+.curve input::-moz-range-track { background: none }
+.curve input::-webkit-slider-thumb { appearance: none; width: 6px; height: 46px; margin: 0; border: 0; border-radius: 3px; background: var(--brass) }
+.curve input::-moz-range-thumb { width: 6px; height: 46px; border: 0; border-radius: 3px; background: var(--brass) }
+.curve-legend { display: flex; justify-content: space-between; gap: 8px; width: 100%; font-size: 0.82rem; font-style: italic; text-align: center }

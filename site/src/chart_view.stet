@@ -2,6 +2,7 @@
 import browser
 import extra/gestures { Motion }
 import extra/zoomable/buttons
+import ./rules/tide
 import ./game
 import ./paint/pen { fit }
 import ./paper/inks { Wash }
@@ -25,7 +26,11 @@ fn keep_drawn(canvas: HTMLCanvasElement) {
   loop {
     _ = await Window.next_frame()
     frame = @framing.frame(fit(pen), game.helm.position)
-    page = Sheet { frame, number: game.number, height: game.voyage.tide() }
+    page = Sheet {
+      frame,
+      number: game.number,
+      height: tide.height(game.foreseen else game.voyage.minute),
+    }
 
     // Whatever changes the voyage moves its clock.
     if last_drawn == (page, game.helm, game.voyage.minute) { continue }
@@ -59,6 +64,9 @@ pub view ChartView() {
         follow(gestures.wheel(event, always_zooms: true), event)
       }
     ></canvas>
+    if game.foreseen is some(later) {
+      <p class="foreseen">"As it will be at {tide.clock(later)}"</p>
+    }
     <buttons.Buttons
       can_zoom_in={@framing.scale() < viewport.closest}
       can_zoom_out={@framing.scale() > 1.0}

@@ -1,4 +1,5 @@
 // The voyage that's under way, and all that the person can do to it.
+import ./rules/tide { Minute }
 import ./rules/grid { Cell }
 import ./rules/leadsman { Aim }
 import ./remarks
@@ -11,6 +12,8 @@ const sounding_interval = 1.2
 
 // A remark is dropped once the boat is this far from where it was made.
 const remark_range = 3
+
+const minutes_waited_a_second = 180.0
 
 pub var number: terrain.Number = 1
 pub var voyage = Voyage(terrain.generate(@number))
@@ -25,7 +28,21 @@ pub data Throw { number: Int, cell: Cell }
 pub var last_throw: Throw? = none
 var thrown_from = @helm.position
 
+var waiting_until: Minute? = none
+
+// A look at the tide to come lasts until the clock next moves.
+var glance: (Minute, Minute)? = none
+
+pub live foreseen: Minute? = if @glance is some((from, to))
+    and from == @voyage.minute
+    and to > from {
+  to
+} else {
+  none
+}
+
 pub fn hold(control: Control) {
+  stop_waiting()
   if not @held.has(control) { @held.push(control) }
 }
 
@@ -44,15 +61,36 @@ task halt_when_unfocused {
   }
 }
 
-task move_boat {
-  run while @helm.is_moving() or not @held.is_empty()
+task pass_time {
+  run while @helm.is_moving() or not @held.is_empty() or @waiting_until is not none
 
   var last_frame = await Window.next_frame()
   loop {
     now = await Window.next_frame()
-    advance(min((now - last_frame) / 1000.0, longest_frame))
+    seconds = min((now - last_frame) / 1000.0, longest_frame)
+    if @waiting_until is some(until) { idle(until, seconds) } else { advance(seconds) }
     last_frame = now
   }
+}
+
+pub fn look_ahead(minutes: Int) { @glance = (@voyage.minute, @voyage.minute + minutes) }
+
+pub fn wait_until(minute: Minute) {
+  if minute <= @voyage.minute { return }
+  halt()
+  @waiting_until = minute
+  say("You sit and watch the tide. Steer or cast to stop waiting.")
+}
+
+fn idle(until: Minute, seconds: F64) {
+  minutes = (seconds * minutes_waited_a_second).round().to_int_clamped(1, until - @voyage.minute)
+  _ = @voyage.perform(:wait(minutes))
+  if @voyage.minute == until { stop_waiting() }
+}
+
+fn stop_waiting() {
+  if @waiting_until.take() is none { return }
+  report(if @voyage.is_afloat() { :waited } else { :stranded })
 }
 
 fn advance(seconds: F64) {
@@ -69,6 +107,7 @@ fn advance(seconds: F64) {
 pub fn cast(aim: Aim) { cast_at(aim.target(@helm)) }
 
 pub fn cast_at(cell: Cell) {
+  stop_waiting()
   outcome = @voyage.perform(:cast(cell))
   report(outcome)
   if outcome == :too_far { return }

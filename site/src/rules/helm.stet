@@ -33,6 +33,10 @@ pub fn Helm.steer(edit self, edit voyage: Voyage, held: [Control], seconds: F64)
   wanted = held.sum(control => control.push) * top_speed
   @speed += (wanted - @speed) * min(1.0, seconds * 6.0)
   if wanted == 0.0 and @speed.abs() < 0.05 { @speed = 0.0 }
+  if @is_moving() and not voyage.is_afloat() {
+    @stop()
+    return :stranded
+  }
 
   target = @position + compass.along(@heading) * (@speed * seconds)
   for direction in Direction.all {

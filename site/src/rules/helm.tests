@@ -22,3 +22,10 @@ test "however it's steered, the boat is drawn in the cell that it's in" (
     }
   }
 }
+
+test "a stranded boat doesn't slide about in its cell" {
+  var trip = voyage_down([0, 60])
+  var helm = Helm(trip, pi / 2.0)
+  expect helm.steer(edit trip, [:ahead], 0.1) == :stranded
+  expect helm.position == along(0).middle()
+}
