@@ -10,7 +10,7 @@ import ./paper/marks
 import ./paper/sheet { Sheet }
 import ./rules/contours { Stroke }
 import ./rules/chart { Figure }
-import ./rules/grid { Point }
+import ./rules/grid { Cell, Point }
 import ./rules/helm { Helm }
 import ./viewport { Viewport }
 
@@ -41,12 +41,18 @@ fn keep_drawn(canvas: HTMLCanvasElement) {
     }
 
     page.draw(pen, game.voyage, strokes)
+    marks.draw_course(pen, frame, game.helm)
     marks.draw_boat(pen, frame, game.helm)
   }
 }
 
 fn follow(motion: Motion, event: PointerEvent) {
   @framing.follow(motion, Point { x: event.width, y: event.height }, game.helm.position)
+}
+
+fn make_for_pointer(event: PointerEvent) {
+  frame = @framing.frame(Point { x: event.width, y: event.height }, game.helm.position)
+  game.make_for(Cell.nearest(frame.point_at(Point { x: event.x, y: event.y })))
 }
 
 pub view ChartView() {
@@ -57,7 +63,7 @@ pub view ChartView() {
       on.mount={await keep_drawn(element)}
       on.pointerdown={if event.button == 0 { @pointers.press(event) }}
       on.pointermove={if @pointers.move(event) is some(motion) { follow(motion, event) }}
-      on.pointerup={@pointers.lift(event)}
+      on.pointerup={if @pointers.lift(event) { make_for_pointer(event) }}
       on.pointercancel={@pointers.cancel(event)}
       on.wheel={
         event.prevent_default()

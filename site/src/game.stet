@@ -1,4 +1,5 @@
 // The voyage that's under way, and all that the person can do to it.
+import ./rules/pilot
 import ./rules/tide { Minute }
 import ./rules/grid { Cell }
 import ./rules/leadsman { Aim }
@@ -43,6 +44,11 @@ pub live foreseen: Minute? = if @glance is some((from, to))
 
 pub fn hold(control: Control) {
   stop_waiting()
+  if not @helm.course.is_empty() {
+    @helm.stop()
+    say("")
+  }
+
   if not @held.has(control) { @held.push(control) }
 }
 
@@ -71,6 +77,15 @@ task pass_time {
     if @waiting_until is some(until) { idle(until, seconds) } else { advance(seconds) }
     last_frame = now
   }
+}
+
+pub fn make_for(goal: Cell) {
+  stop_waiting()
+  halt()
+  if not @voyage.is_afloat() { return report(:stranded) }
+  course = pilot.lay_course(@voyage.chart, @voyage.groundings, @voyage.tide(), @voyage.boat, goal)
+  say(remarks.on_course(course, @voyage.boat, goal))
+  @helm.set_course(course)
 }
 
 pub fn look_ahead(minutes: Int) { @glance = (@voyage.minute, @voyage.minute + minutes) }

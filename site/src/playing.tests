@@ -38,6 +38,13 @@ pub fn pixel_on_chart(
     .pixel_of(Point { x, y })
 }
 
+pub fn click_on_chart(tab: BrowserTab, x: F64, y: F64, scale: F64 = chart_view.first_scale) {
+  at = pixel_on_chart(tab, x, y, scale: scale)
+  tab.point_at(css(".chart canvas"), at.x, at.y)
+  tab.pointer_down()
+  tab.pointer_up()
+}
+
 const chart_colors: List<(Text, Int, Int, Int)> = [
   ("paper", 244, 234, 208), ("pale", 208, 218, 205), ("sand", 220, 178, 115),
   ("green", 165, 211, 192), ("blue", 111, 174, 196), ("marsh", 211, 212, 160), ("red", 165, 50, 31),

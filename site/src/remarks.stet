@@ -1,4 +1,5 @@
 // What the page says about each thing that happens.
+import ./rules/grid { Cell }
 import ./rules/bed { draft }
 import ./rules/chart { Sounding }
 import ./rules/tide
@@ -28,4 +29,10 @@ pub fn on_outcome(outcome: Outcome, voyage: Voyage) -> Text {
 fn on_sounding(sounding: Sounding) -> Text {
   "{tide.clock(sounding.minute)} · {sounding.reading} in on the line"
     + " − {tide.height(sounding.minute)} of tide = {signed(sounding.corrected())} on the chart"
+}
+
+pub fn on_course(course: [Cell], boat: Cell, goal: Cell) -> Text {
+  if goal == boat { return "You're there already." }
+  end = course.first() else return "Your chart shows no way there on this tide."
+  if end == goal { "Steering by your chart." } else { "Steering as near as your chart allows." }
 }

@@ -1,6 +1,6 @@
 // The symbols on the chart.
 import browser
-import ../paint/pen { Pen, add_line }
+import ../paint/pen { Pen, add_line, fill_oval }
 import ../rules/grid { Point }
 import ../rules/helm { Helm }
 import ../rules/voyage { Grounding }
@@ -26,6 +26,14 @@ pub fn draw_groundings(pen: Pen, frame: Frame, groundings: [Grounding]) {
       add_line(pen, 3.0, -3.0, -3.0, 3.0)
       pen.stroke()
     })
+  }
+}
+
+pub fn draw_course(pen: Pen, frame: Frame, helm: Helm) {
+  pen.fill_style = inks.red_ink
+  for index in 1..helm.course.size {
+    at = frame.pixel_of(helm.course[index - 1].middle().mix(helm.course[index].middle(), 0.5))
+    fill_oval(pen, at.x, at.y, 1.7, 1.7)
   }
 }
 

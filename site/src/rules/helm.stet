@@ -1,10 +1,11 @@
 // The boat's smooth motion. The voyage knows only which cell it's in, and is asked at each border.
 import ./compass
-import ./grid { Direction, Point }
+import ./grid { Cell, Direction, Point }
 import ./voyage { Outcome, Voyage }
 
 // In boat lengths a second, and radians a second.
 const top_speed = 2.5
+const piloted_speed = 3.6
 const turning_speed = 1.6
 
 // In this many seconds, the boat can't cross more than one border each way.
@@ -17,18 +18,31 @@ pub table Control | label: Str    | push: F64 | turn: F64 {
   right           | "Turn right"  | 0.0       | 1.0
 }
 
-pub type Helm { pub readonly position: Point, pub readonly heading: F64, speed: F64 = 0.0 }
+// `course` is the cells that the pilot has still to pass through, last first.
+pub type Helm {
+  pub readonly position: Point,
+  pub readonly heading: F64,
+  pub readonly course: List<Cell> = [],
+  speed: F64 = 0.0,
+}
 
 pub fn Helm.new(voyage: Voyage, heading: F64) -> Helm {
   Helm { position: voyage.boat.middle(), heading }
 }
 
-pub fn Helm.is_moving(self) -> Bool { @speed != 0.0 }
+pub fn Helm.is_moving(self) -> Bool { @speed != 0.0 or not @course.is_empty() }
 
-pub fn Helm.stop(edit self) { @speed = 0.0 }
+pub fn Helm.stop(edit self) { @set_course([]) }
+
+pub fn Helm.set_course(edit self, take course: List<Cell>) {
+  @speed = 0.0
+  @course = course
+}
 
 // Returns what stopped the boat, if anything did.
 pub fn Helm.steer(edit self, edit voyage: Voyage, held: [Control], seconds: F64) -> Outcome? {
+  if not @course.is_empty() { return @follow_course(edit voyage, seconds) }
+
   @heading += held.sum(control => control.turn) * turning_speed * seconds
   wanted = held.sum(control => control.push) * top_speed
   @speed += (wanted - @speed) * min(1.0, seconds * 6.0)
@@ -46,6 +60,34 @@ pub fn Helm.steer(edit self, edit voyage: Voyage, held: [Control], seconds: F64)
   }
 
   @position = target
+  none
+}
+
+// The boat runs from the middle of one border to the next, which smooths a staircase into a line.
+fn Helm.follow_course(edit self, edit voyage: Voyage, seconds: F64) -> Outcome? {
+  mark = @course[max(0, @course.size - 5)].middle()
+  turn = compass.turn(@heading, compass.bearing(@position, mark))
+  @heading += turn * min(1.0, seconds * 3.0)
+
+  // It slows for a sharp turn.
+  var distance = piloted_speed * seconds * max(0.0, turn.cos())
+  while @course.last() is some(next) {
+    border = voyage.boat.middle().mix(next.middle(), 0.5)
+    gap = (border - @position).length()
+    if gap > distance {
+      @position = @position.mix(border, distance / gap)
+      break
+    }
+
+    direction = Direction.all.first_where(way => voyage.boat.next(way) == next)
+      else panic("the course has a gap")
+    outcome = voyage.perform(:pole(direction))
+    if outcome != :moved { return @halt(voyage, outcome) }
+    @position = border
+    distance -= gap
+    _ = @course.pop()
+  }
+
   none
 }
 

@@ -29,3 +29,12 @@ test "a stranded boat doesn't slide about in its cell" {
   expect helm.steer(edit trip, [:ahead], 0.1) == :stranded
   expect helm.position == along(0).middle()
 }
+
+test "the boat turns to follow a course, and gives it up at a shoal that the chart missed" {
+  var trip = voyage_down([60, 60, 60, 0, 60])
+  var helm = Helm(trip, -pi / 2.0)
+  helm.set_course([along(4), along(3), along(2), along(1)])
+  stops = List.filled_by(30, _ => helm.steer(edit trip, [], 0.1)).filter_map(stop => stop)
+  expect stops == [:grounded] and trip.boat == along(2) and not helm.is_moving()
+  expect compass.name(helm.heading) == "east"
+}

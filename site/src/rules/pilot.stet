@@ -1,0 +1,65 @@
+// Lays a course by the chart alone. It's never given the bed, so a careless chart runs the boat
+// aground.
+import ./bed { draft, floats }
+import ./chart { Chart }
+import ./grid { Cell, Direction, Grid }
+import ./tide
+import ./voyage { Grounding }
+
+data Visit { cost: Int, cell: Cell }
+
+// Whether the chart shows enough water for the boat.
+fn is_open(chart: Chart, cell: Cell, height: tide.Height) -> Bool {
+  chart.depth(cell) is some(depth) and floats(depth, height)
+}
+
+// Returns the cells to pass through, last first, which end as near to `goal` as open water goes.
+pub fn lay_course(
+  chart: Chart,
+  groundings: [Grounding],
+  height: tide.Height,
+  boat: Cell,
+  goal: Cell,
+) -> List<Cell> {
+  var came_from = Grid.filled<Cell?>(none)
+  var is_closed = known_shoals(groundings, height)
+  is_closed.set(boat, true)
+  var frontier = Heap<Visit>(), nearest = boat
+  frontier.push(Visit { cost: 0, cell: boat }, is_cheaper)
+  while frontier.pop(is_cheaper) is some(visit) {
+    if visit.cell.squared_distance(goal) < nearest.squared_distance(goal) { nearest = visit.cell }
+    for direction in Direction.all {
+      next = visit.cell.next(direction) else continue
+      if is_closed.at(next) or not is_open(chart, next, height) { continue }
+      is_closed.set(next, true)
+      came_from.set(next, visit.cell)
+      frontier.push(Visit { cost: visit.cost + risk(chart, next, height), cell: next }, is_cheaper)
+    }
+  }
+
+  var course = List<Cell>()
+  while came_from.at(nearest) is some(previous) {
+    course.push(nearest)
+    nearest = previous
+  }
+
+  course
+}
+
+fn is_cheaper(a: Visit, b: Visit) -> Bool { a.cost < b.cost }
+
+// Where the boat has struck on a tide that was no lower than this one.
+fn known_shoals(groundings: [Grounding], height: tide.Height) -> Grid<Bool> {
+  var shoals = Grid.filled(false)
+  for grounding in groundings {
+    if tide.height(grounding.minute) >= height { shoals.set(grounding.cell, true) }
+  }
+
+  shoals
+}
+
+// A pilot goes out of his way for water that's deep and well sounded.
+fn risk(chart: Chart, cell: Cell, height: tide.Height) -> Int {
+  to_spare = (chart.depth(cell) else panic("only open cells are weighed")) + height - draft
+  10 + max(0, 60 - to_spare) + (if chart.is_sure(cell) { 0 } else { 60 })
+}

@@ -1,0 +1,46 @@
+import ./samples { Spot, along, chart_of }
+
+// A pool eight cells square. A wall that's awash at low water runs down column 3, but for its last
+// row.
+fn walled_pool() -> Chart {
+  var spots = List<Spot>()
+  for y in 0..=7 {
+    for x in 0..=7 {
+      spots.push(Spot { x, y, depth: if x == 3 and y < 7 { 0 } else { 37 } })
+    }
+  }
+
+  chart_of(spots)
+}
+
+test "the pilot goes round a shoal at low water, and over it at high water" {
+  round = lay_course(walled_pool(), [], 0, along(1), along(5))
+  expect round.size == 18 and round.has(Cell { x: 13, y: 57 })
+  expect lay_course(walled_pool(), [], 48, along(1), along(5))
+    == [along(5), along(4), along(3), along(2)]
+}
+
+test "he avoids a spot where the boat struck, until the tide is higher than it was" {
+  struck = [Grounding { cell: along(1), minute: 420 }]
+  expect not lay_course(walled_pool(), struck, 24, along(0), along(2)).has(along(1))
+  expect lay_course(walled_pool(), struck, 25, along(0), along(2)).has(along(1))
+}
+
+test "he goes only as far as the chart does" {
+  expect lay_course(Chart(), [], 48, along(0), along(30)).is_empty()
+  one_spot = chart_of([Spot { x: 0, y: 0, depth: 60 }])
+  expect lay_course(one_spot, [], 48, along(0), along(30)).first() == along(chart.nearby)
+}
+
+test "a course is unbroken, and keeps to charted water" (
+  spots: List<Spot>,
+  height: tide.Height,
+  goal: Cell,
+) {
+  made = chart_of(spots)
+  var at = along(3)
+  for cell in lay_course(made, [], height, at, goal).reversed() {
+    expect at.touches(cell) and made.depth(cell) is some(depth) and depth + height >= 36
+    at = cell
+  }
+}
