@@ -56,6 +56,19 @@ canvas { position: absolute; inset: 0; width: 100%; height: 100% }
 .hour, .foreseen { left: 10px }
 .heading { right: 10px }
 
+.landfall {
+  position: absolute;
+  inset: 0 0 auto;
+  padding: 34px 24px 44px;
+  background: linear-gradient(rgb(24 20 16 / 70%) 55%, transparent);
+  text-align: center;
+  pointer-events: none;
+  animation: appear 0.6s;
+}
+
+.landfall h2 { font-size: 2.3rem; font-style: italic; font-weight: 400 }
+@keyframes appear { from { opacity: 0 } }
+
 .remark {
   display: grid;
   place-items: center;
@@ -128,3 +141,23 @@ button kbd { padding: 0 5px; border: 1px solid; background: none; box-shadow: no
 .curve input::-webkit-slider-thumb { appearance: none; width: 6px; height: 46px; margin: 0; border: 0; border-radius: 3px; background: var(--brass) }
 .curve input::-moz-range-thumb { width: 6px; height: 46px; border: 0; border-radius: 3px; background: var(--brass) }
 .curve-legend { display: flex; justify-content: space-between; gap: 8px; width: 100%; font-size: 0.82rem; font-style: italic; text-align: center }
+
+/* The places to find */
+
+.places { display: grid; grid-template-columns: repeat(3, 1fr); gap: 6px; margin: 0; padding: 0 }
+
+.places li {
+  display: flex;
+  align-items: center;
+  gap: 8px;
+  margin: 0;
+  padding: 5px 8px;
+  border: 1px dashed #54452f;
+  border-radius: 6px;
+  color: var(--faded);
+  line-height: 1.2;
+}
+
+.places small { display: block; color: var(--faded); font-size: 0.8rem; font-style: italic }
+.places .rumored { border-color: var(--brass); color: var(--cream) }
+.places .found { border-style: solid; background: var(--plank); color: var(--brass) }

@@ -1,4 +1,5 @@
 import widgets/tooltips { Tooltips }
+import ./places_view { PlacesView }
 import ./tide_view { TideView }
 import ./chart_view { ChartView }
 import ./controls { Controls }
@@ -20,6 +21,7 @@ view Page() {
     </div>
     <div class="chart-side">
       <ChartView/>
+      <PlacesView/>
     </div>
     <Tooltips/>
   </main>

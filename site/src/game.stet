@@ -1,4 +1,5 @@
 // The voyage that's under way, and all that the person can do to it.
+import ./rules/delta { Site }
 import ./rules/pilot
 import ./rules/tide { Minute }
 import ./rules/grid { Cell }
@@ -28,6 +29,9 @@ pub var keeps_sounding = false
 pub data Throw { number: Int, cell: Cell }
 pub var last_throw: Throw? = none
 var thrown_from = @helm.position
+
+pub data Landfall { name: Text, news: Text }
+pub var landfall: Landfall? = none
 
 var waiting_until: Minute? = none
 
@@ -108,7 +112,17 @@ fn stop_waiting() {
   report(if @voyage.is_afloat() { :waited } else { :stranded })
 }
 
+// Shows a place's name over the view for a while.
+action celebrate(site: Site) {
+  restart if running
+
+  @landfall = Landfall { name: site.name, news: remarks.on_arrival(site, @voyage) }
+  await sleep(7s)
+  @landfall = none
+}
+
 fn advance(seconds: F64) {
+  found = @voyage.arrivals.size
   if not @voyage.boat.is_within(remark_range, @remarked_at) { @remark = "" }
   if @helm.steer(edit @voyage, @held, seconds) is some(obstacle) {
     // A key that's still down mustn't run the boat aground again.
@@ -116,6 +130,11 @@ fn advance(seconds: F64) {
     report(obstacle)
   } else if @keeps_sounding and (@helm.position - @thrown_from).length() >= sounding_interval {
     if leadsman.next_target(@voyage, @helm) is some(cell) { cast_at(cell) }
+  }
+
+  if @voyage.arrivals.get(found) is some(arrival) {
+    halt()
+    celebrate(@voyage.delta.places[arrival.place].site)
   }
 }
 

@@ -8,7 +8,7 @@ import ./lookout/scene
 import ./paint/pen { fit }
 import ./rules/compass
 import ./rules/grid { Cell, Point }
-import ./rules/tide
+import ./remarks
 
 fn camera_for(size: Point) -> Camera { Camera(game.helm.position, game.helm.heading, size) }
 
@@ -48,8 +48,13 @@ pub view Lookout() {
       on.click={cast_at_pointer(event)}
       on.mount={await animate(element)}
     ></canvas>
-    <p class="hour">"Day {tide.day(game.voyage.minute)}, {tide.clock(game.voyage.minute)}"</p>
+    <p class="hour">{remarks.day_and_hour(game.voyage.minute)}</p>
     <p class="heading">"Heading {compass.name(game.helm.heading)}"</p>
+    <div aria-live="polite">
+      if game.landfall is some(landfall) {
+        <div class="landfall"><h2>{landfall.name}</h2><p>{landfall.news}</p></div>
+      }
+    </div>
   </section>
   <p class="remark" role="status">{game.remark}</p>
 }

@@ -1,4 +1,7 @@
 // What the page says about each thing that happens.
+import ./rules/compass
+import ./rules/delta { Site }
+import ./rules/rumor { Rumor }
 import ./rules/grid { Cell }
 import ./rules/bed { draft }
 import ./rules/chart { Sounding }
@@ -35,4 +38,23 @@ pub fn on_course(course: [Cell], boat: Cell, goal: Cell) -> Text {
   if goal == boat { return "You're there already." }
   end = course.first() else return "Your chart shows no way there on this tide."
   if end == goal { "Steering by your chart." } else { "Steering as near as your chart allows." }
+}
+
+pub fn day_and_hour(minute: tide.Minute) -> Text { "Day {tide.day(minute)}, {tide.clock(minute)}" }
+
+pub fn whereabouts(word: Rumor, voyage: Voyage) -> Text {
+  boat = voyage.boat.middle()
+  if (word.middle - boat).length() < rumor.vagueness { return "close by" }
+  compass.name(compass.bearing(boat, word.middle))
+}
+
+pub fn on_arrival(site: Site, voyage: Voyage) -> Text {
+  scene = match site.kind {
+    :village => "Children wave from the ladders."
+    :sea => "The water clears, and a swell lifts the bow."
+  }
+
+  word = rumor.latest(voyage) else return scene
+  subject = if word.site.kind == :sea { "The one way to the sea" } else { word.site.name }
+  "{scene} {subject} is said to lie {whereabouts(word, voyage)}."
 }

@@ -26,4 +26,5 @@ pub fn Sheet.draw(self, pen: Pen, voyage: Voyage, strokes: [Stroke]) {
   penwork.draw_contours(pen, @frame, strokes)
   penwork.draw_figures(pen, @frame, voyage.chart.figures)
   marks.draw_groundings(pen, @frame, voyage.groundings)
+  marks.draw_places(pen, @frame, voyage)
 }
