@@ -28,8 +28,8 @@ main {
   color: var(--cream);
 }
 
-main > header { grid-column: 1 / -1; display: flex; flex-wrap: wrap; align-items: center; gap: 4px 14px }
-h1 { font-size: 1.6rem; font-style: italic; font-weight: 400; letter-spacing: 0 }
+main > header { grid-column: 1 / -1; display: flex; flex-wrap: wrap; align-items: center; gap: 4px }
+h1 { margin-right: auto; font-size: 1.6rem; font-style: italic; font-weight: 400; letter-spacing: 0 }
 
 .boat-side, .chart-side { display: flex; flex-direction: column; gap: 10px }
 
@@ -161,3 +161,8 @@ button kbd { padding: 0 5px; border: 1px solid; background: none; box-shadow: no
 .places small { display: block; color: var(--faded); font-size: 0.8rem; font-style: italic }
 .places .rumored { border-color: var(--brass); color: var(--cream) }
 .places .found { border-style: solid; background: var(--plank); color: var(--brass) }
+
+/* Dialogs are pages from the boatman's notebook. */
+
+dialog.light { background: #f4ead0; color: #3a2d20 }
+dialog h2 { font-size: 1.6rem; font-style: italic; font-weight: 400 }

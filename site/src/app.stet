@@ -1,9 +1,23 @@
+import icons { Icon }
+import widgets/dialog { ConfirmDialog }
 import widgets/tooltips { Tooltips }
-import ./places_view { PlacesView }
-import ./tide_view { TideView }
 import ./chart_view { ChartView }
 import ./controls { Controls }
+import ./delta_dialog { DeltaDialog }
+import ./game
 import ./lookout_view { Lookout }
+import ./places_view { PlacesView }
+import ./tide_view { TideView }
+
+type Panel = deltas
+
+var panel: Panel? = none
+
+// A key that's let go in a dialog may not be heard, so the boat stops first.
+fn open(chosen: Panel) {
+  game.halt()
+  @panel = chosen
+}
 
 view Page() {
   <main
@@ -13,7 +27,7 @@ view Page() {
     on.keydown={controls.press(event)}
     on.keyup={controls.lift(event)}
   >
-    <header><h1>"Sounding the Delta"</h1></header>
+    <Header/>
     <div class="boat-side">
       <Lookout/>
       <Controls/>
@@ -23,6 +37,26 @@ view Page() {
       <ChartView/>
       <PlacesView/>
     </div>
+    if @panel is some(panel) {
+      match panel {
+        :deltas => <DeltaDialog on.close={@panel = none}/>
+      }
+    }
+    <ConfirmDialog/>
     <Tooltips/>
   </main>
+}
+
+view Header() {
+  <header>
+    <h1>"Sounding the Delta"</h1>
+    <PanelButton opens={:deltas} label="Another delta"><Icon name={icons.map}/></PanelButton>
+  </header>
+}
+
+view PanelButton(opens: Panel, label: Str, children: view()) {
+  <button class="ghost" aria-label={label} on.click={open(opens)}>
+    children()
+    <span class="wide-only">{label}</span>
+  </button>
 }

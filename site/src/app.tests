@@ -1,5 +1,7 @@
-import test_tabs { css }
-import ./playing { set_out, text_of }
+import test_tabs { BrowserTab, css, wait }
+import ./rules/compass
+import ./rules/old_hand { explore }
+import ./playing { set_out, take_up, text_of }
 
 with test_tabs
 
@@ -17,4 +19,25 @@ test "at the start there's word of one village, and nothing is found" {
   expect text_of(tab, ".places .rumored") == "Saltpost said to lie north-east"
   expect tab.count(css(".places li"), showing: "no word yet") == 5
   expect tab.count(css(".places .found")) == 0
+}
+
+// Opens a voyage that's nearly at its last place, and poles the rest of the way.
+fn arrive(places: Size) -> BrowserTab {
+  trip = explore(1, places, short_by: 5)
+  goal = trip.delta.places[places - 1].site.cell
+  tab = take_up(trip, heading: compass.bearing(trip.boat.middle(), goal.middle()))
+  expect tab.count(css(".places .found")) == places - 1
+  tab.key_down("up")
+  wait(2500ms)
+  tab.key_up("up")
+  tab
+}
+
+test "a village greets the boat, and gives word of the next" {
+  tab = arrive(1)
+  expect text_of(tab, ".landfall h2") == "Saltpost"
+  expect text_of(tab, ".places .found") == "Saltpost {text_of(tab, ".hour")}"
+  expect text_of(tab, ".places .rumored") == "Lantern End said to lie west"
+  wait(7s)
+  expect text_of(tab, ".landfall h2") == ""
 }

@@ -1,4 +1,5 @@
 // The voyage that's under way, and all that the person can do to it.
+import ./rules/journal { Journal }
 import ./rules/delta { Site }
 import ./rules/pilot
 import ./rules/tide { Minute }
@@ -17,6 +18,7 @@ const remark_range = 3
 
 const minutes_waited_a_second = 180.0
 
+// This stands in until saving.stet has chosen the voyage, which it does before the first frame.
 pub var number: terrain.Number = 1
 pub var voyage = Voyage(terrain.generate(@number))
 pub var helm = Helm(@voyage, 0.0)
@@ -46,6 +48,22 @@ pub live foreseen: Minute? = if @glance is some((from, to))
   none
 }
 
+pub fn resume(journal: Journal) {
+  halt()
+  celebrate.stop()
+  @number = journal.number
+  @voyage = journal.replay()
+  @helm = Helm(@voyage, journal.heading)
+  (@landfall, @glance, @last_throw) = (none, none, none)
+  say(
+    if journal.acts.is_empty() {
+      remarks.welcome
+    } else {
+      "You take up the pole where you left it."
+    }
+  )
+}
+
 pub fn hold(control: Control) {
   stop_waiting()
   if not @helm.course.is_empty() {
@@ -59,6 +77,7 @@ pub fn hold(control: Control) {
 pub fn release(control: Control) { @held.retain(other => other != control) }
 
 pub fn halt() {
+  stop_waiting()
   @held.clear()
   @helm.stop()
 }
@@ -84,7 +103,6 @@ task pass_time {
 }
 
 pub fn make_for(goal: Cell) {
-  stop_waiting()
   halt()
   if not @voyage.is_afloat() { return report(:stranded) }
   course = pilot.lay_course(@voyage.chart, @voyage.groundings, @voyage.tide(), @voyage.boat, goal)

@@ -1,5 +1,8 @@
 // Steps and questions that the page's tests share.
+import json
 import test_tabs { BrowserTab, css, open_blank_tab, wait }
+import ./rules/journal { Journal, Shelf }
+import ./rules/voyage { Voyage }
 import ./chart_view
 import ./rules/grid { Point }
 import ./rules/network
@@ -7,13 +10,20 @@ import ./viewport { Viewport }
 
 // Delta no. 1, at four frames a second. The boat then goes 0.625 lengths a frame. Frames are slow
 // to draw without a GPU, so the scenery is held still.
-pub fn set_out() -> BrowserTab {
+pub fn set_out(saved: Str? = none) -> BrowserTab {
   tab = open_blank_tab()
   tab.set_frame_rate(4)
   tab.set_reduced_motion(true)
+  if saved is not none { tab.store(:local, "voyages", saved) }
   tab.visit("/?delta=1")
   wait(500ms)
   tab
+}
+
+// Opens the page on a voyage through delta no. 1.
+pub fn take_up(trip: Voyage, heading: F64 = 0.0) -> BrowserTab {
+  saved = json.encode(Shelf { journals: [Journal.of(1, trip, heading)] })
+  set_out(saved: saved)
 }
 
 pub fn text_of(tab: BrowserTab, selector: Str) -> Text { tab.texts(css(selector)).join(" | ") }

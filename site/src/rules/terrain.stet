@@ -8,7 +8,7 @@ import ./grid { Cell, Grid, Point, columns, rows }
 import ./network { Channel, Network, between, offshore, sands_width }
 
 pub const delta_count = 999
-pub type Number = Int where 1 <= it <= delta_count
+pub type Number = Int where 1 <= it <= delta_count, "Choose a number from 1 to 999."
 
 const reed_line = -48.0
 

@@ -44,6 +44,7 @@ pub type Voyage {
   pub readonly sighted: Grid<Bool>,
   pub readonly groundings: List<Grounding> = [],
   pub readonly arrivals: List<Arrival> = [],
+  pub readonly acts: List<Act> = [],
 }
   // Every reading is on the chart, less the tide at that moment, and the chart has no other figure.
   claim every entry in @log {
@@ -87,6 +88,7 @@ pub fn Voyage.arrival_at(self, place: Size) -> Minute? {
 pub fn Voyage.is_complete(self) -> Bool { @arrivals.size == @delta.places.size }
 
 pub fn Voyage.perform(edit self, act: Act) -> Outcome {
+  @acts.push(act)
   match act {
     :pole(direction) => @pole(direction)
     :cast(cell) => @cast(cell)

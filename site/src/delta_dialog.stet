@@ -1,0 +1,48 @@
+import widgets/dialog
+import ./game
+import ./rules/journal { most_journals }
+import ./rules/terrain { Number, delta_count }
+import ./saving
+
+pub view DeltaDialog(on.close) {
+  var chosen: Number? = saving.random_number()
+
+  fn set_out() {
+    saving.open(@chosen else return)
+    on.close()
+  }
+
+  action start_again() {
+    skip if running
+
+    if await dialog.confirm(
+      "Tear up your chart of delta no. {game.number}?",
+      accept: "Tear it up",
+      is_destructive: true,
+    ) {
+      saving.start_again()
+      await on.close()
+    }
+  }
+
+  <dialog.Dialog class="light" aria-label="Choose a delta" on.close={on.close()}>
+    <form on.submit={set_out()}>
+      <h2>"Choose a delta"</h2>
+      <label>
+        "Delta number"
+        <input inputmode="numeric" value={edit @chosen}/>
+      </label>
+      <p>
+        "They run from 1 to {delta_count}, and each is the same for everyone. "
+        "This browser keeps your last {most_journals} charts, so you can come back to no. {game.number}."
+      </p>
+      <footer>
+        <button type="button" class="ghost" on.click={start_again()}>
+          "Start no. {game.number} again"
+        </button>
+        <button type="button" on.click={on.close()}>"Stay here"</button>
+        <button class="primary" disabled={@chosen is none}>"Set out"</button>
+      </footer>
+    </form>
+  </dialog.Dialog>
+}

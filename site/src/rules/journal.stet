@@ -1,0 +1,60 @@
+// A voyage is saved as the list of what was done, and restored by doing it all again. So a restored
+// voyage keeps every rule, whatever has happened to the saved text.
+import json { Json }
+import ./grid { Cell, Direction, columns, rows }
+import ./terrain
+import ./tide
+import ./voyage { Act, Voyage }
+
+pub const most_journals = 20
+
+// A long voyage has thousands of acts, so each is saved as one number. A wait is its minutes made
+// negative, 0 to 3 are the directions, and the rest are casts at each cell.
+const first_cast = 4
+pub type Code = Int where -tide.period <= it < first_cast + columns * rows
+
+pub data Journal { number: terrain.Number, heading: F64 = 0.0, acts: List<Code> = [] }
+pub Journal is Json
+
+pub fn Journal.of(number: terrain.Number, voyage: Voyage, heading: F64) -> Journal {
+  Journal { number, heading, acts: voyage.acts.map(encode) }
+}
+
+pub fn Journal.replay(self) -> Voyage {
+  var voyage = Voyage(terrain.generate(@number))
+  for code in @acts { _ = voyage.perform(decode(code)) }
+  voyage
+}
+
+fn encode(act: Act) -> Code {
+  claim decode(result) == act
+
+  match act {
+    :wait(minutes) => -minutes
+    :pole(direction) => Int(direction)
+    :cast(cell) => first_cast + cell.y * columns + cell.x
+  }
+}
+
+fn decode(code: Code) -> Act {
+  if code < 0 { return :wait(-code) }
+  if code < first_cast { return :pole(Direction.all[code]) }
+  :cast(Cell { x: (code - first_cast) % columns, y: (code - first_cast) / columns })
+}
+
+// The journal of each delta that was lately sailed, oldest first.
+pub data Shelf { journals: List<Journal> = [] }
+pub Shelf is Json
+
+// A delta that hasn't been sailed has an empty journal.
+pub fn Shelf.journal_for(self, number: terrain.Number) -> Journal {
+  @journals.first_where(journal => journal.number == number) else Journal { number }
+}
+
+// An empty journal isn't kept, so that just looking at deltas can't push a chart off the shelf.
+pub fn Shelf.put(edit self, journal: Journal) {
+  @journals.retain(other => other.number != journal.number)
+  if journal.acts.is_empty() { return }
+  @journals.push(journal)
+  if @journals.size > most_journals { _ = @journals.remove(0) }
+}

@@ -1,0 +1,84 @@
+import test_tabs { css, wait }
+import ./playing { set_out, text_of }
+
+with test_tabs
+
+test "a reload keeps even the last cast, and the bare address comes back to it" {
+  tab = set_out()
+  tab.press("space")
+  tab.reload()
+  expect tab.name_of(css(".chart canvas")) == "Your chart, with 1 depth"
+  tab.visit(each("/", "/?delta=1000", "/?delta=mud"))
+  expect tab.address() == "/?delta=1" and text_of(tab, ".hour") == "Day 1, 07:02"
+}
+
+test "another delta starts afresh, even in the middle of a wait, and the first is kept" {
+  tab = set_out()
+  tab.press("space")
+  tab.click("Wait for low water at 16:18")
+  wait(250ms)
+  tab.click("Another delta")
+  left_at = text_of(tab, ".hour")
+  expect left_at != "Day 1, 07:00"
+  for (number, hour) in [("2", "Day 1, 07:00"), ("1", left_at[..])] {
+    tab.type("Delta number", number)
+    tab.click("Set out")
+    wait(1s)
+    expect tab.address() == "/?delta={number}" and text_of(tab, ".hour") == hour
+    tab.click("Another delta")
+  }
+}
+
+test "there's no setting out for a delta that doesn't exist" {
+  tab = set_out()
+  tab.click("Another delta")
+  for typed in ["", "0", "1000", "sea"] {
+    tab.type("Delta number", typed)
+    expect tab.is_disabled("Set out")
+  }
+
+  tab.click("Stay here")
+  expect tab.address() == "/?delta=1" and text_of(tab, ".hour") == "Day 1, 07:00"
+}
+
+test "a chart is torn up only if that's confirmed" {
+  tab = set_out()
+  tab.press("space")
+  tab.click("Another delta")
+  tab.click("Start no. 1 again")
+  tab.click("Cancel")
+  wait(2s)
+  expect text_of(tab, ".hour") == "Day 1, 07:02"
+  tab.click("Start no. 1 again")
+  tab.click("Tear it up")
+  tab.reload()
+  expect text_of(tab, ".hour") == "Day 1, 07:00"
+}
+
+test "two tabs in one delta share a voyage" {
+  (first, second) = (set_out(), set_out())
+  first.press("space")
+  wait(1500ms)
+  second.press("q")
+  wait(1500ms)
+  for tab in [first, second] {
+    expect tab.name_of(css(".chart canvas")) == "Your chart, with 2 depths"
+  }
+}
+
+test "two tabs that sail different deltas at once keep both voyages" {
+  (first, second) = (set_out(), set_out())
+  second.visit("/?delta=2")
+  first.press("space")
+  second.press("space")
+  second.press("space")
+  wait(1500ms)
+  first.reload()
+  second.reload()
+  expect text_of(first, ".hour") == "Day 1, 07:02" and text_of(second, ".hour") == "Day 1, 07:04"
+}
+
+test "a save that can't be read gives a new voyage" {
+  tab = set_out(saved: `{"journals":[{"number":1,"acts":[0,99999]}]}`)
+  expect text_of(tab, ".hour") == "Day 1, 07:00"
+}
