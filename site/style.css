@@ -29,7 +29,8 @@ main {
 }
 
 main > header { grid-column: 1 / -1; display: flex; flex-wrap: wrap; align-items: center; gap: 4px }
-h1 { margin-right: auto; font-size: 1.6rem; font-style: italic; font-weight: 400; letter-spacing: 0 }
+p { margin: 0 }
+h1 { margin: 0 auto 0 0; font-size: 1.6rem; font-style: italic; font-weight: 400; letter-spacing: 0 }
 
 .boat-side, .chart-side { display: flex; flex-direction: column; gap: 10px }
 
@@ -45,6 +46,7 @@ canvas { position: absolute; inset: 0; width: 100%; height: 100% }
 .hour, .heading, .foreseen {
   position: absolute;
   top: 10px;
+  z-index: 1;
   padding: 2px 12px;
   border-radius: 99px;
   background: rgb(24 20 16 / 62%);
@@ -56,17 +58,17 @@ canvas { position: absolute; inset: 0; width: 100%; height: 100% }
 .hour, .foreseen { left: 10px }
 .heading { right: 10px }
 
-.landfall {
+.banner {
   position: absolute;
   inset: 0 0 auto;
-  padding: 34px 24px 44px;
-  background: linear-gradient(rgb(24 20 16 / 70%) 55%, transparent);
+  padding: 40px 20px 44px;
+  background: linear-gradient(rgb(24 20 16 / 62%) 65%, transparent);
   text-align: center;
   pointer-events: none;
   animation: appear 0.6s;
 }
 
-.landfall h2 { font-size: 2.3rem; font-style: italic; font-weight: 400 }
+.banner h2 { margin: 0; font-size: clamp(1.3rem, 2.6vw, 2.1rem); font-style: italic; font-weight: 400 }
 @keyframes appear { from { opacity: 0 } }
 
 .remark {
@@ -122,7 +124,7 @@ button kbd { padding: 0 5px; border: 1px solid; background: none; box-shadow: no
 
 .key li { display: flex; align-items: center; gap: 5px; margin: 0 }
 .key i { width: 14px; height: 11px; border: 1px solid #3a2d2066; border-radius: 2px }
-.doubtful { background: linear-gradient(90deg, #d0dacd 50%, #eedbb7 50%) }
+.doubtful { background: linear-gradient(90deg, #d6ded0 50%, #eedbb7 50%) }
 
 /* The tide */
 
@@ -135,7 +137,7 @@ button kbd { padding: 0 5px; border: 1px solid; background: none; box-shadow: no
 .curve { position: relative; width: 100%; height: 46px }
 .curve svg, .curve input { position: absolute; inset: 0; width: 100%; height: 100%; margin: 0 }
 .curve path { fill: #35605f; stroke: #a5d3c0; stroke-width: 1.5; vector-effect: non-scaling-stroke }
-.curve input { appearance: none; background: none; cursor: ew-resize }
+.curve input { appearance: none; border-radius: 0; background: none; cursor: ew-resize }
 .curve input::-webkit-slider-runnable-track { height: 100%; background: none }
 .curve input::-moz-range-track { background: none }
 .curve input::-webkit-slider-thumb { appearance: none; width: 6px; height: 46px; margin: 0; border: 0; border-radius: 3px; background: var(--brass) }

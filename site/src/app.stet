@@ -1,6 +1,8 @@
 import icons { Icon }
 import widgets/dialog { ConfirmDialog }
 import widgets/tooltips { Tooltips }
+import ./help_dialog { HelpDialog }
+import ./log_view { LogView }
 import ./chart_view { ChartView }
 import ./controls { Controls }
 import ./delta_dialog { DeltaDialog }
@@ -9,7 +11,7 @@ import ./lookout_view { Lookout }
 import ./places_view { PlacesView }
 import ./tide_view { TideView }
 
-type Panel = deltas
+type Panel = help | log | deltas
 
 var panel: Panel? = none
 
@@ -39,6 +41,8 @@ view Page() {
     </div>
     if @panel is some(panel) {
       match panel {
+        :help => <HelpDialog on.close={@panel = none}/>
+        :log => <LogView on.close={@panel = none}/>
         :deltas => <DeltaDialog on.close={@panel = none}/>
       }
     }
@@ -50,6 +54,8 @@ view Page() {
 view Header() {
   <header>
     <h1>"Sounding the Delta"</h1>
+    <PanelButton opens={:help} label="How to play"><Icon name={icons.life_buoy}/></PanelButton>
+    <PanelButton opens={:log} label="Log"><Icon name={icons.book_open}/></PanelButton>
     <PanelButton opens={:deltas} label="Another delta"><Icon name={icons.map}/></PanelButton>
   </header>
 }

@@ -41,3 +41,15 @@ test "a village greets the boat, and gives word of the next" {
   wait(7s)
   expect text_of(tab, ".landfall h2") == ""
 }
+
+test "opening the help stops the boat, and keys do nothing until it's closed" {
+  tab = set_out()
+  tab.key_down("up")
+  tab.click("How to play")
+  tab.press("q")
+  wait(1s)
+  expect tab.is_visible("How to sound a delta") and text_of(tab, ".hour") == "Day 1, 07:00"
+  tab.press("escape")
+  tab.press("q")
+  expect text_of(tab, ".hour") == "Day 1, 07:02"
+}

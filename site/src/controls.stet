@@ -5,9 +5,9 @@ import ./rules/leadsman { Aim }
 import ./game
 import ./rules/helm { Control }
 
-type Order = cast(Aim) | toggle_sounding
+pub type Order = cast(Aim) | toggle_sounding
 
-const commands: List<Command<Order>> = [
+pub const commands: List<Command<Order>> = [
   Command { id: :cast(:ahead), label: "Cast ahead", keys: "space" },
   Command { id: :cast(:left), label: "Cast to the left", keys: "q" },
   Command { id: :cast(:right), label: "Cast to the right", keys: "e" },

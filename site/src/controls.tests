@@ -17,7 +17,8 @@ test "a key that stays down runs the boat aground only once" {
   hold_key(tab, "right", 1s)
   tab.key_down("up")
   wait(2s)
-  expect text_of(tab, ".remark") == "Aground! Shoving off costs 15 minutes."
+  expect text_of(tab, ".remark")
+    == "Aground! Shoving off costs 15 minutes. Sound for deeper water, or wait for more tide."
   tab.key_repeat("up")
   wait(1s)
   expect text_of(tab, ".hour") == "Day 1, 07:19"

@@ -10,7 +10,12 @@ import ./rules/compass
 import ./rules/grid { Cell, Point }
 import ./remarks
 
-fn camera_for(size: Point) -> Camera { Camera(game.helm.position, game.helm.heading, size) }
+// The eye is this far behind the boat's position, so that the bow is drawn over the water it's in.
+const setback = 2.2
+
+fn camera_for(size: Point) -> Camera {
+  Camera(game.helm.position - compass.along(game.helm.heading) * setback, game.helm.heading, size)
+}
 
 fn animate(canvas: HTMLCanvasElement) {
   pen = canvas.get_context("2d") else return
@@ -52,7 +57,12 @@ pub view Lookout() {
     <p class="heading">"Heading {compass.name(game.helm.heading)}"</p>
     <div aria-live="polite">
       if game.landfall is some(landfall) {
-        <div class="landfall"><h2>{landfall.name}</h2><p>{landfall.news}</p></div>
+        <div class="banner landfall"><h2>{landfall.name}</h2><p>{landfall.news}</p></div>
+      } else if game.voyage.acts.is_empty() {
+        <div class="banner">
+          <h2>"Find five villages and the sea"</h2>
+          <p>"Cast the line to feel for the channel, and pole along it with the arrows."</p>
+        </div>
       }
     </div>
   </section>

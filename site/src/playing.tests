@@ -56,8 +56,8 @@ pub fn click_on_chart(tab: BrowserTab, x: F64, y: F64, scale: F64 = chart_view.f
 }
 
 const chart_colors: List<(Text, Int, Int, Int)> = [
-  ("paper", 244, 234, 208), ("pale", 208, 218, 205), ("sand", 220, 178, 115),
-  ("green", 165, 211, 192), ("blue", 111, 174, 196), ("marsh", 211, 212, 160), ("red", 165, 50, 31),
+  ("paper", 244, 234, 208), ("pale", 214, 222, 208), ("sand", 220, 178, 115),
+  ("green", 180, 218, 184), ("blue", 134, 189, 209), ("marsh", 211, 212, 160), ("red", 165, 50, 31),
   ("ink", 58, 45, 32),
 ]
 

@@ -20,6 +20,7 @@ pub fn on_outcome(outcome: Outcome, voyage: Voyage) -> Text {
   match outcome {
     :moved => ""
     :grounded => "Aground! Shoving off costs {minutes_to_shove_off} minutes."
+      + " Sound for deeper water, or wait for more tide."
     :stranded => "The ebb has stranded you. You'll float again at {tide.clock(voyage.afloat_at())}."
     :at_edge => "Your paper ends here. Turn back to the delta."
     :sounded(sounding) => on_sounding(sounding)
@@ -56,5 +57,6 @@ pub fn on_arrival(site: Site, voyage: Voyage) -> Text {
 
   word = rumor.latest(voyage) else return scene
   subject = if word.site.kind == :sea { "The one way to the sea" } else { word.site.name }
-  "{scene} {subject} is said to lie {whereabouts(word, voyage)}."
+  warning = if word.needs_high_water(voyage) { ", over a bar that needs high water" } else { "" }
+  "{scene} {subject} is said to lie {whereabouts(word, voyage)}{warning}."
 }

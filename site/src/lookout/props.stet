@@ -13,6 +13,9 @@ import ./reeds { Reeds, varieties }
 import ./village
 import ./wildlife
 
+// Things fade out as they come this close to the eye, so that they never block the view.
+const nearest = 1.8
+
 const smoke_range = 64.0
 const huts_in_a_village = 5
 
@@ -30,7 +33,7 @@ pub fn gather(camera: Camera, delta: Delta, cells: [Cell], height: tide.Height) 
   for place in delta.places { props.append(built_at(place)) }
   props.retain(prop => {
     limit = if prop.kind == :smoke { smoke_range } else { F64(range) }
-    camera.sees(prop.point, 3.0) and 0.9 < camera.ahead(prop.point) < limit
+    camera.sees(prop.point, 3.0) and nearest < camera.ahead(prop.point) < limit
   })
 
   props.sort_by(prop => -camera.ahead(prop.point))
@@ -86,21 +89,19 @@ pub fn draw(pen: Pen, stage: Stage, props: [Prop]) {
 }
 
 pub fn draw_reflections(pen: Pen, stage: Stage, props: [Prop]) {
-  pen.global_alpha = 0.2
   for prop in props {
     if prop.is_mirrored { draw_one(pen, stage, prop, -0.9) }
   }
-
-  pen.global_alpha = 1
 }
 
-// A negative `stretch` draws it upside down.
+// A negative `stretch` draws its reflection.
 fn draw_one(pen: Pen, stage: Stage, prop: Prop, stretch: F64) {
   Stage { camera, light, seconds, .. } = stage
   (foot, scale) = (camera.project(prop.point), camera.scale_at(prop.point))
   distance = camera.ahead(prop.point)
   bank = F64(tide.high_water - stage.height) * inch
   pen.save()
+  pen.global_alpha = min(1.0, (distance - nearest) * 2.0) * (if stretch < 0.0 { 0.2 } else { 1.0 })
   pen.transform(scale, 0, 0, scale * stretch, foot.x, foot.y)
   match prop.kind {
     :reeds => {

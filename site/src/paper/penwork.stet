@@ -15,10 +15,10 @@ pub fn draw_contours(pen: Pen, frame: Frame, strokes: [Stroke]) {
   pen.line_cap = :round
   for level in contours.Level.all {
     (color, weight) = match level {
-      :high_water => ("#8a5422", 1.0)
-      :half_tide => ("#5d6a55", 0.7)
+      :high_water => ("#8a5422", 1.2)
+      :half_tide => ("#5d6a55", 0.9)
       :low_water => ("#1f4a5e", 1.3)
-      :fathom => ("#356f8a", 0.7)
+      :fathom => ("#356f8a", 0.9)
     }
 
     pen.stroke_style = color

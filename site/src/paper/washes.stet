@@ -37,11 +37,7 @@ pub fn draw_depths(pen: Pen, frame: Frame, height: tide.Height, depth_at: fn(Cel
 pub fn pale_doubts(pen: Pen, frame: Frame, chart: Chart) {
   pen.global_alpha = 0.48
   for wanted in 1..=spots_for_certainty {
-    fill_where(pen, frame, inks.paper, cell => if chart.support(cell) < wanted {
-      1.0
-    } else {
-      -1.0
-    })
+    fill_where(pen, frame, inks.paper, cell => F64(wanted - chart.support(cell)) - 0.5)
   }
 
   pen.global_alpha = 1

@@ -3,7 +3,7 @@ import ./grid { Cell, Grid, columns, rows }
 import ./tide { Minute }
 
 // A reading says something about the cells that are this near it, and nothing about any others.
-pub const nearby = 3
+pub const nearby = 4
 
 // It takes three spots to show how the bottom slopes.
 pub const spots_for_certainty = 3
@@ -78,9 +78,9 @@ spec fn is_spread(after: Grid<Patch>, before: Grid<Patch>, figure: Figure, y: In
   }
 }
 
-// A figure counts for more the nearer it is.
+// A figure counts for more the nearer it is, and for next to nothing at the edge of its reach.
 fn Patch.with_figure(self, figure: Figure, cell: Cell) -> Patch {
-  weight = 360 / (1 + figure.cell.squared_distance(cell))
+  weight = 180 / (1 + figure.cell.squared_distance(cell)) - 9
   Patch {
     support: @support + 1,
     weight: @weight + weight,

@@ -40,7 +40,7 @@ test "every stroke is short, and has three figures close to each end" (spots: Li
   for stroke in trace_all(made) {
     expect (stroke.from.point - stroke.to.point).length() < 1.5
     for end in [stroke.from.point, stroke.to.point] {
-      expect made.figures.count(figure => (figure.cell.middle() - end).length() <= 3.5) >= 3
+      expect made.figures.count(figure => (figure.cell.middle() - end).length() <= 4.5) >= 3
     }
   }
 }

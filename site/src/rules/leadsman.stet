@@ -7,7 +7,7 @@ import ./voyage { Voyage }
 const throw_length = 4.0
 
 // With this many figures nearby, another would add little.
-const ample_support = 5
+const ample_support = 9
 
 pub table Aim | angle: F64 {
   ahead       | 0.0

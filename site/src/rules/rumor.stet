@@ -1,4 +1,6 @@
 // There's always word of one place that's still to be found, though it's vague.
+import ./tide
+import ./bed { Reach }
 import ./compass
 import ./delta { Place, Site }
 import ./grid { Point }
@@ -17,4 +19,10 @@ pub fn latest(voyage: Voyage) -> Rumor? {
   }
 
   none
+}
+
+// Whether the way there is shut until the last quarter of the flood.
+pub fn Rumor.needs_high_water(self, voyage: Voyage) -> Bool {
+  Reach(voyage.delta.bed, voyage.delta.start, tide.high_water * 3 / 4).route_from(@site.cell)
+    is none
 }

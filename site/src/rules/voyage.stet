@@ -9,7 +9,7 @@ pub const first_minute = 7 * 60
 
 // How far the line can be thrown and the reeds can be sketched, in boat lengths.
 pub const longest_cast = 7
-const sight = 9
+const sight = 12
 
 pub const minutes_to_pole = 1
 pub const minutes_to_cast = 2

@@ -1,0 +1,39 @@
+import widgets/dialog
+import widgets/shortcuts
+import ./controls { commands }
+import ./rules/bed { draft }
+import ./rules/tide { high_water }
+
+pub view HelpDialog(on.close) {
+  <dialog.Dialog class="light help" aria-label="How to play" on.close={on.close()}>
+    <div class="stack">
+      <div class="row">
+        <h2>"How to sound a delta"</h2>
+        <button class="end" on.click={on.close()}>"Close"</button>
+      </div>
+      <p>
+        <strong>"Feel your way. "</strong>
+        "The boat needs {draft} inches, and the deep water seldom runs down the middle. Pole with "
+        "the arrows or W, A, S and D. Cast with the keys below, or click the water."
+      </p>
+      <p>
+        <strong>"Make your chart. "</strong>
+        "Each reading is charted less the tide. The wash stays pale, with no contours, until three "
+        "spots have been sounded nearby. The contours are at −12, 12, 36 and 72 inches, and a red "
+        "cross is where you struck. Zoom in to see more figures."
+      </p>
+      <p>
+        <strong>"Steer by it. "</strong>
+        "Click the chart, and the boat goes there through the water that you've charted. If the "
+        "chart is wrong, you'll soon know."
+      </p>
+      <p>
+        <strong>"Use the tide. "</strong>
+        "It rises {high_water} inches, twice a day, and the clock moves only when you do something "
+        "or wait. Low water bares the banks. Two villages and the sea can be reached only near "
+        "high water. Look for smoke over the reeds, and keep clear of wading egrets."
+      </p>
+      <shortcuts.Sheet commands={commands}/>
+    </div>
+  </dialog.Dialog>
+}

@@ -1,0 +1,19 @@
+import test_tabs { css, wait }
+import ./playing { set_out }
+
+with test_tabs
+
+test "the log has each reading, its hour, the tide then, and the difference" {
+  tab = set_out()
+  tab.click("Log")
+  expect tab.is_visible("Nothing yet. Cast the line to begin.")
+  tab.click("Close")
+  tab.press("space")
+  tab.click("Wait for high water at 10:06")
+  wait(1500ms)
+  tab.press("space")
+  tab.press("e")
+  tab.click("Log")
+  expect tab.texts(css("tbody tr"))
+    == ["3 Day 1, 10:08 22 48 −26", "2 Day 1, 10:06 89 48 41", "1 Day 1, 07:00 65 24 41"]
+}
