@@ -75,7 +75,7 @@ canvas { position: absolute; inset: 0; width: 100%; height: 100% }
   display: grid;
   place-items: center;
   min-height: 3.3rem;
-  margin-top: -10px;
+  margin: -10px 0 0;
   padding: 4px 14px;
   border-radius: 0 0 8px 8px;
   background: var(--plank);
@@ -167,4 +167,30 @@ button kbd { padding: 0 5px; border: 1px solid; background: none; box-shadow: no
 /* Dialogs are pages from the boatman's notebook. */
 
 dialog.light { background: #f4ead0; color: #3a2d20 }
-dialog h2 { font-size: 1.6rem; font-style: italic; font-weight: 400 }
+dialog h2 { margin: 0; font-size: 1.6rem; font-style: italic; font-weight: 400; outline: none }
+dialog.help, dialog.ending { width: 36rem }
+dialog.log { width: 34rem }
+
+.tally { display: flex; flex-wrap: wrap; justify-content: space-between; gap: 8px 24px; margin: 0; padding: 12px 0; border-block: 1px solid #3a2d2044 }
+.tally dt { font-style: italic }
+.tally dd { margin: 0; color: #a5321f; font-size: 1.6rem }
+
+/* On a phone, the chart comes under the controls, and the tide under that. */
+
+@media (max-width: 860px) {
+  main { display: flex; flex-direction: column; height: auto; padding: 6px 8px 16px }
+  main > header { gap: 0 }
+  main > header button { padding-inline: 8px }
+  h1 { font-size: 1.2rem }
+  .boat-side, .chart-side { display: contents }
+  .lookout { flex: none; height: max(230px, 33dvh) }
+  .chart { flex: none; height: max(260px, 36dvh) }
+  .tide, .places { order: 1 }
+  .places { grid-template-columns: 1fr 1fr }
+  .remark, .banner p, .hour, .heading { font-size: 0.9rem }
+  .controls > *, .controls button { flex-grow: 1 }
+  .controls [role=group]:first-child { order: 1; width: 100% }
+  .controls button { padding-inline: 8px }
+  .controls kbd { display: none }
+  .key { gap: 0 9px; font-size: 0.76rem }
+}

@@ -1,6 +1,8 @@
 import icons { Icon }
 import widgets/dialog { ConfirmDialog }
 import widgets/tooltips { Tooltips }
+import ./ending_dialog { EndingDialog }
+import ./exporting
 import ./help_dialog { HelpDialog }
 import ./log_view { LogView }
 import ./chart_view { ChartView }
@@ -11,7 +13,7 @@ import ./lookout_view { Lookout }
 import ./places_view { PlacesView }
 import ./tide_view { TideView }
 
-type Panel = help | log | deltas
+type Panel = help | log | deltas | ending
 
 var panel: Panel? = none
 
@@ -19,6 +21,15 @@ var panel: Panel? = none
 fn open(chosen: Panel) {
   game.halt()
   @panel = chosen
+}
+
+// The ending comes with the last landfall, and not when a finished voyage is reopened.
+task show_ending {
+  run while game.voyage.is_complete() and game.landfall is not none
+
+  await sleep(3s)
+  chart_view.show_all()
+  open(:ending)
 }
 
 view Page() {
@@ -41,6 +52,7 @@ view Page() {
     </div>
     if @panel is some(panel) {
       match panel {
+        :ending => <EndingDialog on.close={@panel = none} on.move_on={open(:deltas)}/>
         :help => <HelpDialog on.close={@panel = none}/>
         :log => <LogView on.close={@panel = none}/>
         :deltas => <DeltaDialog on.close={@panel = none}/>
@@ -54,14 +66,17 @@ view Page() {
 view Header() {
   <header>
     <h1>"Sounding the Delta"</h1>
-    <PanelButton opens={:help} label="How to play"><Icon name={icons.life_buoy}/></PanelButton>
-    <PanelButton opens={:log} label="Log"><Icon name={icons.book_open}/></PanelButton>
-    <PanelButton opens={:deltas} label="Another delta"><Icon name={icons.map}/></PanelButton>
+    <Tool label="How to play" on.press={open(:help)}><Icon name={icons.life_buoy}/></Tool>
+    <Tool label="Log" on.press={open(:log)}><Icon name={icons.book_open}/></Tool>
+    <Tool label="Download chart" on.press={exporting.download_chart()}>
+      <Icon name={icons.download}/>
+    </Tool>
+    <Tool label="Another delta" on.press={open(:deltas)}><Icon name={icons.map}/></Tool>
   </header>
 }
 
-view PanelButton(opens: Panel, label: Str, children: view()) {
-  <button class="ghost" aria-label={label} on.click={open(opens)}>
+view Tool(label: Str, on.press, children: view()) {
+  <button class="ghost" aria-label={label} on.click={on.press()}>
     children()
     <span class="wide-only">{label}</span>
   </button>

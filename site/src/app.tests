@@ -1,7 +1,7 @@
-import test_tabs { BrowserTab, css, wait }
+import test_tabs { BrowserTab, becomes_true, css, wait }
 import ./rules/compass
 import ./rules/old_hand { explore }
-import ./playing { set_out, take_up, text_of }
+import ./playing { color_on_chart, set_out, take_up, text_of }
 
 with test_tabs
 
@@ -52,4 +52,40 @@ test "opening the help stops the boat, and keys do nothing until it's closed" {
   tab.press("escape")
   tab.press("q")
   expect text_of(tab, ".hour") == "Day 1, 07:02"
+}
+
+test "the last landfall ends the voyage once, and only then is the true bed on show" {
+  set_time_limit(2m)
+  expect not take_up(explore(1, 5)).is_visible("Show the true bed")
+  tab = arrive(6)
+  wait(3s)
+  soundings = explore(1, 6, short_by: 5).log.size
+  expect tab.texts(css(".tally dd")) == [text_of(tab, ".hour"), "{soundings}", "0"]
+  tab.click("See my chart")
+  expect color_on_chart(tab, 20.0, 4.0, scale: 1.0) == "paper"
+  tab.click("Show the true bed")
+  expect color_on_chart(tab, 20.0, 4.0, scale: 1.0) == "blue"
+
+  tab.click("Another delta")
+  tab.type("Delta number", "2")
+  tab.click("Set out")
+  expect color_on_chart(tab, 56.0, 115.0) == "paper"
+  tab.visit("/?delta=1")
+  wait(4s)
+  expect tab.count(css(".tally")) == 0 and tab.count(css(".places .found")) == 6
+}
+
+test "the chart downloads as a picture" {
+  tab = set_out()
+  tab.click("Download chart")
+  expect becomes_true(5s, () => tab.downloads().size == 1)
+  file = tab.downloads()[0]
+  expect file.name == "delta-1.png" and file.body[1..].starts_with("PNG")
+  expect file.body.be32(16) == 2340 and file.body.be32(20) == 2660
+}
+
+test "the page fits a phone" {
+  tab = set_out()
+  tab.resize(360, 740)
+  expect not tab.overflows_horizontally(css("html"))
 }

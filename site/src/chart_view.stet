@@ -18,6 +18,17 @@ pub const first_scale = 2.2
 
 var framing = Viewport(first_scale)
 var pointers = gestures.Pointers()
+var wants_bed = false
+
+pub fn show_all() { @framing.magnify(0.0) }
+
+task reset_for_new_voyage {
+  run while not game.voyage.is_complete()
+  restart on game.number
+
+  @framing = Viewport(first_scale)
+  @wants_bed = false
+}
 
 fn keep_drawn(canvas: HTMLCanvasElement) {
   pen = canvas.get_context("2d") else return
@@ -30,6 +41,7 @@ fn keep_drawn(canvas: HTMLCanvasElement) {
       frame,
       number: game.number,
       height: tide.height(game.foreseen else game.voyage.minute),
+      shows_bed: @wants_bed,
     }
 
     // Whatever changes the voyage moves its clock.
@@ -79,10 +91,17 @@ pub view ChartView() {
       on.zoom={@framing.magnify(value)}
     />
   </section>
-  <ul class="key" aria-label="Key to the chart">
+  <ul class="key light" aria-label="Key to the chart">
     for wash in reverse Wash.all {
       <li><i style.background-color={wash.color}></i>{wash.label}</li>
     }
     <li><i class="doubtful"></i>"Doubtful"</li>
+    if game.voyage.is_complete() {
+      <li>
+        <button class="link" on.click={@wants_bed = not @wants_bed}>
+          if @wants_bed { "Hide the true bed" } else { "Show the true bed" }
+        </button>
+      </li>
+    }
   </ul>
 }

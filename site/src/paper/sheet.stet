@@ -12,16 +12,21 @@ import ./penwork
 import ./washes
 
 // `number` is the delta's, and `height` is the tide at which to color the channels.
-pub data Sheet { frame: Frame, number: Int, height: tide.Height }
+pub data Sheet { frame: Frame, number: Int, height: tide.Height, shows_bed: Bool = false }
 
 pub fn Sheet.draw(self, pen: Pen, voyage: Voyage, strokes: [Stroke]) {
   pen.text_align = :center
   pen.text_baseline = :middle
   pen.fill_style = inks.paper
   pen.fill_rect(0, 0, @frame.size.x, @frame.size.y)
-  washes.draw_depths(pen, @frame, @height, cell => voyage.chart.depth(cell))
-  washes.pale_doubts(pen, @frame, voyage.chart)
-  washes.draw_marsh(pen, @frame, voyage)
+  if @shows_bed {
+    washes.draw_depths(pen, @frame, @height, cell => voyage.delta.bed.at(cell))
+  } else {
+    washes.draw_depths(pen, @frame, @height, cell => voyage.chart.depth(cell))
+    washes.pale_doubts(pen, @frame, voyage.chart)
+  }
+
+  washes.draw_marsh(pen, @frame, voyage.delta.bed, cell => @shows_bed or voyage.sighted.at(cell))
   ornaments.draw(pen, @frame, @number)
   penwork.draw_contours(pen, @frame, strokes)
   penwork.draw_figures(pen, @frame, voyage.chart.figures)
