@@ -12,7 +12,13 @@
   --cream: #f1e6cc;
   --faded: #bfae8e;
   --brass: #e3b261;
+  --paper: #f4ead0;
+  --ink: #3a2d20;
 }
+
+/* Stet's parts take their colors from these, on the timber and on paper. */
+.dark { --secondary: #463828 }
+.light { --background: #f4ead0; --card: #f4ead0; --popover: #f4ead0; --secondary: #e3d2a8; --border: #d8c8a2 }
 
 body { background: var(--timber); color: var(--cream) }
 
@@ -60,15 +66,22 @@ canvas { position: absolute; inset: 0; width: 100%; height: 100% }
 
 .banner {
   position: absolute;
-  inset: 0 0 auto;
-  padding: 40px 20px 44px;
-  background: linear-gradient(rgb(24 20 16 / 62%) 65%, transparent);
+  inset: 44px 10px auto;
+  width: fit-content;
+  max-width: min(34rem, 100% - 20px);
+  margin-inline: auto;
+  padding: 7px 20px 9px;
+  border: 3px double #3a2d2088;
+  background: var(--paper);
+  box-shadow: 0 3px 14px rgb(24 20 16 / 35%);
+  color: var(--ink);
+  line-height: 1.25;
   text-align: center;
   pointer-events: none;
   animation: appear 0.6s;
 }
 
-.banner h2 { margin: 0; font-size: clamp(1.3rem, 2.6vw, 2.1rem); font-style: italic; font-weight: 400 }
+.banner h2 { margin: 0; font-size: clamp(1.1rem, 2vw, 1.6rem); font-style: italic; font-weight: 400 }
 @keyframes appear { from { opacity: 0 } }
 
 .remark {
@@ -96,7 +109,7 @@ button kbd { padding: 0 5px; border: 1px solid; background: none; box-shadow: no
 
 /* The chart */
 
-.chart { border-radius: 8px 8px 0 0; background: #f4ead0 }
+.chart { border-radius: 8px 8px 0 0; background: var(--paper) }
 .chart canvas { cursor: pointer; touch-action: none }
 
 /* The paper has browned at its edges. */
@@ -117,7 +130,7 @@ button kbd { padding: 0 5px; border: 1px solid; background: none; box-shadow: no
   padding: 5px 8px;
   border-radius: 0 0 8px 8px;
   background: #e6d8b4;
-  color: #3a2d20;
+  color: var(--ink);
   font-size: 0.88rem;
   list-style: none;
 }
@@ -166,7 +179,7 @@ button kbd { padding: 0 5px; border: 1px solid; background: none; box-shadow: no
 
 /* Dialogs are pages from the boatman's notebook. */
 
-dialog.light { background: #f4ead0; color: #3a2d20 }
+dialog.light { background: var(--paper); color: var(--ink) }
 dialog h2 { margin: 0; font-size: 1.6rem; font-style: italic; font-weight: 400; outline: none }
 dialog.help, dialog.ending { width: 36rem }
 dialog.log { width: 34rem }

@@ -27,7 +27,8 @@ test "the boat is marked where it is, and moves with the paper when that's dragg
 test "a click on the chart takes the boat there, but only through charted water" {
   tab = set_out()
   click_on_chart(tab, 54.0, 114.0)
-  expect text_of(tab, ".remark") == "Your chart shows no way there on this tide."
+  expect text_of(tab, ".remark")
+    == "Your chart shows no way there on this tide. Sound further, or wait."
   tab.press("space")
   tab.press("q")
   click_on_chart(tab, 54.0, 114.0)
@@ -36,6 +37,7 @@ test "a click on the chart takes the boat there, but only through charted water"
 
   // That's two casts, and six lengths.
   expect text_of(tab, ".hour") == "Day 1, 07:10"
+  expect tab.has_text(css(".remark"), "Turn on Keep sounding")
 }
 
 test "a touch of the helm takes the boat back from the pilot" {

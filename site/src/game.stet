@@ -22,7 +22,8 @@ const minutes_waited_a_second = 180.0
 pub var number: terrain.Number = 1
 pub var voyage = Voyage(terrain.generate(@number))
 pub var helm = Helm(@voyage, 0.0)
-pub var remark: Text = remarks.welcome
+var news: Text? = remarks.welcome
+pub live remark = @news else remarks.advice(@voyage, @keeps_sounding)
 var remarked_at = @voyage.boat
 pub var held = List<Control>()
 pub var keeps_sounding = false
@@ -68,7 +69,7 @@ pub fn hold(control: Control) {
   stop_waiting()
   if not @helm.course.is_empty() {
     @helm.stop()
-    say("")
+    @news = none
   }
 
   if not @held.has(control) { @held.push(control) }
@@ -141,11 +142,14 @@ action celebrate(site: Site) {
 
 fn advance(seconds: F64) {
   found = @voyage.arrivals.size
-  if not @voyage.boat.is_within(remark_range, @remarked_at) { @remark = "" }
+  was_piloted = not @helm.course.is_empty()
+  if not @voyage.boat.is_within(remark_range, @remarked_at) { @news = none }
   if @helm.steer(edit @voyage, @held, seconds) is some(obstacle) {
     // A key that's still down mustn't run the boat aground again.
     halt()
     report(obstacle)
+  } else if was_piloted and @helm.course.is_empty() {
+    @news = none
   } else if @keeps_sounding and (@helm.position - @thrown_from).length() >= sounding_interval {
     if leadsman.next_target(@voyage, @helm) is some(cell) { cast_at(cell) }
   }
@@ -172,6 +176,6 @@ pub fn toggle_sounding() { @keeps_sounding = not @keeps_sounding }
 fn report(outcome: Outcome) { say(remarks.on_outcome(outcome, @voyage)) }
 
 fn say(text: Str) {
-  @remark = text
+  @news = text
   @remarked_at = @voyage.boat
 }

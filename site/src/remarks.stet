@@ -37,7 +37,8 @@ fn on_sounding(sounding: Sounding) -> Text {
 
 pub fn on_course(course: [Cell], boat: Cell, goal: Cell) -> Text {
   if goal == boat { return "You're there already." }
-  end = course.first() else return "Your chart shows no way there on this tide."
+  end = course.first()
+    else return "Your chart shows no way there on this tide. Sound further, or wait."
   if end == goal { "Steering by your chart." } else { "Steering as near as your chart allows." }
 }
 
@@ -49,9 +50,18 @@ pub fn whereabouts(word: Rumor, voyage: Voyage) -> Text {
   compass.name(compass.bearing(boat, word.middle))
 }
 
+const greetings: List<Text> = [
+  "Someone lowers a basket of smoked eel.",
+  "Children wave from the ladders.",
+  "A net mender takes your rope.",
+  "They ask how you found the channel.",
+  "An old woman nods over your chart.",
+  "There's tea, and a dry place to sit.",
+]
+
 pub fn on_arrival(site: Site, voyage: Voyage) -> Text {
   scene = match site.kind {
-    :village => "Children wave from the ladders."
+    :village => greetings[voyage.arrivals.size % greetings.size][..]
     :sea => "The water clears, and a swell lifts the bow."
   }
 
@@ -59,4 +69,18 @@ pub fn on_arrival(site: Site, voyage: Voyage) -> Text {
   subject = if word.site.kind == :sea { "The one way to the sea" } else { word.site.name }
   warning = if word.needs_high_water(voyage) { ", over a bar that needs high water" } else { "" }
   "{scene} {subject} is said to lie {whereabouts(word, voyage)}{warning}."
+}
+
+// What's said when nothing has just happened.
+pub fn advice(voyage: Voyage, keeps_sounding: Bool) -> Text {
+  if voyage.is_complete() {
+    return "Everything is found, but there's always more to sound."
+  }
+
+  if not keeps_sounding {
+    return "Turn on Keep sounding, and the line is cast for you as you go."
+  }
+
+  if voyage.arrivals.is_empty() { return "Look for smoke over the reeds." }
+  "Click your chart to go back through water that you've sounded."
 }

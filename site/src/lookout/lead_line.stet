@@ -45,7 +45,7 @@ pub fn draw_tags(pen: Pen, camera: Camera, voyage: Voyage) {
   var taken = List<Point>()
   for sounding in reverse voyage.log[max(0, voyage.log.size - most_tags)..] {
     point = sounding.cell.middle()
-    if not 2.0 < camera.ahead(point) < 12.0 { continue }
+    if not (2.0 < camera.ahead(point) < 12.0 and camera.sees(point, -0.3)) { continue }
     at = camera.project(point)
     if taken.any(other => (other.x - at.x).abs() < 58.0 and (other.y - at.y).abs() < 30.0) {
       continue

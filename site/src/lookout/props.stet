@@ -17,6 +17,10 @@ import ./wildlife
 const nearest = 1.8
 
 const smoke_range = 64.0
+
+// The buoy is moored a little further out, so that the boat doesn't arrive by ramming it.
+const buoy_offset = Point { x: 2.0, y: -3.5 }
+
 const huts_in_a_village = 5
 
 // An egret stands in no more than this many inches of water, which makes it a fair warning.
@@ -62,7 +66,7 @@ fn growing_at(cell: Cell, camera: Camera, delta: Delta, height: tide.Height) -> 
 fn built_at(place: Place) -> List<Prop> {
   landing = place.site.cell.middle()
   if place.site.kind == :sea {
-    return [Prop { kind: :buoy, point: landing, is_mirrored: true }]
+    return [Prop { kind: :buoy, point: landing + buoy_offset, is_mirrored: true }]
   }
 
   entrance = place.way_home[min(10, place.way_home.size - 1)]

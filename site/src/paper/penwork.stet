@@ -41,10 +41,16 @@ pub fn draw_figures(pen: Pen, frame: Frame, figures: [Figure]) {
   size = (frame.scale * 0.9).clamp(10.5, 16.0)
   pen.font = "italic {size}px {serif}"
   pen.fill_style = inks.ink
+
+  // A halo keeps a contour from being read as a minus sign.
+  pen.stroke_style = "rgb(244 234 208 / 60%)"
+  pen.line_width = 2.5
+  pen.line_join = :round
   area = frame.area()
   for figure in spaced_out(figures, u8((size * 2.0 / frame.scale).to_int_clamped(0, 20))) {
     if not area.has(figure.cell.x, figure.cell.y) { continue }
     at = frame.pixel_of(figure.cell.middle())
+    pen.stroke_text(signed(figure.depth), at.x, at.y)
     pen.fill_text(signed(figure.depth), at.x, at.y)
   }
 }
