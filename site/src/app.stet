@@ -1,6 +1,7 @@
 import icons { Icon }
 import widgets/dialog { ConfirmDialog }
 import widgets/tooltips { Tooltips }
+import ./sounds
 import ./ending_dialog { EndingDialog }
 import ./exporting
 import ./help_dialog { HelpDialog }
@@ -64,6 +65,8 @@ view Page() {
 }
 
 view Header() {
+  live sound_label = if sounds.is_on { "Mute" } else { "Unmute" }
+
   <header>
     <h1>"Sounding the Delta"</h1>
     <Tool label="How to play" on.press={open(:help)}><Icon name={icons.life_buoy}/></Tool>
@@ -72,6 +75,14 @@ view Header() {
       <Icon name={icons.download}/>
     </Tool>
     <Tool label="Another delta" on.press={open(:deltas)}><Icon name={icons.map}/></Tool>
+    <button
+      class="ghost icon"
+      aria-label={@sound_label}
+      data-tip={@sound_label}
+      on.click={sounds.toggle()}
+    >
+      <Icon name={if sounds.is_on { icons.volume_2 } else { icons.volume_x }}/>
+    </button>
   </header>
 }
 

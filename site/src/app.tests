@@ -89,3 +89,10 @@ test "the page fits a phone" {
   tab.resize(360, 740)
   expect not tab.overflows_horizontally(css("html"))
 }
+
+test "the sound stays off after a reload" {
+  tab = set_out()
+  tab.click("Mute")
+  tab.reload()
+  expect tab.is_visible("Unmute")
+}

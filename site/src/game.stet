@@ -1,4 +1,5 @@
 // The voyage that's under way, and all that the person can do to it.
+import ./sounds
 import ./rules/journal { Journal }
 import ./rules/delta { Site }
 import ./rules/pilot
@@ -136,6 +137,7 @@ action celebrate(site: Site) {
   restart if running
 
   @landfall = Landfall { name: site.name, news: remarks.on_arrival(site, @voyage) }
+  sounds.chime()
   await sleep(7s)
   @landfall = none
 }
@@ -173,7 +175,10 @@ pub fn cast_at(cell: Cell) {
 
 pub fn toggle_sounding() { @keeps_sounding = not @keeps_sounding }
 
-fn report(outcome: Outcome) { say(remarks.on_outcome(outcome, @voyage)) }
+fn report(outcome: Outcome) {
+  say(remarks.on_outcome(outcome, @voyage))
+  sounds.play(outcome)
+}
 
 fn say(text: Str) {
   @news = text
