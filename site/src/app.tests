@@ -96,3 +96,8 @@ test "the sound stays off after a reload" {
   tab.reload()
   expect tab.is_visible("Unmute")
 }
+
+test "the page survives random use" {
+  set_time_limit(5m)
+  set_out().run_random_steps(40)
+}

@@ -30,10 +30,14 @@ task reset_for_new_voyage {
   @wants_bed = false
 }
 
+// The chart is drawn again only when one of these has changed. Whatever changes the voyage moves
+// its clock.
+data Shown { page: Sheet, pixels: Int, helm: Helm, minute: Int }
+
 fn keep_drawn(canvas: HTMLCanvasElement) {
   pen = canvas.get_context("2d") else return
   var traced = List<Figure>(), strokes = List<Stroke>()
-  var last_drawn: (Sheet, Helm, Int)? = none
+  var last_drawn: Shown? = none
   loop {
     _ = await Window.next_frame()
     frame = @framing.frame(fit(pen), game.helm.position)
@@ -44,9 +48,10 @@ fn keep_drawn(canvas: HTMLCanvasElement) {
       shows_bed: @wants_bed,
     }
 
-    // Whatever changes the voyage moves its clock.
-    if last_drawn == (page, game.helm, game.voyage.minute) { continue }
-    last_drawn = (page, game.helm, game.voyage.minute)
+    shown = Shown { page, pixels: canvas.width, helm: game.helm, minute: game.voyage.minute }
+    if last_drawn == shown { continue }
+    last_drawn = shown
+
     if traced != game.voyage.chart.figures {
       traced = game.voyage.chart.figures
       strokes = contours.trace_all(game.voyage.chart)

@@ -1,5 +1,8 @@
 import test_tabs { css, wait }
-import ./playing { click_on_chart, color_on_chart, pixel_on_chart, set_out, text_of }
+import ./rules/grid { Cell }
+import ./rules/terrain
+import ./rules/voyage { Voyage }
+import ./playing { click_on_chart, color_on_chart, pixel_on_chart, set_out, take_up, text_of }
 
 with test_tabs
 
@@ -48,4 +51,50 @@ test "a touch of the helm takes the boat back from the pilot" {
   tab.press("left")
   wait(2s)
   expect text_of(tab, ".hour") == "Day 1, 07:02"
+}
+
+// Sounds these cells, beginning at high water. From column 59 east, row 118 is at 45, 16 and −17
+// inches.
+fn sounded(cells: [Cell]) -> Voyage {
+  var trip = Voyage(terrain.generate(1))
+  _ = trip.perform(:wait(186))
+  for cell in cells { _ = trip.perform(:cast(cell)) }
+  trip
+}
+
+test "the pilot stops short of water that the ebb has taken since he set out" {
+  var trip = sounded([Cell { x: 57, y: 118 }, Cell { x: 59, y: 118 }, Cell { x: 60, y: 118 }])
+
+  // The last minute with 20 inches of tide is 13:35.
+  _ = trip.perform(:wait(13 * 60 + 35 - trip.minute))
+  tab = take_up(trip, heading: 1.57)
+  click_on_chart(tab, 60.0, 118.0)
+  expect text_of(tab, ".remark") == "Steering by your chart."
+  wait(2s)
+  expect text_of(tab, ".remark") == "You stop short. Your chart now shows too little water ahead."
+}
+
+test "a channel that's open on this tide vanishes from the chart at low water" {
+  tab = take_up(sounded(Cell { x: 60, y: 118 }.around(2)))
+  for _ in 0..2 { tab.click("Zoom in") }
+
+  // These points are between the figures, at about 66, 30 and −19 inches.
+  points = [(58.5, 118.5), (59.62, 118.1), (61.5, 117.5)]
+  expect points.map(((x, y)) => color_on_chart(tab, x, y, scale: 7.0)) == ["blue", "green", "sand"]
+  tab.type("Look ahead", "348")
+  expect points.map(((x, y)) => color_on_chart(tab, x, y, scale: 7.0)) == ["blue", "sand", "sand"]
+}
+
+test "the contour between 45 and 16 inches is inked once a third spot is sounded" {
+  count = each(2, 3)
+  cells = [Cell { x: 60, y: 118 }, Cell { x: 59, y: 118 }, Cell { x: 59, y: 116 }]
+  tab = take_up(sounded(cells[..count]))
+  for _ in 0..2 { tab.click("Zoom in") }
+  expect (color_on_chart(tab, 59.0 + 9.5 / 29.0, 118.0, scale: 7.0) == "ink") == (count == 3)
+}
+
+test "the chart is still there after the window moves to a sharper screen" {
+  tab = set_out()
+  tab.resize(1280, 800, pixel_ratio: 2.0)
+  expect color_on_chart(tab, 56.0, 118.0) == "red"
 }

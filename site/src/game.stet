@@ -40,15 +40,9 @@ pub var landfall: Landfall? = none
 var waiting_until: Minute? = none
 
 // A look at the tide to come lasts until the clock next moves.
-var glance: (Minute, Minute)? = none
-
-pub live foreseen: Minute? = if @glance is some((from, to))
-    and from == @voyage.minute
-    and to > from {
-  to
-} else {
-  none
-}
+data Glance { from: Minute, to: Minute }
+var glance: Glance? = none
+pub live foreseen: Minute? = if @glance?.from == @voyage.minute { @glance?.to } else { none }
 
 pub fn resume(journal: Journal) {
   halt()
@@ -57,22 +51,12 @@ pub fn resume(journal: Journal) {
   @voyage = journal.replay()
   @helm = Helm(@voyage, journal.heading)
   (@landfall, @glance, @last_throw) = (none, none, none)
-  say(
-    if journal.acts.is_empty() {
-      remarks.welcome
-    } else {
-      "You take up the pole where you left it."
-    }
-  )
+  say(if journal.acts.is_empty() { remarks.welcome } else { remarks.welcome_back })
 }
 
 pub fn hold(control: Control) {
   stop_waiting()
-  if not @helm.course.is_empty() {
-    @helm.stop()
-    @news = none
-  }
-
+  dismiss_pilot()
   if not @held.has(control) { @held.push(control) }
 }
 
@@ -80,6 +64,7 @@ pub fn release(control: Control) { @held.retain(other => other != control) }
 
 pub fn halt() {
   stop_waiting()
+  dismiss_pilot()
   @held.clear()
   @helm.stop()
 }
@@ -112,13 +97,22 @@ pub fn make_for(goal: Cell) {
   @helm.set_course(course)
 }
 
-pub fn look_ahead(minutes: Int) { @glance = (@voyage.minute, @voyage.minute + minutes) }
+fn dismiss_pilot() {
+  if @helm.course.is_empty() { return }
+  @helm.stop()
+  @news = none
+}
+
+pub fn look_ahead(minutes: Int) {
+  now = @voyage.minute
+  @glance = if minutes > 0 { Glance { from: now, to: now + minutes } } else { none }
+}
 
 pub fn wait_until(minute: Minute) {
   if minute <= @voyage.minute { return }
   halt()
   @waiting_until = minute
-  say("You sit and watch the tide. Steer or cast to stop waiting.")
+  say(remarks.waiting)
 }
 
 fn idle(until: Minute, seconds: F64) {
@@ -143,6 +137,11 @@ action celebrate(site: Site) {
 }
 
 fn advance(seconds: F64) {
+  if not pilot.is_clear_ahead(@voyage.chart, @helm.course, @voyage.tide()) {
+    halt()
+    return say(remarks.course_shut)
+  }
+
   found = @voyage.arrivals.size
   was_piloted = not @helm.course.is_empty()
   if not @voyage.boat.is_within(remark_range, @remarked_at) { @news = none }

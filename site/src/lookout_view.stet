@@ -17,18 +17,30 @@ fn camera_for(size: Point) -> Camera {
   Camera(game.helm.position - compass.along(game.helm.heading) * setback, game.helm.heading, size)
 }
 
+// The view is drawn again only when one of these has changed.
+data Shown { eye: Camera, pixels: Int, delta: Int, minute: Int, seconds: F64 }
+
 fn animate(canvas: HTMLCanvasElement) {
   pen = canvas.get_context("2d") else return
   var reeds = Reeds() else return
-  var last_drawn: (Camera, Int, F64)? = none
+  var last_drawn: Shown? = none
   var throw = game.last_throw, thrown_at = 0.0
   loop {
     now = await Window.next_frame()
     is_still = Window.matches_media("(prefers-reduced-motion: reduce)")
     seconds = if is_still { 0.0 } else { now / 1000.0 }
     eye = camera_for(fit(pen))
-    if last_drawn == (eye, game.voyage.minute, seconds) { continue }
-    last_drawn = (eye, game.voyage.minute, seconds)
+    shown = Shown {
+      eye,
+      pixels: canvas.width,
+      delta: game.number,
+      minute: game.voyage.minute,
+      seconds,
+    }
+
+    if last_drawn == shown { continue }
+    last_drawn = shown
+
     scene.draw(pen, edit reeds, eye, game.voyage, seconds)
     if throw != game.last_throw { (throw, thrown_at) = (game.last_throw, seconds) }
     if throw is some(latest) and not is_still {
@@ -46,11 +58,11 @@ fn cast_at_pointer(event: PointerEvent) {
 }
 
 pub view Lookout() {
-  <section class="lookout">
+  // The keyboard casts by the buttons and their keys.
+  <div class="lookout" role="presentation" on.click={cast_at_pointer(event)}>
     <canvas
       role="img"
       aria-label="The view from the boat"
-      on.click={cast_at_pointer(event)}
       on.mount={await animate(element)}
     ></canvas>
     <p class="hour">{remarks.day_and_hour(game.voyage.minute)}</p>
@@ -65,6 +77,6 @@ pub view Lookout() {
         </div>
       }
     </div>
-  </section>
+  </div>
   <p class="remark" role="status">{game.remark}</p>
 }

@@ -11,6 +11,10 @@ import ./rules/voyage { Outcome, Voyage, minutes_to_shove_off }
 pub const welcome =
   "Your boat needs {draft} inches of water. Cast the line to learn what lies ahead."
 
+pub const welcome_back = "You take up the pole where you left it."
+pub const waiting = "You sit and watch the tide. Steer or cast to stop waiting."
+pub const course_shut = "You stop short. Your chart now shows too little water ahead."
+
 // With a true minus sign.
 pub fn signed(inches: Int) -> Text {
   if inches < 0 { "−{-inches}" } else { "{inches}" }

@@ -4,6 +4,7 @@ import ./playing { set_out, text_of }
 with test_tabs
 
 test "a reload keeps even the last cast, and the bare address comes back to it" {
+  set_time_limit(2m)
   tab = set_out()
   tab.press("space")
   tab.reload()

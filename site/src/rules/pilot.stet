@@ -46,6 +46,11 @@ pub fn lay_course(
   course
 }
 
+// The ebb, or a new reading, may shut a course after it's laid. This looks at its next two cells.
+pub fn is_clear_ahead(chart: Chart, course: [Cell], height: tide.Height) -> Bool {
+  course[max(0, course.size - 2)..].all(cell => is_open(chart, cell, height))
+}
+
 fn is_cheaper(a: Visit, b: Visit) -> Bool { a.cost < b.cost }
 
 // Where the boat has struck on a tide that was no lower than this one.

@@ -1,10 +1,17 @@
 import ./bed { Reach }
 import ./tide
 
-// Which of the places a boat could get to, if the tide stood at this height.
+// Which of the places a boat could get within hail of, if the tide stood at this height.
 fn open_at(made: Delta, height: tide.Height) -> List<Bool> {
   reach = Reach(made.bed, made.start, height)
-  made.places.map(place => reach.route_from(place.site.cell) is not none)
+  made.places.map(place => {
+    finishes = match place.site.kind {
+      :village => place.site.cell.around(3)
+      :sea => List.filled_by(columns, x => Cell { x, y: open_sea_row })
+    }
+
+    finishes.any(cell => reach.route_from(cell) is not none)
+  })
 }
 
 test "every delta has five villages and a sea, three of them only near high water" {
