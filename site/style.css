@@ -188,6 +188,13 @@ dialog.log { width: 34rem }
 .tally dt { font-style: italic }
 .tally dd { margin: 0; color: #a5321f; font-size: 1.6rem }
 
+@media (max-width: 1260px) {
+  .controls button { padding-inline: 7px; font-size: 0.9rem }
+  .hold { width: 38px }
+  .key { gap: 0 9px; font-size: 0.76rem }
+  .places svg { display: none }
+}
+
 /* On a phone, the chart comes under the controls, and the tide under that. */
 
 @media (max-width: 860px) {
@@ -203,7 +210,6 @@ dialog.log { width: 34rem }
   .remark, .banner p, .hour, .heading { font-size: 0.9rem }
   .controls > *, .controls button { flex-grow: 1 }
   .controls [role=group]:first-child { order: 1; width: 100% }
-  .controls button { padding-inline: 8px }
   .controls kbd { display: none }
-  .key { gap: 0 9px; font-size: 0.76rem }
+  dialog.log { max-width: 100vw; padding-inline: 14px }
 }

@@ -6,14 +6,12 @@ import ./game
 import ./remarks { day_and_hour, signed }
 import ./rules/tide { Minute }
 
-pub data Entry { number: Int, minute: Minute, reading: Int, tide: Int, charted: Int }
+pub data Entry { minute: Minute, reading: Int, tide: Int, charted: Int }
 pub Entry is fields.Fields
 
 pub view LogView(on.close) {
-  live entries = List.filled_by(game.voyage.log.size, index => {
-    sounding = game.voyage.log[index]
+  live entries = game.voyage.log.map(sounding => {
     Entry {
-      number: index + 1,
       minute: sounding.minute,
       reading: sounding.reading,
       tide: tide.height(sounding.minute),
@@ -22,14 +20,13 @@ pub view LogView(on.close) {
   })
 
   live columns = [
-    data_table.column("number", "No."),
     data_table.column("minute", "Hour"),
     data_table.column("reading", "Line"),
     data_table.column("tide", "Tide"),
     data_table.column("charted", "Chart"),
   ]
   live table =
-    data_table.table(@entries, entry => "{entry.number}", @columns, default_sort: "-number")
+    data_table.table(@entries, entry => "{entry.minute}", @columns, default_sort: "-minute")
 
   <dialog.Sheet class="light log" side={:left} aria-label="Log of soundings" on.close={on.close()}>
     <div class="stack">

@@ -15,5 +15,14 @@ test "the log has each reading, its hour, the tide then, and the difference" {
   tab.press("e")
   tab.click("Log")
   expect tab.texts(css("tbody tr"))
-    == ["3 Day 1, 10:08 22 48 −26", "2 Day 1, 10:06 89 48 41", "1 Day 1, 07:00 65 24 41"]
+    == ["Day 1, 10:08 22 48 −26", "Day 1, 10:06 89 48 41", "Day 1, 07:00 65 24 41"]
+}
+
+test "on a phone, the charted depth isn't cut off" {
+  tab = set_out()
+  tab.resize(360, 740)
+  tab.press("space")
+  tab.click("Log")
+  (figure, sheet) = (tab.bounding_box(css("td strong")), tab.bounding_box(css(".log .stack")))
+  expect figure.x + figure.width <= sheet.x + sheet.width + 1.0
 }

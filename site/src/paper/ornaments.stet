@@ -44,11 +44,11 @@ fn draw_rulings(pen: Pen) {
 // Browsers lay out very small type badly, so this is set ten times too large and scaled down.
 fn draw_title(pen: Pen, number: Int) {
   pen.save()
-  pen.transform(0.1, 0, 0, 0.1, 38.5, 121)
+  pen.transform(0.1, 0, 0, 0.1, 37.5, 121)
   pen.fill_style = inks.ink
   for (size, y, words) in [
     (13, -26, "A chart of"),
-    (25, 0, "Delta no. {number}"),
+    (22, 0, "Delta no. {number}"),
     (11, 24, "Inches below low water"),
   ] {
     pen.font = "italic {size}px {serif}"

@@ -55,11 +55,13 @@ pub fn draw_figures(pen: Pen, frame: Frame, figures: [Figure]) {
   }
 }
 
-// Leaves out each figure that's within `gap` of an earlier one that was kept.
+// Leaves out each figure that's within `gap` of one that was kept. The newest always shows, and
+// after it the oldest have first choice, so that the chart doesn't reshuffle at each cast.
 fn spaced_out(figures: [Figure], gap: u8) -> List<Figure> {
   var is_crowded = Grid.filled(false)
   var kept = List<Figure>()
-  for figure in figures {
+  newest = figures.last() else return kept
+  for figure in [newest] + figures {
     if is_crowded.at(figure.cell) { continue }
     kept.push(figure)
     for cell in figure.cell.around(gap) { is_crowded.set(cell, true) }
@@ -70,6 +72,6 @@ fn spaced_out(figures: [Figure], gap: u8) -> List<Figure> {
 
 test "crowded figures are thinned, and all show when there's room" {
   figures = List.filled_by(7, x => Figure { cell: grid.Cell { x, y: 0 }, depth: x })
-  expect spaced_out(figures, 2).map(figure => figure.depth) == [0, 3, 6]
-  expect spaced_out(figures, 0) == figures
+  expect spaced_out(figures, 2).map(figure => figure.depth) == [6, 0, 3]
+  expect spaced_out(figures, 0).sorted_by(figure => figure.depth) == figures
 }
