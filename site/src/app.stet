@@ -1,17 +1,17 @@
 import icons { Icon }
 import widgets/dialog { ConfirmDialog }
 import widgets/tooltips { Tooltips }
-import ./sounds
-import ./ending_dialog { EndingDialog }
-import ./exporting
-import ./help_dialog { HelpDialog }
-import ./log_view { LogView }
 import ./chart_view { ChartView }
 import ./controls { Controls }
 import ./delta_dialog { DeltaDialog }
+import ./ending_dialog { EndingDialog }
+import ./exporting
 import ./game
+import ./help_dialog { HelpDialog }
+import ./log_view { LogView }
 import ./lookout_view { Lookout }
 import ./places_view { PlacesView }
+import ./sounds
 import ./tide_view { TideView }
 
 type Panel = help | log | deltas | ending

@@ -1,7 +1,7 @@
 import test_tabs { BrowserTab, becomes_true, css, wait }
+import ./playing { color_on_chart, set_out, take_up, text_of }
 import ./rules/compass
 import ./rules/old_hand { explore }
-import ./playing { color_on_chart, set_out, take_up, text_of }
 
 with test_tabs
 

@@ -2,16 +2,16 @@
 import browser
 import extra/gestures { Motion }
 import extra/zoomable/buttons
-import ./rules/tide
 import ./game
 import ./paint/pen { fit }
 import ./paper/inks { Wash }
 import ./paper/marks
 import ./paper/sheet { Sheet }
-import ./rules/contours { Stroke }
 import ./rules/chart { Figure }
+import ./rules/contours { Stroke }
 import ./rules/grid { Cell, Point }
 import ./rules/helm { Helm }
+import ./rules/tide
 import ./viewport { Viewport }
 
 pub const first_scale = 2.2

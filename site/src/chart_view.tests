@@ -1,8 +1,8 @@
 import test_tabs { css, wait }
+import ./playing { click_on_chart, color_on_chart, pixel_on_chart, set_out, take_up, text_of }
 import ./rules/grid { Cell }
 import ./rules/terrain
 import ./rules/voyage { Voyage }
-import ./playing { click_on_chart, color_on_chart, pixel_on_chart, set_out, take_up, text_of }
 
 with test_tabs
 

@@ -1,9 +1,9 @@
 // The buttons under the view, and the keys that do the same.
 import icons { Icon }
 import widgets/shortcuts { Command }
-import ./rules/leadsman { Aim }
 import ./game
 import ./rules/helm { Control }
+import ./rules/leadsman { Aim }
 
 pub type Order = cast(Aim) | toggle_sounding
 

@@ -1,15 +1,15 @@
 // The voyage that's under way, and all that the person can do to it.
-import ./sounds
-import ./rules/journal { Journal }
-import ./rules/delta { Site }
-import ./rules/pilot
-import ./rules/tide { Minute }
-import ./rules/grid { Cell }
-import ./rules/leadsman { Aim }
 import ./remarks
+import ./rules/delta { Site }
+import ./rules/grid { Cell }
 import ./rules/helm { Control, Helm, longest_frame }
+import ./rules/journal { Journal }
+import ./rules/leadsman { Aim }
+import ./rules/pilot
 import ./rules/terrain
+import ./rules/tide { Minute }
 import ./rules/voyage { Outcome, Voyage }
+import ./sounds
 
 // While the boatman keeps sounding, he casts each time that the boat has gone this many lengths.
 const sounding_interval = 1.2

@@ -1,14 +1,14 @@
 // The view from the boat.
 import browser
-import ./lookout/lead_line
 import ./game
 import ./lookout/camera { Camera }
+import ./lookout/lead_line
 import ./lookout/reeds { Reeds }
 import ./lookout/scene
 import ./paint/pen { fit }
+import ./remarks
 import ./rules/compass
 import ./rules/grid { Cell, Point }
-import ./remarks
 
 // The eye is this far behind the boat's position, so that the bow is drawn over the water it's in.
 const setback = 2.2

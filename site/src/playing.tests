@@ -1,11 +1,11 @@
 // Steps and questions that the page's tests share.
 import json
 import test_tabs { BrowserTab, css, open_blank_tab, wait }
-import ./rules/journal { Journal, Shelf }
-import ./rules/voyage { Voyage }
 import ./chart_view
 import ./rules/grid { Point }
+import ./rules/journal { Journal, Shelf }
 import ./rules/network
+import ./rules/voyage { Voyage }
 import ./viewport { Viewport }
 
 // Delta no. 1, at four frames a second. The boat then goes 0.625 lengths a frame. Frames are slow

@@ -1,10 +1,10 @@
 // What the page says about each thing that happens.
-import ./rules/compass
-import ./rules/delta { Site }
-import ./rules/rumor { Rumor }
-import ./rules/grid { Cell }
 import ./rules/bed { draft }
 import ./rules/chart { Sounding }
+import ./rules/compass
+import ./rules/delta { Site }
+import ./rules/grid { Cell }
+import ./rules/rumor { Rumor }
 import ./rules/tide
 import ./rules/voyage { Outcome, Voyage, minutes_to_shove_off }
 

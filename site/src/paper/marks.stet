@@ -1,10 +1,10 @@
 // The symbols on the chart.
 import browser
 import math { tau }
-import ../rules/rumor { Rumor }
 import ../paint/pen { Pen, add_line, fill_oval, fill_polygon, serif }
 import ../rules/grid { Point, columns }
 import ../rules/helm { Helm }
+import ../rules/rumor { Rumor }
 import ../rules/voyage { Grounding, Voyage }
 import ./frame { Frame }
 import ./inks

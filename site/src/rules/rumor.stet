@@ -1,9 +1,9 @@
 // There's always word of one place that's still to be found, though it's vague.
-import ./tide
 import ./bed { Reach }
 import ./compass
 import ./delta { Place, Site }
 import ./grid { Point }
+import ./tide
 import ./voyage { Voyage }
 
 // The place is somewhere within this many boat lengths of where it's said to be.
