@@ -123,6 +123,8 @@ fn Voyage.pole(edit self, direction: Direction) -> Outcome {
 }
 
 fn Voyage.cast(edit self, cell: Cell) -> Outcome {
+  claim (result is :sounded(_))
+    == (@boat.is_within(longest_cast, cell) and @delta.bed.at(cell) + old @tide() > 0)
   claim if result is :sounded(entry) {
     entry.cell == cell and entry.minute == old @minute and @log == old @log + [entry]
   }
