@@ -41,12 +41,14 @@ painted.
   reading exactly when it lands in water within the line's reach.
 - Only tested: the tide's height at each minute, which follows the rule of twelfths. Between the
   figures, the wash and the contours use estimates, which stay within the range of the figures nearby.
+  Figures that would crowd each other aren't all lettered, but the log lists every one.
 
 **Contours are drawn only where nearby readings support them.** Here that means three different
 spots sounded within four boat lengths. With one or two, the wash is pale, and with none it's blank.
 - Proved: each end of each stroke belongs to two neighboring cells that both have that support, and
   whose charted depths are on either side of the contour's. Sounding a spot again adds no support.
 - Only tested: that contours do appear where they should, and just where between the cells they pass.
+  So is the measuring of distance, which the claims share with the code.
 
 **Villages are placed only on channels that connect to the start at high tide.**
 - Proved: every village, and the sea, has an unbroken route to the start that floats the boat at high

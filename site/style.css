@@ -190,7 +190,8 @@ dialog.log { width: 34rem }
 
 @media (max-width: 1260px) {
   .controls button { padding-inline: 7px; font-size: 0.9rem }
-  .hold { width: 38px }
+  .hold { width: 34px }
+  .controls > *, .controls button { flex-grow: 1 }
   .key { gap: 0 9px; font-size: 0.76rem }
   .places svg { display: none }
 }
@@ -208,7 +209,6 @@ dialog.log { width: 34rem }
   .tide, .places { order: 1 }
   .places { grid-template-columns: 1fr 1fr }
   .remark, .banner p, .hour, .heading { font-size: 0.9rem }
-  .controls > *, .controls button { flex-grow: 1 }
   .controls [role=group]:first-child { order: 1; width: 100% }
   .controls kbd { display: none }
   dialog.log { max-width: 100vw; padding-inline: 14px }

@@ -98,3 +98,13 @@ test "the chart is still there after the window moves to a sharper screen" {
   tab.resize(1280, 800, pixel_ratio: 2.0)
   expect color_on_chart(tab, 56.0, 118.0) == "red"
 }
+
+test "a red cross marks where the boat struck" {
+  var trip = sounded([])
+  for _ in 0..5 { _ = trip.perform(:pole(:east)) }
+  for _ in 0..4 { _ = trip.perform(:pole(:west)) }
+  tab = take_up(trip)
+  for _ in 0..2 { tab.click("Zoom in") }
+  expect color_on_chart(tab, 61.0, 118.0, scale: 7.0) == "red"
+  expect color_on_chart(tab, 60.0, 118.0, scale: 7.0) != "red"
+}

@@ -4,13 +4,18 @@ import math { pi, tau }
 import ../paint/color { hex }
 import ../paint/pen { Pen, fill_oval, fill_polygon, serif }
 import ../rules/bed { floats }
+import ../rules/chart { Sounding }
 import ../rules/grid { Point }
+import ../rules/tide
 import ../rules/voyage { Voyage }
 import ./camera { Camera }
 
 const flight_seconds = 0.22
 const splash_seconds = 1.1
 const most_tags = 6
+
+// A tag that was nearer than this would be drawn on the boat.
+const bow_distance = 3.3
 
 // `age` is the seconds since the line was thrown.
 pub fn draw_throw(pen: Pen, camera: Camera, target: Point, age: F64) {
@@ -45,20 +50,29 @@ pub fn draw_tags(pen: Pen, camera: Camera, voyage: Voyage) {
   var taken = List<Point>()
   for sounding in reverse voyage.log[max(0, voyage.log.size - most_tags)..] {
     point = sounding.cell.middle()
-    if not (2.0 < camera.ahead(point) < 12.0 and camera.sees(point, -0.3)) { continue }
+    if not (bow_distance < camera.ahead(point) < 12.0 and camera.sees(point, -0.3)) { continue }
     at = camera.project(point)
     if taken.any(other => (other.x - at.x).abs() < 58.0 and (other.y - at.y).abs() < 30.0) {
       continue
     }
 
     taken.push(at)
-    water = sounding.corrected() + voyage.tide()
-    color = if floats(sounding.corrected(), voyage.tide()) { "#1f5a60" } else { "#a5321f" }
-    draw_tag(pen, at, if water > 0 { "{water} in" } else { "dry" }, color)
+    draw_tag(pen, at, tag_for(sounding, voyage.tide()))
   }
 }
 
-fn draw_tag(pen: Pen, at: Point, text: Str, color: Str) {
+data Tag { text: Text, is_enough: Bool }
+
+fn tag_for(sounding: Sounding, height: tide.Height) -> Tag {
+  water = sounding.corrected() + height
+  Tag {
+    text: if water > 0 { "{water} in" } else { "dry" },
+    is_enough: floats(sounding.corrected(), height),
+  }
+}
+
+fn draw_tag(pen: Pen, at: Point, tag: Tag) {
+  color = if tag.is_enough { "#1f5a60" } else { "#a5321f" }
   fill_polygon(pen, color, [(at.x, at.y), (at.x - 5.0, at.y - 9.0), (at.x + 5.0, at.y - 9.0)])
   pen.begin_path()
   pen.round_rect(at.x - 28.0, at.y - 31.0, 56.0, 23.0, 5.0)
@@ -66,5 +80,12 @@ fn draw_tag(pen: Pen, at: Point, text: Str, color: Str) {
   pen.fill_style = "#fff6e0"
   pen.font = "bold 15px {serif}"
   pen.text_align = :center
-  pen.fill_text(text, at.x, at.y - 14.0)
+  pen.fill_text(tag.text, at.x, at.y - 14.0)
+}
+
+test "a tag follows the tide, and not the old reading" {
+  at_high_water = Sounding { cell: grid.Cell { x: 0, y: 0 }, minute: 606, reading: 40 }
+  expect tag_for(at_high_water, 44) == Tag { text: "36 in", is_enough: true }
+  expect tag_for(at_high_water, 43) == Tag { text: "35 in", is_enough: false }
+  expect tag_for(at_high_water, 8) == Tag { text: "dry", is_enough: false }
 }
