@@ -33,8 +33,9 @@ pub type Chart { pub readonly figures: List<Figure>, patches: Grid<Patch> }
   }
   claim every cell: Cell { @patches.at(cell).support == count_nearby(@figures, cell) }
 
+// The 4 is written out, so that a change to `nearby` can't change the rule with it.
 pub spec fn count_nearby(figures: [Figure], cell: Cell) -> Int {
-  figures.count(figure => figure.cell.is_within(nearby, cell))
+  figures.count(figure => figure.cell.is_within(4, cell))
 }
 
 pub fn Chart.new() -> Chart { Chart { figures: [], patches: Grid.filled(Patch {}) } }

@@ -31,20 +31,32 @@ pub fn Cell.nearest(point: Point) -> Cell {
 pub fn Cell.middle(self) -> Point { Point { x: F64(@x), y: F64(@y) } }
 
 pub fn Cell.next(self, direction: Direction) -> Cell? {
-  claim if result is some(next) { @touches(next) }
+  spec x = @x + (if direction == :east { 1 } else if direction == :west { -1 } else { 0 })
+  spec y = @y + (if direction == :south { 1 } else if direction == :north { -1 } else { 0 })
+  claim (result is not none) == (0 <= x < columns and 0 <= y < rows)
+  claim if result is some(next) { next.x == x and next.y == y and @touches(next) }
 
   Cell.at(@x + direction.dx, @y + direction.dy)
 }
 
 // Whether the two share a side. Water doesn't pass through a corner.
-pub fn Cell.touches(self, other: Cell) -> Bool { (@x - other.x).abs() + (@y - other.y).abs() == 1 }
+pub fn Cell.touches(self, other: Cell) -> Bool {
+  spec is_beside = @y == other.y and (@x == other.x + 1 or @x == other.x - 1)
+  spec is_above_or_below = @x == other.x and (@y == other.y + 1 or @y == other.y - 1)
+  claim result == (is_beside or is_above_or_below)
+
+  (@x - other.x).abs() + (@y - other.y).abs() == 1
+}
 
 pub fn Cell.squared_distance(self, other: Cell) -> Int {
   (dx, dy) = (@x - other.x, @y - other.y)
   dx * dx + dy * dy
 }
 
+// Other claims measure with this, so its own spells the circle out.
 pub fn Cell.is_within(self, radius: u8, other: Cell) -> Bool {
+  claim result
+    == ((@x - other.x) * (@x - other.x) + (@y - other.y) * (@y - other.y) <= radius * radius)
   claim if result {
     (@x - other.x).abs() <= radius and (@y - other.y).abs() <= radius
   }
@@ -54,9 +66,17 @@ pub fn Cell.is_within(self, radius: u8, other: Cell) -> Bool {
 
 // Returns each cell that's within `radius` of this one, once.
 pub fn Cell.around(self, radius: u8) -> List<Cell> {
+  claim every cell: Cell { result.has(cell) == @is_within(radius, cell) }
+
   var cells = List<Cell>()
   for y in max(0, @y - radius)..min(rows, @y + radius + 1) {
+    invariant every cell: Cell { cells.has(cell) == (cell.y < y and @is_within(radius, cell)) }
+
     for x in max(0, @x - radius)..min(columns, @x + radius + 1) {
+      invariant every cell: Cell {
+        cells.has(cell) == ((cell.y < y or cell.y == y and cell.x < x) and @is_within(radius, cell))
+      }
+
       if @is_within(radius, Cell { x, y }) { cells.push(Cell { x, y }) }
     }
   }

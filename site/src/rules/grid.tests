@@ -15,3 +15,30 @@ test "setting a cell leaves the others alone" (changed: Cell, other: Cell) {
   grid.set(changed, true)
   expect grid.at(changed) and grid.at(other) == (other == changed)
 }
+
+// Marks the cells round one that pass a test, a row at a time.
+fn picture(reach: Int, is_marked: fn(Cell, Cell) -> Bool) -> List<Text> {
+  middle = Cell { x: 50, y: 60 }
+  List.filled_by(2 * reach + 1, row => {
+    cells = List.filled_by(2 * reach + 1, i => Cell { x: 50 - reach + i, y: 60 - reach + row })
+    cells.map(cell => if is_marked(middle, cell) { "#" } else { "." }).join("")
+  })
+}
+
+test "a cell touches four others, and neither itself nor those at its corners" {
+  expect picture(1, (middle, cell) => middle.touches(cell)) == [".#.", "#.#", ".#."]
+}
+
+test "within four lengths is a circle, with its rim" {
+  expect picture(4, (middle, cell) => middle.is_within(4, cell)).join("\n") == """
+    ....#....
+    ..#####..
+    .#######.
+    .#######.
+    #########
+    .#######.
+    .#######.
+    ..#####..
+    ....#....
+    """
+}
