@@ -32,6 +32,8 @@ pub fn Delta.new(take bed: Bed, start: Cell, proposed: [Site]) -> Delta {
 const hailing_distance = 3
 
 pub fn Site.is_reached_from(self, boat: Cell) -> Bool {
+  claim result == if @kind == :sea { boat.y <= @cell.y } else { boat.is_within(3, @cell) }
+
   match @kind {
     :village => boat.is_within(hailing_distance, @cell)
     :sea => boat.y <= @cell.y

@@ -1,7 +1,7 @@
 // A voyage through a delta. Time passes only when the boatman does something, or chooses to wait.
 import ./bed { floats, is_route }
 import ./chart { Chart, Figure, Sounding }
-import ./delta { Delta }
+import ./delta { Delta, Place }
 import ./grid { Cell, Direction, Grid }
 import ./tide { Minute }
 
@@ -59,6 +59,23 @@ pub type Voyage {
   claim every figure in @chart.figures { figure.depth == @delta.bed.at(figure.cell) }
   // The boat is never trapped, since at high water it can go back the way that it came.
   claim is_route(@track, @delta.bed, @delta.start, @boat, tide.high_water)
+  // No place is found twice, and those that are found are just the ones that the boat has been to.
+  claim are_distinct(@arrivals)
+  claim every arrival in @arrivals { arrival.place < @delta.places.size }
+  claim every index in 0..@delta.places.size {
+    is_found(@arrivals, index)
+      == @track.any(cell => @delta.places[index].site.is_reached_from(cell))
+  }
+
+pub spec fn is_found(arrivals: [Arrival], place: Int) -> Bool {
+  any arrival in arrivals { arrival.place == place }
+}
+
+spec fn are_distinct(arrivals: [Arrival]) -> Bool {
+  every later in 0..arrivals.size {
+    every earlier in 0..later { arrivals[earlier].place != arrivals[later].place }
+  }
+}
 
 pub fn Voyage.new(take delta: Delta) -> Voyage {
   require floats(delta.bed.at(delta.start), tide.high_water)
@@ -66,7 +83,9 @@ pub fn Voyage.new(take delta: Delta) -> Voyage {
   boat = delta.start
   var sighted = Grid.filled(false)
   look_around(edit sighted, boat)
-  Voyage { delta: Frozen.of(delta), boat, track: [boat], chart: Chart(), sighted }
+  var arrivals = List<Arrival>()
+  note_arrivals(edit arrivals, delta.places, boat, first_minute)
+  Voyage { delta: Frozen.of(delta), boat, track: [boat], chart: Chart(), sighted, arrivals }
 }
 
 pub fn Voyage.tide(self) -> tide.Height { tide.height(@minute) }
@@ -82,12 +101,41 @@ pub fn Voyage.afloat_at(self) -> Minute {
 }
 
 pub fn Voyage.arrival_at(self, place: Size) -> Minute? {
+  claim (result is not none) == is_found(@arrivals, place)
+  claim if result is some(minute) { @arrivals.has(Arrival { place, minute }) }
+
   @arrivals.first_where(arrival => arrival.place == place)?.minute
 }
 
-pub fn Voyage.is_complete(self) -> Bool { @arrivals.size == @delta.places.size }
+pub fn Voyage.is_complete(self) -> Bool {
+  claim result == every place in 0..@delta.places.size { is_found(@arrivals, place) }
 
+  for place in 0..@delta.places.size {
+    if @arrival_at(place) is none { return false }
+  }
+
+  true
+}
+
+// The minutes that README.md says an act takes.
+spec fn cost(act: Act, outcome: Outcome) -> Int {
+  match act {
+    :pole(_) => if outcome == :moved { 1 } else if outcome == :grounded { 15 } else { 0 }
+    :cast(_) => if outcome == :too_far { 0 } else { 2 }
+    :wait(minutes) => minutes
+  }
+}
+
+// This is the only way that another module can change a voyage.
 pub fn Voyage.perform(edit self, act: Act) -> Outcome {
+  claim @minute == old @minute + cost(act, result)
+  claim identical(@delta, old @delta) and @acts == old @acts + [act]
+  claim @track == if result == :moved { old @track + [@boat] } else { old @track }
+  claim @log == if result is :sounded(entry) { old @log + [entry] } else { old @log }
+
+  // A place stays found, and keeps the hour at which the boat got there.
+  claim are_added(@arrivals, old @arrivals, @minute)
+
   @acts.push(act)
   match act {
     :pole(direction) => @pole(direction)
@@ -104,6 +152,9 @@ fn Voyage.pole(edit self, direction: Direction) -> Outcome {
     and old @is_afloat()
     and (old @delta).bed.at(next) + old @tide() >= bed.draft
   claim (result == :moved) == is_open
+  claim (result == :stranded) == not old @is_afloat()
+  claim (result == :grounded)
+    == (old @is_afloat() and old @boat.next(direction) is not none and not is_open)
   claim if is_open { old @boat.next(direction) == @boat } else { @boat == old @boat }
 
   if not @is_afloat() { return :stranded }
@@ -118,13 +169,14 @@ fn Voyage.pole(edit self, direction: Direction) -> Outcome {
   @track.push(next)
   @minute += minutes_to_pole
   look_around(edit @sighted, next)
-  @note_arrivals()
+  note_arrivals(edit @arrivals, @delta.places, next, @minute)
   :moved
 }
 
 fn Voyage.cast(edit self, cell: Cell) -> Outcome {
   claim (result is :sounded(_))
-    == (@boat.is_within(longest_cast, cell) and @delta.bed.at(cell) + old @tide() > 0)
+    == (@boat.is_within(7, cell) and @delta.bed.at(cell) + old @tide() > 0)
+  claim (result == :too_far) == not @boat.is_within(7, cell)
   claim if result is :sounded(entry) {
     entry.cell == cell and entry.minute == old @minute and @log == old @log + [entry]
   }
@@ -142,10 +194,39 @@ fn look_around(edit sighted: Grid<Bool>, boat: Cell) {
   for cell in boat.around(sight) { sighted.set(cell, true) }
 }
 
-fn Voyage.note_arrivals(edit self) {
-  for place in 0..@delta.places.size {
-    if @delta.places[place].site.is_reached_from(@boat) and @arrival_at(place) is none {
-      @arrivals.push(Arrival { place, minute: @minute })
+fn note_arrivals(edit arrivals: List<Arrival>, places: [Place], boat: Cell, minute: Minute) {
+  proved require are_distinct(arrivals) and arrivals.all(arrival => arrival.place < places.size)
+  claim are_distinct(arrivals) and arrivals.all(arrival => arrival.place < places.size)
+  claim are_added(arrivals, old arrivals, minute)
+  claim are_noted(arrivals, old arrivals, places, boat, places.size)
+
+  for place in 0..places.size {
+    invariant are_noted(arrivals, old arrivals, places, boat, place)
+
+    is_new = arrivals.all(arrival => arrival.place != place)
+    if is_new and places[place].site.is_reached_from(boat) {
+      arrivals.push(Arrival { place, minute })
     }
+  }
+}
+
+// Whether those that have been added are the ones within hail, among the first `count` places.
+spec fn are_noted(
+  after: [Arrival],
+  before: [Arrival],
+  places: [Place],
+  boat: Cell,
+  count: Int,
+) -> Bool {
+  every place in 0..places.size {
+    is_found(after, place)
+      == (is_found(before, place) or place < count and places[place].site.is_reached_from(boat))
+  }
+}
+
+// Whether `after` is `before`, followed by any arrivals at this minute.
+spec fn are_added(after: [Arrival], before: [Arrival], minute: Int) -> Bool {
+  before.size <= after.size and every i in 0..after.size {
+    if i < before.size { after[i] == before[i] } else { after[i].minute == minute }
   }
 }

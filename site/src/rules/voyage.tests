@@ -51,3 +51,18 @@ test "the boat stops at the edge of the map" {
   var trip = Voyage(Delta(Grid.filled<bed.Depth>(60), Cell { x: 0, y: 0 }, []))
   expect trip.perform(:pole(:north)) == :at_edge and trip.minute == 420
 }
+
+test "a village that's within hail of the start is found before the boat moves" {
+  expect voyage_down([60, 60, 60, 60]).arrivals == [Arrival { place: 0, minute: 420 }]
+  expect voyage_down([60, 60, 60, 60, 60]).arrivals.is_empty()
+}
+
+test "places can be found out of order, and two at once" {
+  sites = [6, 4, 4].map(far => delta.Site { name: "Twin", kind: :village, cell: along(far) })
+  var trip = Voyage(Delta(samples.creek([60; 7]), along(0), sites))
+  _ = trip.perform(:pole(:east))
+  expect trip.arrivals.map(arrival => arrival.place) == [1, 2] and not trip.is_complete()
+  for _ in 0..2 { _ = trip.perform(:pole(:east)) }
+  expect [0, 1, 2].filter_map(place => trip.arrival_at(place)) == [423, 421, 421]
+  expect trip.is_complete()
+}
