@@ -1,8 +1,8 @@
 // A boatman who knows the delta by heart, for tests that need a long voyage.
-import ./bed { draft, is_reeds }
+import ./bed { is_reeds }
 import ./chart { Chart, Sounding }
 import ./compass
-import ./grid { Cell, Direction }
+import ./finishing
 import ./helm { Helm }
 import ./leadsman
 import ./pilot
@@ -33,20 +33,11 @@ pub fn explore(number: terrain.Number, count: Size, short_by: Size = 0) -> Voyag
         _ = trip.perform(:cast(cell))
       }
 
-      pole_when_possible(edit trip, course[index])
+      finishing.pole_when_possible(edit trip, course[index])
     }
   }
 
   trip
-}
-
-fn pole_when_possible(edit trip: Voyage, next: Cell) {
-  needed = draft - min(trip.delta.bed.at(trip.boat), trip.delta.bed.at(next))
-  delay = tide.next_reaching(trip.minute, max(0, needed)) - trip.minute
-  if delay > 0 { _ = trip.perform(:wait(delay)) }
-  direction =
-    Direction.all.first_where(way => trip.boat.next(way) == next) else panic("not a neighbor")
-  _ = trip.perform(:pole(direction))
 }
 
 test "a delta can be finished without touching bottom" {

@@ -1,20 +1,19 @@
 import ./bed { Reach }
+import ./finishing { finish }
+import ./rumor { Rumor }
 import ./tide
+import ./voyage { Voyage }
 
-// Which of the places a boat could get within hail of, if the tide stood at this height.
+// Which of the places a boat could find, if the tide stood at this height.
 fn open_at(made: Delta, height: tide.Height) -> List<Bool> {
   reach = Reach(made.bed, made.start, height)
+  water = made.start.around(200).filter(cell => made.bed.at(cell) + height >= 36)
   made.places.map(place => {
-    finishes = match place.site.kind {
-      :village => place.site.cell.around(3)
-      :sea => List.filled_by(columns, x => Cell { x, y: open_sea_row })
-    }
-
-    finishes.any(cell => reach.route_from(cell) is not none)
+    water.any(cell => place.site.is_reached_from(cell) and reach.route_from(cell) is not none)
   })
 }
 
-test "every delta has five villages and a sea, three of them only near high water" {
+test "every delta has five villages and a sea, three only near high water, and can be finished" {
   set_time_limit(10m)
   for number in 1..=delta_count {
     made = generate(number)
@@ -22,6 +21,16 @@ test "every delta has five villages and a sea, three of them only near high wate
     expect (number, made.places.count(place => place.site.kind == :sea)) == (number, 1)
     expect made.bed.at(made.start) >= bed.draft
     expect (number, open_at(made, 39)) == (number, [true, true, false, true, false, false])
+
+    var trip = Voyage(made)
+    expect (number, trip.arrivals.size) == (number, 0)
+    for place, delta.Place { site, .. } in trip.delta.places {
+      warns = Rumor { place, site, middle: site.cell.middle() }.needs_high_water(trip)
+      expect (number, place, warns) == (number, place, place is 2 | 4 | 5)
+    }
+
+    finish(edit trip)
+    expect (number, trip.arrivals.size, trip.groundings.size) == (number, 6, 0)
   }
 }
 
