@@ -32,10 +32,38 @@ pub type Chart { pub readonly figures: List<Figure>, patches: Grid<Patch> }
     every earlier in 0..later { @figures[earlier].cell != @figures[later].cell }
   }
   claim every cell: Cell { @patches.at(cell).support == count_nearby(@figures, cell) }
+  claim every cell: Cell {
+    @patches.at(cell).weight == total_weight(@figures, cell)
+      and @patches.at(cell).total == weighted_depths(@figures, cell)
+  }
 
 // The 4 is written out, so that a change to `nearby` can't change the rule with it.
 pub spec fn count_nearby(figures: [Figure], cell: Cell) -> Int {
   figures.count(figure => figure.cell.is_within(4, cell))
+}
+
+// The depth that these figures give a cell: its own, or else the weighted mean of those nearby.
+pub spec fn charted_depth(figures: [Figure], cell: Cell) -> Int? {
+  if figures.first_where(figure => figure.cell == cell) is some(own) { return own.depth }
+  weight = total_weight(figures, cell)
+  if count_nearby(figures, cell) == 0 or weight <= 0 { return none }
+  (2 * weighted_depths(figures, cell) + weight).floor_div(2 * weight)
+}
+
+spec fn total_weight(figures: [Figure], cell: Cell) -> Int {
+  figures.sum(figure => weight_at(figure, cell))
+}
+
+spec fn weighted_depths(figures: [Figure], cell: Cell) -> Int {
+  figures.sum(figure => weight_at(figure, cell) * figure.depth)
+}
+
+spec fn weight_at(figure: Figure, cell: Cell) -> Int {
+  if figure.cell.is_within(4, cell) {
+    180 / (1 + figure.cell.squared_distance(cell)) - 9
+  } else {
+    0
+  }
 }
 
 pub fn Chart.new() -> Chart { Chart { figures: [], patches: Grid.filled(Patch {}) } }
@@ -74,6 +102,9 @@ spec fn is_spread(after: Grid<Patch>, before: Grid<Patch>, figure: Figure, y: In
     is_done = (cell.y < y or cell.y == y and cell.x < x) and figure.cell.is_within(nearby, cell)
     (now, was) = (after.at(cell), before.at(cell))
     now.support == was.support + (if is_done { 1 } else { 0 })
+      and now.weight == was.weight + (if is_done { weight_at(figure, cell) } else { 0 })
+      and now.total
+        == was.total + (if is_done { weight_at(figure, cell) * figure.depth } else { 0 })
       and now.measured
         == (if is_done and cell == figure.cell { some(figure.depth) } else { was.measured })
   }
@@ -108,6 +139,7 @@ pub fn Chart.depth(self, cell: Cell) -> Int? {
   }
 
   claim (result is none) == (count_nearby(@figures, cell) == 0)
+  claim result == charted_depth(@figures, cell)
 
   patch = @patches.at(cell)
   if patch.measured is some(depth) { return depth }
