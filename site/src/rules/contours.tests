@@ -1,3 +1,4 @@
+import random
 import ./samples { Spot, chart_of }
 
 test "two readings draw no contour, however much they differ" {
@@ -41,6 +42,45 @@ test "every stroke is short, and has three figures close to each end" (spots: Li
     expect (stroke.from.point - stroke.to.point).length() < 1.5
     for end in [stroke.from.point, stroke.to.point] {
       expect made.figures.count(figure => (figure.cell.middle() - end).length() <= 4.5) >= 3
+    }
+  }
+}
+
+test "where two holes meet at a corner, each contour passes twice between them" {
+  var spots = List<Spot>()
+  for y in 0..=5 {
+    for x in 0..=5 {
+      spots.push(Spot { x, y, depth: if x == y and x is 2 | 3 { 80 } else { -30 } })
+    }
+  }
+
+  strokes = trace_all(chart_of(spots))
+  for level in Level.all { expect strokes.count(stroke => stroke.level == level) == 8 }
+}
+
+test "in a patch that's all sounded, two strokes meet just where a level passes" (seed: u32) {
+  var rng = random.new(Int(seed))
+  spots = List.filled_by(64, i => Spot { x: i % 8, y: i / 8, depth: rng.below(110) - 25 })
+  strokes = trace_all(chart_of(spots))
+  for (level, depth) in [
+    (Level.high_water, -12),
+    (:half_tide, 12),
+    (:low_water, 36),
+    (:fathom, 72),
+  ] {
+    ends = strokes.filter(s => s.level == level).flat_map(s => [s.from.point, s.to.point])
+    for i, a in spots {
+      if not (1 <= a.x <= 6 and 1 <= a.y <= 6) { continue }
+      for b in [spots[i + 1], spots[i + 8]] {
+        if not min(a.depth, b.depth) < depth <= max(a.depth, b.depth) { continue }
+        share = (F64(depth) - 0.5 - F64(a.depth)) / F64(b.depth - a.depth)
+        point = Point {
+          x: F64(10 + a.x) + share * F64(b.x - a.x),
+          y: F64(50 + a.y) + share * F64(b.y - a.y),
+        }
+
+        expect ends.count(end => (end - point).length() < 0.001) == 2
+      }
     }
   }
 }
