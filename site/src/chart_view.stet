@@ -7,11 +7,10 @@ import ./paint/pen { fit }
 import ./paper/inks { Wash }
 import ./paper/marks
 import ./paper/sheet { Sheet }
-import ./rules/chart { Figure }
-import ./rules/contours { Stroke }
 import ./rules/grid { Cell, Point }
 import ./rules/helm { Helm }
 import ./rules/tide
+import ./rules/tracing { Tracing }
 import ./viewport { Viewport }
 
 pub const first_scale = 2.2
@@ -36,7 +35,7 @@ data Shown { page: Sheet, pixels: Int, helm: Helm, minute: Int }
 
 fn keep_drawn(canvas: HTMLCanvasElement) {
   pen = canvas.get_context("2d") else return
-  var traced = List<Figure>(), strokes = List<Stroke>()
+  var tracing = Tracing()
   var last_drawn: Shown? = none
   loop {
     _ = await Window.next_frame()
@@ -52,12 +51,7 @@ fn keep_drawn(canvas: HTMLCanvasElement) {
     if last_drawn == shown { continue }
     last_drawn = shown
 
-    if traced != game.voyage.chart.figures {
-      traced = game.voyage.chart.figures
-      strokes = contours.trace_all(game.voyage.chart)
-    }
-
-    page.draw(pen, game.voyage, strokes)
+    page.draw(pen, game.voyage, edit tracing)
     marks.draw_course(pen, frame, game.helm)
     marks.draw_boat(pen, frame, game.helm)
   }

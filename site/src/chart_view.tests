@@ -93,6 +93,25 @@ test "the contour between 45 and 16 inches is inked once a third spot is sounded
   expect (color_on_chart(tab, 59.0 + 9.5 / 29.0, 118.0, scale: 7.0) == "ink") == (count == 3)
 }
 
+test "no contour is left on the blank chart of another delta, or after starting again" {
+  cells = [Cell { x: 60, y: 118 }, Cell { x: 59, y: 118 }, Cell { x: 59, y: 116 }]
+  tab = take_up(sounded(cells))
+  for _ in 0..2 { tab.click("Zoom in") }
+  expect color_on_chart(tab, 59.0 + 9.5 / 29.0, 118.0, scale: 7.0) == "ink"
+  tab.click("Another delta")
+  if each(true, false) {
+    tab.click("Start no. 1 again")
+    tab.click("Tear it up")
+  } else {
+    tab.type("Delta number", "2")
+    tab.click("Set out")
+    for _ in 0..2 { tab.click("Zoom in") }
+  }
+
+  expect color_on_chart(tab, 59.0 + 9.5 / 29.0, 118.0, scale: 7.0) == "paper"
+  expect tab.is_disabled("Zoom in")
+}
+
 test "the chart is still there after the window moves to a sharper screen" {
   tab = set_out()
   tab.resize(1280, 800, pixel_ratio: 2.0)

@@ -1,9 +1,9 @@
 import browser
 import ./game
 import ./paper/sheet { Sheet }
-import ./rules/contours
 import ./rules/grid { Point }
 import ./rules/tide
+import ./rules/tracing { Tracing }
 import ./viewport { Viewport }
 
 const size = Point { x: 1170.0, y: 1330.0 }
@@ -24,7 +24,8 @@ pub action download_chart() {
     height: tide.high_water,
   }
 
-  page.draw(pen, game.voyage, contours.trace_all(game.voyage.chart))
+  var tracing = Tracing()
+  page.draw(pen, game.voyage, edit tracing)
   picture = await canvas.blob("image/png") else panic("the browser couldn't make the picture")
   Files.download(File([picture], "delta-{page.number}.png"))
 }

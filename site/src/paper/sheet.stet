@@ -1,8 +1,9 @@
 // The whole chart, layer by layer.
 import browser
 import ../paint/pen { Pen }
-import ../rules/contours { Stroke }
+import ../rules/contours { are_supported, are_unbroken }
 import ../rules/tide
+import ../rules/tracing { Tracing }
 import ../rules/voyage { Voyage }
 import ./frame { Frame }
 import ./inks
@@ -14,7 +15,12 @@ import ./washes
 // `number` is the delta's, and `height` is the tide at which to color the channels.
 pub data Sheet { frame: Frame, number: Int, height: tide.Height, shows_bed: Bool = false }
 
-pub fn Sheet.draw(self, pen: Pen, voyage: Voyage, strokes: [Stroke]) {
+pub fn Sheet.draw(self, pen: Pen, voyage: Voyage, edit tracing: Tracing) {
+  claim before penwork.draw_contours(_, _, strokes) {
+    are_supported(strokes, voyage.chart.figures) and are_unbroken(strokes, voyage.chart.figures)
+  }
+
+  tracing.follow(voyage.chart)
   pen.text_align = :center
   pen.text_baseline = :middle
   pen.fill_style = inks.paper
@@ -28,7 +34,7 @@ pub fn Sheet.draw(self, pen: Pen, voyage: Voyage, strokes: [Stroke]) {
 
   washes.draw_marsh(pen, @frame, voyage.delta.bed, cell => @shows_bed or voyage.sighted.at(cell))
   ornaments.draw(pen, @frame, @number)
-  penwork.draw_contours(pen, @frame, strokes)
+  penwork.draw_contours(pen, @frame, tracing.strokes)
   penwork.draw_figures(pen, @frame, voyage.chart.figures)
   marks.draw_groundings(pen, @frame, voyage.groundings)
   marks.draw_places(pen, @frame, voyage)
