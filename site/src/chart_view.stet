@@ -29,9 +29,8 @@ task reset_for_new_voyage {
   @wants_bed = false
 }
 
-// The chart is drawn again only when one of these has changed. Whatever changes the voyage moves
-// its clock.
-data Shown { page: Sheet, pixels: Int, helm: Helm, minute: Int }
+// The chart is drawn again only when one of these has changed.
+data Shown { page: Sheet, pixels: Int, helm: Helm, version: game.Version }
 
 fn keep_drawn(canvas: HTMLCanvasElement) {
   pen = canvas.get_context("2d") else return
@@ -47,7 +46,7 @@ fn keep_drawn(canvas: HTMLCanvasElement) {
       shows_bed: @wants_bed,
     }
 
-    shown = Shown { page, pixels: canvas.width, helm: game.helm, minute: game.voyage.minute }
+    shown = Shown { page, pixels: canvas.width, helm: game.helm, version: game.version }
     if last_drawn == shown { continue }
     last_drawn = shown
 

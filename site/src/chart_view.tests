@@ -1,5 +1,7 @@
 import test_tabs { css, wait }
-import ./playing { click_on_chart, color_on_chart, pixel_on_chart, set_out, take_up, text_of }
+import ./playing {
+  after, click_on_chart, color_on_chart, pixel_on_chart, save_elsewhere, set_out, take_up, text_of,
+}
 import ./rules/grid { Cell }
 import ./rules/terrain
 import ./rules/voyage { Voyage }
@@ -126,4 +128,12 @@ test "a red cross marks where the boat struck" {
   for _ in 0..2 { tab.click("Zoom in") }
   expect color_on_chart(tab, 61.0, 118.0, scale: 7.0) == "red"
   expect color_on_chart(tab, 60.0, 118.0, scale: 7.0) != "red"
+}
+
+test "another tab's voyage replaces the chart, though its clock reads the same" {
+  tab = take_up(after([:cast(Cell { x: 54, y: 114 })]))
+  expect color_on_chart(tab, 53.3, 115.6) == "pale"
+  save_elsewhere(tab, after([:wait(2)]))
+  expect tab.name_of(css(".chart canvas")) == "Your chart, with 0 depths"
+  expect color_on_chart(tab, 53.3, 115.6) == "paper"
 }

@@ -29,6 +29,12 @@ var remarked_at = @voyage.boat
 pub var held = List<Control>()
 pub var keeps_sounding = false
 
+// This changes whenever the voyage would look different. Each act that does anything moves the
+// clock, but a voyage that's taken up from another tab may be at the very same minute.
+pub data Version { resumed: Int, minute: Minute }
+var resumed = 0
+pub live version = Version { resumed: @resumed, minute: @voyage.minute }
+
 // The latest throw of the line. Its number tells two throws at one spot apart.
 pub data Throw { number: Int, cell: Cell }
 pub var last_throw: Throw? = none
@@ -49,6 +55,7 @@ pub fn resume(journal: Journal) {
   celebrate.stop()
   @number = journal.number
   @voyage = journal.replay()
+  @resumed += 1
   @helm = Helm(@voyage, journal.heading)
   (@landfall, @glance, @last_throw) = (none, none, none)
   say(if journal.acts.is_empty() { remarks.welcome } else { remarks.welcome_back })

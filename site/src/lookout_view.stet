@@ -18,7 +18,7 @@ fn camera_for(size: Point) -> Camera {
 }
 
 // The view is drawn again only when one of these has changed.
-data Shown { eye: Camera, pixels: Int, delta: Int, minute: Int, seconds: F64 }
+data Shown { eye: Camera, pixels: Int, version: game.Version, seconds: F64 }
 
 fn animate(canvas: HTMLCanvasElement) {
   pen = canvas.get_context("2d") else return
@@ -30,14 +30,7 @@ fn animate(canvas: HTMLCanvasElement) {
     is_still = Window.matches_media("(prefers-reduced-motion: reduce)")
     seconds = if is_still { 0.0 } else { now / 1000.0 }
     eye = camera_for(fit(pen))
-    shown = Shown {
-      eye,
-      pixels: canvas.width,
-      delta: game.number,
-      minute: game.voyage.minute,
-      seconds,
-    }
-
+    shown = Shown { eye, pixels: canvas.width, version: game.version, seconds }
     if last_drawn == shown { continue }
     last_drawn = shown
 

@@ -1,5 +1,5 @@
 import test_tabs { BrowserTab, TestColor, css, wait }
-import ./playing { set_out }
+import ./playing { after, save_elsewhere, set_out, take_up }
 
 with test_tabs
 
@@ -48,4 +48,12 @@ test "with the scenery moving, a cast plays out and leaves its tag" {
   tab.press("q")
   wait(1500ms)
   expect color_over(tab, 54.0, 114.0, above: 29.0) == TestColor { r: 31, g: 90, b: 96, a: 255 }
+}
+
+test "another tab's voyage replaces the tags, though its clock reads the same" {
+  green = TestColor { r: 31, g: 90, b: 96, a: 255 }
+  tab = take_up(after([:cast(Cell { x: 54, y: 114 })]))
+  expect color_over(tab, 54.0, 114.0, above: 29.0) == green
+  save_elsewhere(tab, after([:wait(2)]))
+  expect color_over(tab, 54.0, 114.0, above: 29.0) != green
 }

@@ -5,7 +5,8 @@ import ./chart_view
 import ./rules/grid { Point }
 import ./rules/journal { Journal, Shelf }
 import ./rules/network
-import ./rules/voyage { Voyage }
+import ./rules/terrain
+import ./rules/voyage { Act, Voyage }
 import ./viewport { Viewport }
 
 // Delta no. 1, at four frames a second. The boat then goes 0.625 lengths a frame. Frames are slow
@@ -22,8 +23,26 @@ pub fn set_out(saved: Str? = none) -> BrowserTab {
 
 // Opens the page on a voyage through delta no. 1.
 pub fn take_up(trip: Voyage, heading: F64 = 0.0) -> BrowserTab {
-  saved = json.encode(Shelf { journals: [Journal.of(1, trip, heading)] })
+  saved = as_saved(trip, heading)
   set_out(saved: saved)
+}
+
+// Saves a voyage through delta no. 1, as another tab would.
+pub fn save_elsewhere(tab: BrowserTab, trip: Voyage) {
+  saved = as_saved(trip, 0.0)
+  tab.store(:local, "voyages", saved)
+  wait(250ms)
+}
+
+fn as_saved(trip: Voyage, heading: F64) -> Text {
+  json.encode(Shelf { journals: [Journal.of(1, trip, heading)] })
+}
+
+// A voyage through delta no. 1.
+pub fn after(acts: [Act]) -> Voyage {
+  var trip = Voyage(terrain.generate(1))
+  for act in acts { _ = trip.perform(act) }
+  trip
 }
 
 pub fn text_of(tab: BrowserTab, selector: Str) -> Text { tab.texts(css(selector)).join(" | ") }
