@@ -1,4 +1,4 @@
-import test_tabs { css, wait }
+import test_tabs { BrowserTab, css, wait }
 import ./playing {
   after, click_on_chart, color_on_chart, pixel_on_chart, save_elsewhere, set_out, take_up, text_of,
 }
@@ -136,4 +136,28 @@ test "another tab's voyage replaces the chart, though its clock reads the same" 
   save_elsewhere(tab, after([:wait(2)]))
   expect tab.name_of(css(".chart canvas")) == "Your chart, with 0 depths"
   expect color_on_chart(tab, 53.3, 115.6) == "paper"
+}
+
+// The columns of pixels that have ink in them, counted from the middle of a cell, at full zoom.
+fn inked_columns(tab: BrowserTab, cell: Cell) -> List<Int> {
+  wait(250ms)
+  at = pixel_on_chart(tab, F64(cell.x), F64(cell.y), scale: 7.0)
+  List.filled_by(37, i => i - 18).filter(across => {
+    [-6.0, -5.0, -3.0, -2.0, -1.0, 0.0, 2.0, 3.0].any(down => {
+      tab.color_at(css(".chart canvas"), at.x + F64(across), at.y + down).g < 160
+    })
+  })
+}
+
+test "a figure is lettered on its spot, with a character for each digit and for a minus" {
+  (x, y, figure) = each((59, 117, "2"), (56, 113, "10"), (61, 118, "−17"))
+  tab = take_up(sounded([Cell { x, y }]))
+  for _ in 0..2 { tab.click("Zoom in") }
+  inked = inked_columns(tab, Cell { x, y })
+  expect not inked.is_empty()
+
+  // In type of 16 pixels, a character is about 8 wide.
+  (left, right) = (inked[0], inked[inked.size - 1])
+  expect (right - left + 1 + 4) / 8 == figure.char_count()
+  expect (left + right).abs() <= 4
 }

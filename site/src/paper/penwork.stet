@@ -5,7 +5,7 @@ import ../paint/scatter { scatter_at }
 import ../remarks { signed }
 import ../rules/chart { Figure }
 import ../rules/contours { Stroke }
-import ../rules/grid { Grid }
+import ../rules/grid { Cell, Grid, mark_around }
 import ./frame { Frame }
 import ./inks
 
@@ -38,6 +38,11 @@ pub fn draw_contours(pen: Pen, frame: Frame, strokes: [Stroke]) {
 }
 
 pub fn draw_figures(pen: Pen, frame: Frame, figures: [Figure]) {
+  // What's lettered at a cell is that cell's figure, in whole inches and with its sign.
+  claim before letter(_, _, cell, text) {
+    any figure in figures { figure.cell == cell and text == spelled(figure.depth) }
+  }
+
   size = (frame.scale * 0.9).clamp(10.5, 16.0)
   pen.font = "italic {size}px {serif}"
   pen.fill_style = inks.ink
@@ -49,29 +54,50 @@ pub fn draw_figures(pen: Pen, frame: Frame, figures: [Figure]) {
   area = frame.area()
   for figure in spaced_out(figures, u8((size * 2.0 / frame.scale).to_int_clamped(0, 20))) {
     if not area.has(figure.cell.x, figure.cell.y) { continue }
-    at = frame.pixel_of(figure.cell.middle())
-    pen.stroke_text(signed(figure.depth), at.x, at.y)
-    pen.fill_text(signed(figure.depth), at.x, at.y)
+    letter(pen, frame, figure.cell, signed(figure.depth))
   }
+}
+
+spec fn spelled(depth: Int) -> Text {
+  if depth >= 0 { "{depth}" } else { "−{-depth}" }
+}
+
+fn letter(pen: Pen, frame: Frame, cell: Cell, text: Str) {
+  at = frame.pixel_of(cell.middle())
+  pen.stroke_text(text, at.x, at.y)
+  pen.fill_text(text, at.x, at.y)
 }
 
 // Leaves out each figure that's within `gap` of one that was kept. The newest always shows, and
 // after it the oldest have first choice, so that the chart doesn't reshuffle at each cast.
 fn spaced_out(figures: [Figure], gap: u8) -> List<Figure> {
+  claim result.first() == figures.last()
+  claim every kept in result { figures.has(kept) }
+  claim every figure in figures {
+    any kept in result { kept.cell.is_within(gap, figure.cell) }
+  }
+
   var is_crowded = Grid.filled(false)
   var kept = List<Figure>()
   newest = figures.last() else return kept
-  for figure in [newest] + figures {
+  candidates = [newest] + figures
+  for done, figure in candidates {
+    invariant kept.first() == (if done == 0 { none } else { some(newest) })
+    invariant every earlier in candidates[..done] { is_crowded.at(earlier.cell) }
+    invariant every cell: Cell {
+      is_crowded.at(cell) == kept.any(other => other.cell.is_within(gap, cell))
+    }
+
     if is_crowded.at(figure.cell) { continue }
     kept.push(figure)
-    for cell in figure.cell.around(gap) { is_crowded.set(cell, true) }
+    mark_around(edit is_crowded, figure.cell, gap)
   }
 
   kept
 }
 
 test "crowded figures are thinned, and all show when there's room" {
-  figures = List.filled_by(7, x => Figure { cell: grid.Cell { x, y: 0 }, depth: x })
+  figures = List.filled_by(7, x => Figure { cell: Cell { x, y: 0 }, depth: x })
   expect spaced_out(figures, 2).map(figure => figure.depth) == [6, 0, 3]
   expect spaced_out(figures, 0).sorted_by(figure => figure.depth) == figures
 }

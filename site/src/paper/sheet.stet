@@ -16,6 +16,7 @@ import ./washes
 pub data Sheet { frame: Frame, number: Int, height: tide.Height, shows_bed: Bool = false }
 
 pub fn Sheet.draw(self, pen: Pen, voyage: Voyage, edit tracing: Tracing) {
+  claim before penwork.draw_figures(_, _, figures) { figures == voyage.chart.figures }
   claim before penwork.draw_contours(_, _, strokes) {
     are_supported(strokes, voyage.chart.figures) and are_unbroken(strokes, voyage.chart.figures)
   }

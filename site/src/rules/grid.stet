@@ -94,3 +94,18 @@ pub fn Grid.filled<T: Copy + Owned>(value: T) -> Grid<T> {
 pub fn Grid.at(self, cell: Cell) -> read T { @values[cell.y * columns + cell.x] }
 
 pub fn Grid.set(edit self, cell: Cell, take value: T) { @values[cell.y * columns + cell.x] = value }
+
+pub fn mark_around(edit marks: Grid<Bool>, middle: Cell, radius: u8) {
+  claim every cell: Cell {
+    marks.at(cell) == ((old marks).at(cell) or middle.is_within(radius, cell))
+  }
+
+  near = middle.around(radius)
+  for done, marked in near {
+    invariant every cell: Cell {
+      marks.at(cell) == ((old marks).at(cell) or near[..done].has(cell))
+    }
+
+    marks.set(marked, true)
+  }
+}

@@ -2,7 +2,7 @@
 import ./bed { floats, is_route }
 import ./chart { Chart, Figure, Sounding }
 import ./delta { Delta, Place }
-import ./grid { Cell, Direction, Grid }
+import ./grid { Cell, Direction, Grid, mark_around }
 import ./tide { Minute }
 
 pub const first_minute = 7 * 60
@@ -82,7 +82,7 @@ pub fn Voyage.new(take delta: Delta) -> Voyage {
 
   boat = delta.start
   var sighted = Grid.filled(false)
-  look_around(edit sighted, boat)
+  mark_around(edit sighted, boat, sight)
   var arrivals = List<Arrival>()
   note_arrivals(edit arrivals, delta.places, boat, first_minute)
   Voyage { delta: Frozen.of(delta), boat, track: [boat], chart: Chart(), sighted, arrivals }
@@ -168,7 +168,7 @@ fn Voyage.pole(edit self, direction: Direction) -> Outcome {
   @boat = next
   @track.push(next)
   @minute += minutes_to_pole
-  look_around(edit @sighted, next)
+  mark_around(edit @sighted, next, sight)
   note_arrivals(edit @arrivals, @delta.places, next, @minute)
   :moved
 }
@@ -188,10 +188,6 @@ fn Voyage.cast(edit self, cell: Cell) -> Outcome {
   @log.push(sounding)
   @chart.add(sounding)
   :sounded(sounding)
-}
-
-fn look_around(edit sighted: Grid<Bool>, boat: Cell) {
-  for cell in boat.around(sight) { sighted.set(cell, true) }
 }
 
 fn note_arrivals(edit arrivals: List<Arrival>, places: [Place], boat: Cell, minute: Minute) {
