@@ -4,8 +4,9 @@ import math { tau }
 import ../paint/pen { Pen, set_loops }
 import ../paint/region { Area, outlines }
 import ../paint/scatter { scatter_at, somewhere_in }
-import ../rules/bed { Bed, is_reeds }
+import ../rules/bed { is_reeds }
 import ../rules/grid { Cell, Point }
+import ../rules/sight { Sight }
 import ../rules/tide
 import ./camera { Camera, inch, range }
 import ./light { Light }
@@ -17,7 +18,8 @@ const terraces: List<(Int, u32)> = [
 
 const marsh_color: u32 = 0x5a6330
 
-pub fn draw(pen: Pen, camera: Camera, light: Light, bed: Bed, cells: [Cell], height: tide.Height) {
+pub fn draw(pen: Pen, camera: Camera, light: Light, seen: Sight, cells: [Cell]) {
+  height = seen.height
   reach = Point { x: F64(range), y: F64(range) }
   area = Area.between(camera.position - reach, camera.position + reach)
   marsh = tide.high_water - height
@@ -25,7 +27,7 @@ pub fn draw(pen: Pen, camera: Camera, light: Light, bed: Bed, cells: [Cell], hei
   pen.line_width = 3
   for (above, color) in terraces.filter(terrace => terrace.0 < marsh) + [(marsh, marsh_color)] {
     loops = outlines(area, cell => {
-      rise = 0.5 - F64(bed.at(cell) + height + above)
+      rise = 0.5 - F64(seen.depth(cell) + height + above)
       if rise > 0.0 and not camera.sees(cell.middle(), 3.0) { -1.0 } else { rise }
     })
 
@@ -39,7 +41,7 @@ pub fn draw(pen: Pen, camera: Camera, light: Light, bed: Bed, cells: [Cell], hei
     pen,
     camera,
     light,
-    cells.filter(cell => bed.at(cell) + height < -1 and not is_reeds(bed.at(cell))),
+    cells.filter(cell => seen.depth(cell) + height < -1 and not is_reeds(seen.depth(cell))),
   )
 }
 

@@ -4,8 +4,9 @@ import ../paint/pen { Pen }
 import ../paint/scatter { scatter, scatter_at, somewhere_in }
 import ../rules/bed { is_reeds }
 import ../rules/compass
-import ../rules/delta { Delta, Place }
+import ../rules/delta { Place }
 import ../rules/grid { Cell, Direction, Point }
+import ../rules/sight { Sight, wading_depth }
 import ../rules/tide
 import ./camera { Camera, inch, range }
 import ./light { Light }
@@ -23,18 +24,15 @@ const buoy_offset = Point { x: 2.0, y: -3.5 }
 
 const huts_in_a_village = 5
 
-// An egret stands in no more than this many inches of water, which makes it a fair warning.
-const wading_depth = 10
-
 type Kind = reeds | palm | egret | hut | smoke | buoy
 
 // `quirk` is from 0 to 1, and makes each a little different from the others of its kind.
 pub type Prop { kind: Kind, point: Point, quirk: F64 = 0.0, is_mirrored: Bool = false }
 
 // Returns what's in view, furthest first.
-pub fn gather(camera: Camera, delta: Delta, cells: [Cell], height: tide.Height) -> List<Prop> {
-  var props = cells.filter_map(cell => growing_at(cell, camera, delta, height))
-  for place in delta.places { props.append(built_at(place)) }
+pub fn gather(camera: Camera, seen: Sight, places: [Place], cells: [Cell]) -> List<Prop> {
+  var props = cells.filter_map(cell => growing_at(cell, camera, seen))
+  for place in places { props.append(built_at(place)) }
   props.retain(prop => {
     limit = if prop.kind == :smoke { smoke_range } else { F64(range) }
     camera.sees(prop.point, 3.0) and nearest < camera.ahead(prop.point) < limit
@@ -44,18 +42,18 @@ pub fn gather(camera: Camera, delta: Delta, cells: [Cell], height: tide.Height) 
   props
 }
 
-fn growing_at(cell: Cell, camera: Camera, delta: Delta, height: tide.Height) -> Prop? {
-  depth = delta.bed.at(cell)
+fn growing_at(cell: Cell, camera: Camera, seen: Sight) -> Prop? {
+  depth = seen.depth(cell)
   luck = scatter_at(cell, 0)
   var kind = Kind.reeds, is_mirrored = true
   if not is_reeds(depth) {
-    if luck > 0.022 or (depth + height).abs() > wading_depth { return none }
+    if luck > 0.022 or (depth + seen.height).abs() > wading_depth { return none }
     kind = :egret
   } else if luck < 0.012 {
     kind = :palm
   } else {
     // Far off, the front rank hides most of what's behind it, so that is thinned.
-    is_mirrored = Direction.all.any(way => not is_reeds(delta.bed.at(cell.next(way) else cell)))
+    is_mirrored = Direction.all.any(way => not is_reeds(seen.depth(cell.next(way) else cell)))
     if not is_mirrored and luck * camera.ahead(cell.middle()) > 7.0 { return none }
   }
 

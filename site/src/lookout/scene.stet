@@ -5,6 +5,7 @@ import ../paint/pen { Pen, fill_oval }
 import ../paint/scatter { scatter }
 import ../rules/compass
 import ../rules/network
+import ../rules/sight { Sight }
 import ../rules/voyage { Voyage }
 import ./banks
 import ./boat
@@ -21,14 +22,15 @@ pub fn draw(pen: Pen, edit reeds: Reeds, camera: Camera, voyage: Voyage, seconds
   reeds.relight(light)
   cells = camera.cells_in_view()
   stage = Stage { camera, light, reeds, height: voyage.tide(), seconds }
-  standing = props.gather(camera, voyage.delta, cells, stage.height)
+  seen = Sight(voyage)
+  standing = props.gather(camera, seen, voyage.delta.places, cells)
 
   sky.draw(pen, camera, light, seconds)
   water.draw(pen, camera, light)
   props.draw_reflections(pen, stage, standing)
   water.draw_ripples(pen, camera, light, seconds)
   draw_far_shore(pen, camera, light)
-  banks.draw(pen, camera, light, voyage.delta.bed, cells, stage.height)
+  banks.draw(pen, camera, light, seen, cells)
   props.draw(pen, stage, standing)
   boat.draw(pen, camera, light, seconds)
 }

@@ -33,3 +33,13 @@ pub fn next_target(voyage: Voyage, helm: Helm) -> Cell? {
 
   none
 }
+
+// If the same ground is covered in two voyages, it makes no difference how deeply.
+pub proof fn tells_no_depth(one: Voyage, other: Voyage, helm: Helm) {
+  require one.log == other.log and identical(one.chart, other.chart)
+  require every cell: Cell {
+    (one.delta.bed.at(cell) + one.tide() > 0) == (other.delta.bed.at(cell) + other.tide() > 0)
+  }
+
+  claim next_target(one, helm) == next_target(other, helm)
+}
