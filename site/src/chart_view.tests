@@ -4,7 +4,7 @@ import ./playing {
 }
 import ./rules/grid { Cell }
 import ./rules/terrain
-import ./rules/voyage { Voyage }
+import ./rules/voyage { Act, Voyage }
 
 with test_tabs
 
@@ -160,4 +160,17 @@ test "a figure is lettered on its spot, with a character for each digit and for 
   (left, right) = (inked[0], inked[inked.size - 1])
   expect (right - left + 1 + 4) / 8 == figure.char_count()
   expect (left + right).abs() <= 4
+}
+
+test "only the reeds that the boat has passed are sketched" {
+  tab = set_out()
+
+  // All three are in the reeds, at 10, 14 and 27 lengths from the boat.
+  points = [(65.0, 113.5), (67.0, 109.5), (30.0, 110.0)]
+  expect points.map(((x, y)) => color_on_chart(tab, x, y)) == ["marsh", "paper", "paper"]
+  save_elsewhere(
+    tab,
+    after([:wait(186)] + List.filled(6, Act.pole(:north)) + List.filled(6, Act.pole(:south))),
+  )
+  expect points.map(((x, y)) => color_on_chart(tab, x, y)) == ["marsh", "marsh", "paper"]
 }

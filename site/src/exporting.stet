@@ -13,6 +13,8 @@ const pixel_ratio = 2.0
 pub action download_chart() {
   skip if running
 
+  claim before Sheet.draw(drawn, _, _, _) { not drawn.shows_bed and drawn.height == 48 }
+
   canvas = document.create_element("canvas")
   canvas.width = size.x * pixel_ratio
   canvas.height = size.y * pixel_ratio

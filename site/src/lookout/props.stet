@@ -67,8 +67,7 @@ fn built_at(place: Place) -> List<Prop> {
     return [Prop { kind: :buoy, point: landing + buoy_offset, is_mirrored: true }]
   }
 
-  entrance = place.way_home[min(10, place.way_home.size - 1)]
-  inward = compass.bearing(entrance.middle(), landing)
+  inward = compass.bearing(place.entrance().middle(), landing)
   var props: List<Prop> = [Prop { kind: :smoke, point: landing + compass.along(inward) * 4.6 }]
   for hut in 0..huts_in_a_village {
     point = landing + compass.along(inward + 0.62 * F64(hut - 2)) * (3.4 + F64(hut % 2))

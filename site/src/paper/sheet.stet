@@ -2,6 +2,7 @@
 import browser
 import ../paint/pen { Pen }
 import ../rules/contours { are_supported, are_unbroken }
+import ../rules/sight
 import ../rules/tide
 import ../rules/tracing { Tracing }
 import ../rules/voyage { Voyage }
@@ -16,6 +17,7 @@ import ./washes
 pub data Sheet { frame: Frame, number: Int, height: tide.Height, shows_bed: Bool = false }
 
 pub fn Sheet.draw(self, pen: Pen, voyage: Voyage, edit tracing: Tracing) {
+  claim before sight.true_bed(_) { @shows_bed }
   claim before penwork.draw_figures(_, _, figures) { figures == voyage.chart.figures }
   claim before penwork.draw_contours(_, _, strokes) {
     are_supported(strokes, voyage.chart.figures) and are_unbroken(strokes, voyage.chart.figures)
@@ -26,14 +28,15 @@ pub fn Sheet.draw(self, pen: Pen, voyage: Voyage, edit tracing: Tracing) {
   pen.text_baseline = :middle
   pen.fill_style = inks.paper
   pen.fill_rect(0, 0, @frame.size.x, @frame.size.y)
-  if @shows_bed {
-    washes.draw_depths(pen, @frame, @height, cell => voyage.delta.bed.at(cell))
+  if @shows_bed and sight.true_bed(voyage) is some(ground) {
+    washes.draw_depths(pen, @frame, @height, cell => ground.at(cell))
+    washes.draw_marsh(pen, @frame, cell => ground.at(cell))
   } else {
     washes.draw_depths(pen, @frame, @height, cell => voyage.chart.depth(cell))
     washes.pale_doubts(pen, @frame, voyage.chart)
+    washes.draw_marsh(pen, @frame, cell => sight.sketched_depth(voyage, cell))
   }
 
-  washes.draw_marsh(pen, @frame, voyage.delta.bed, cell => @shows_bed or voyage.sighted.at(cell))
   ornaments.draw(pen, @frame, @number)
   penwork.draw_contours(pen, @frame, tracing.strokes)
   penwork.draw_figures(pen, @frame, voyage.chart.figures)

@@ -3,7 +3,7 @@ import browser
 import ../paint/pen { Pen, add_line, set_loops }
 import ../paint/region { outlines }
 import ../paint/scatter { scatter_at, somewhere_in }
-import ../rules/bed { Bed, draft, is_reeds }
+import ../rules/bed { Depth, draft, is_reeds }
 import ../rules/chart { Chart, spots_for_certainty }
 import ../rules/grid { Cell }
 import ../rules/tide
@@ -43,10 +43,10 @@ pub fn pale_doubts(pen: Pen, frame: Frame, chart: Chart) {
 }
 
 // The reeds are sketched by eye, as the boat passes them.
-pub fn draw_marsh(pen: Pen, frame: Frame, ground: Bed, is_sighted: fn(Cell) -> Bool) {
+pub fn draw_marsh(pen: Pen, frame: Frame, depth_at: fn(Cell) -> Depth?) {
   fill_where(pen, frame, "#d3d4a0", cell => {
-    if not is_sighted(cell) { return -20.0 }
-    0.5 - F64(ground.at(cell) + tide.high_water)
+    depth = depth_at(cell) else return -20.0
+    0.5 - F64(depth + tide.high_water)
   })
 
   pen.stroke_style = "#6f7a3e"
@@ -56,8 +56,8 @@ pub fn draw_marsh(pen: Pen, frame: Frame, ground: Bed, is_sighted: fn(Cell) -> B
   for y in area.first.y..=area.last.y {
     for x in area.first.x..=area.last.x {
       cell = Cell { x, y }
-      if (x + 2 * y) % 5 != 0 or not is_sighted(cell) { continue }
-      if is_reeds(ground.at(cell)) { add_tuft(pen, frame, cell) }
+      if (x + 2 * y) % 5 != 0 { continue }
+      if depth_at(cell) is some(depth) and is_reeds(depth) { add_tuft(pen, frame, cell) }
     }
   }
 

@@ -9,9 +9,17 @@ pub type Kind = village | sea
 pub data Site { name: Text, kind: Kind, cell: Cell }
 
 // `way_home` is the evidence that the site can be reached.
-pub data Place { site: Site, way_home: List<Cell> }
+pub type Place { pub readonly site: Site, internal readonly way_home: List<Cell> }
 
-pub type Delta { pub readonly bed: Bed, pub readonly start: Cell, pub readonly places: List<Place> }
+// A cell on the way in, for a village's huts to face.
+pub fn Place.entrance(self) -> Cell { @way_home[min(10, @way_home.size - 1)] }
+
+// The water hides the bed, so only the rules may read it.
+pub type Delta {
+  internal readonly bed: Bed,
+  pub readonly start: Cell,
+  pub readonly places: List<Place>,
+}
   // Every village, and the sea, is on a channel that connects to the start at high tide.
   claim every place in @places {
     is_route(place.way_home, @bed, place.site.cell, @start, tide.high_water)

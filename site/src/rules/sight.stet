@@ -1,4 +1,5 @@
-// What can be told of the bed without sounding it.
+// What can be told of the bed without sounding it. Code outside rules/ can't read the bed, so all
+// that it paints of it comes from here or from the chart.
 import ./bed { Bed, Depth }
 import ./grid { Cell }
 import ./tide
@@ -19,4 +20,26 @@ pub proof fn brown_water_hides_the_depth(voyage: Voyage, cell: Cell) {
   spec water = voyage.delta.bed.at(cell) + tide.height(voyage.minute)
   spec seems = Sight(voyage).depth(cell) + tide.height(voyage.minute)
   claim if water > 10 { seems == 11 } else { seems == water }
+}
+
+// What the reeds are sketched from, which is the ground near the boat's track as it looks at high
+// water. Every tide shows that much.
+pub fn sketched_depth(voyage: Voyage, cell: Cell) -> Depth? {
+  spec water = voyage.delta.bed.at(cell) + 48
+  claim (result is not none) == voyage.track.any(passed => passed.is_within(12, cell))
+  claim if result is some(depth) {
+    depth + 48 == if water > 10 { 11 } else { water }
+  }
+
+  if not voyage.sighted.at(cell) { return none }
+  Sight { bed: voyage.delta.bed, height: tide.high_water }.depth(cell)
+}
+
+// The reward for finding everything.
+pub fn true_bed(voyage: Voyage) -> read Bed? {
+  claim (result is not none) == voyage.is_complete()
+  claim if result is some(ground) { identical(ground, voyage.delta.bed) }
+
+  if not voyage.is_complete() { return none }
+  voyage.delta.bed
 }

@@ -41,7 +41,7 @@ pub type Voyage {
   pub readonly track: List<Cell>,
   pub readonly log: List<Sounding> = [],
   pub readonly chart: Chart,
-  pub readonly sighted: Grid<Bool>,
+  internal readonly sighted: Grid<Bool>,
   pub readonly groundings: List<Grounding> = [],
   pub readonly arrivals: List<Arrival> = [],
   pub readonly acts: List<Act> = [],
@@ -59,6 +59,9 @@ pub type Voyage {
   claim every figure in @chart.figures { figure.depth == @delta.bed.at(figure.cell) }
   // The boat is never trapped, since at high water it can go back the way that it came.
   claim is_route(@track, @delta.bed, @delta.start, @boat, tide.high_water)
+  claim every cell: Cell {
+    @sighted.at(cell) == @track.any(passed => passed.is_within(sight, cell))
+  }
   // No place is found twice, and those that are found are just the ones that the boat has been to.
   claim are_distinct(@arrivals)
   claim every arrival in @arrivals { arrival.place < @delta.places.size }
