@@ -2,6 +2,7 @@ import test_tabs { BrowserTab, css, wait }
 import ./playing {
   after, click_on_chart, color_on_chart, pixel_on_chart, save_elsewhere, set_out, take_up, text_of,
 }
+import ./rules/contours
 import ./rules/grid { Cell }
 import ./rules/terrain
 import ./rules/voyage { Act, Voyage }
@@ -149,17 +150,23 @@ fn inked_columns(tab: BrowserTab, cell: Cell) -> List<Int> {
   })
 }
 
-test "a figure is lettered on its spot, with a character for each digit and for a minus" {
-  (x, y, figure) = each((59, 117, "2"), (56, 113, "10"), (61, 118, "−17"))
-  tab = take_up(sounded([Cell { x, y }]))
+test "each figure is lettered on its spot, with a character for each digit and for a minus" {
+  figures = [
+    (Cell { x: 54, y: 120 }, "3"),
+    (Cell { x: 56, y: 113 }, "10"),
+    (Cell { x: 61, y: 118 }, "−17"),
+  ]
+  tab = take_up(sounded(figures.map(figure => figure.0)))
   for _ in 0..2 { tab.click("Zoom in") }
-  inked = inked_columns(tab, Cell { x, y })
-  expect not inked.is_empty()
+  for (cell, text) in figures {
+    inked = inked_columns(tab, cell)
+    expect not inked.is_empty()
 
-  // In type of 16 pixels, a character is about 8 wide.
-  (left, right) = (inked[0], inked[inked.size - 1])
-  expect (right - left + 1 + 4) / 8 == figure.char_count()
-  expect (left + right).abs() <= 4
+    // In type of 16 pixels, a character is about 8 wide.
+    (left, right) = (inked[0], inked[inked.size - 1])
+    expect (right - left + 1 + 4) / 8 == text.char_count()
+    expect (left + right).abs() <= 4
+  }
 }
 
 test "only the reeds that the boat has passed are sketched" {
@@ -173,4 +180,31 @@ test "only the reeds that the boat has passed are sketched" {
     after([:wait(186)] + List.filled(6, Act.pole(:north)) + List.filled(6, Act.pole(:south))),
   )
   expect points.map(((x, y)) => color_on_chart(tab, x, y)) == ["marsh", "marsh", "paper"]
+}
+
+test "all four contours are inked wherever they were traced" {
+  trip = sounded(Cell { x: 59, y: 118 }.around(3))
+  strokes = contours.trace_all(trip.chart)
+  expect Set.of(strokes.map(stroke => stroke.level)).size == 4
+  tab = take_up(trip)
+  for _ in 0..2 { tab.click("Zoom in") }
+  wait(250ms)
+  for stroke in strokes {
+    at = pixel_on_chart(tab, stroke.to.point.x, stroke.to.point.y, scale: 7.0)
+    expect tab.color_at(css(".chart canvas"), at.x, at.y).g < 160
+  }
+}
+
+test "the wash deepens with each of the first three spots, and no further" {
+  // All four are in water that's always open.
+  cells = [(54, 114), (54, 113), (53, 113), (53, 112)].map(((x, y)) => Cell { x, y })
+  tab = set_out()
+  for _ in 0..2 { tab.click("Zoom in") }
+  at = pixel_on_chart(tab, 55.0, 112.5, scale: 7.0)
+  reds = List.filled_by(5, count => {
+    save_elsewhere(tab, sounded(cells[..count]))
+    tab.color_at(css(".chart canvas"), at.x, at.y).r
+  })
+
+  expect reds[0] > reds[1] > reds[2] > reds[3] and reds[3] == reds[4]
 }

@@ -3,7 +3,7 @@ import browser
 import ../paint/pen { Pen, add_line, set_loops }
 import ../paint/region { outlines }
 import ../paint/scatter { scatter_at, somewhere_in }
-import ../rules/bed { Depth, draft, is_reeds }
+import ../rules/bed { Depth, draft, floats, is_reeds }
 import ../rules/chart { Chart, spots_for_certainty }
 import ../rules/grid { Cell }
 import ../rules/tide
@@ -19,16 +19,28 @@ fn fill_where(pen: Pen, frame: Frame, color: Str, value: fn(Cell) -> F64) {
 // The channels swell and shrink with `height`, since they're wherever the boat would float.
 pub fn draw_depths(pen: Pen, frame: Frame, height: tide.Height, depth_at: fn(Cell) -> Int?) {
   for wash in Wash.all {
-    least = match wash {
-      :shoal => bed.highest
-      :tidal => draft - height
-      :channel => draft
-    }
-
+    least = least_depth(wash, height)
     fill_where(pen, frame, wash.color, cell => {
       depth = depth_at(cell) else return -40.0
       F64(depth - least) + 0.5
     })
+  }
+}
+
+fn least_depth(wash: Wash, height: tide.Height) -> Int {
+  // Each color means what the chart's key says.
+  claim every depth: Depth {
+    (depth >= result) == match wash {
+      :shoal => true
+      :tidal => floats(depth, height)
+      :channel => floats(depth, 0)
+    }
+  }
+
+  match wash {
+    :shoal => bed.highest
+    :tidal => draft - height
+    :channel => draft
   }
 }
 
