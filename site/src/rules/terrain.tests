@@ -38,3 +38,20 @@ test "a number always gives the same delta, and the next number another" {
   expect generate(7) == generate(7)
   expect generate(7).bed != generate(8).bed
 }
+
+// A voyage is restored by replaying it, so one inch in a bed can spoil a chart that someone has
+// saved. If this fails, change the number only if that's acceptable.
+test "no delta has changed since voyages were first saved" {
+  set_time_limit(10m)
+  var checksum = 0
+  for number in 1..=delta_count {
+    made = generate(number)
+    spots = [made.start] + made.places.map(place => place.site.cell)
+    depths = made.start.around(200).map(cell => Int(made.bed.at(cell)))
+    for value in depths + spots.flat_map(cell => [Int(cell.x), cell.y]) {
+      checksum = (checksum * 331 + value).floor_mod(1_000_000_007)
+    }
+  }
+
+  expect checksum == 597476617
+}
