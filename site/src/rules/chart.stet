@@ -83,8 +83,6 @@ fn spread(edit patches: Grid<Patch>, figure: Figure) {
   claim is_spread(patches, old patches, figure, rows, 0)
 
   for y in max(0, figure.cell.y - nearby)..min(rows, figure.cell.y + nearby + 1) {
-    invariant is_spread(patches, old patches, figure, y, 0)
-
     for x in 0..columns {
       invariant is_spread(patches, old patches, figure, y, x)
 

@@ -70,8 +70,6 @@ pub fn Cell.around(self, radius: u8) -> List<Cell> {
 
   var cells = List<Cell>()
   for y in max(0, @y - radius)..min(rows, @y + radius + 1) {
-    invariant every cell: Cell { cells.has(cell) == (cell.y < y and @is_within(radius, cell)) }
-
     for x in max(0, @x - radius)..min(columns, @x + radius + 1) {
       invariant every cell: Cell {
         cells.has(cell) == ((cell.y < y or cell.y == y and cell.x < x) and @is_within(radius, cell))

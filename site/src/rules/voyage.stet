@@ -200,6 +200,7 @@ fn note_arrivals(edit arrivals: List<Arrival>, places: [Place], boat: Cell, minu
   claim are_noted(arrivals, old arrivals, places, boat, places.size)
 
   for place in 0..places.size {
+    // The places before this one have been dealt with.
     invariant are_noted(arrivals, old arrivals, places, boat, place)
 
     is_new = arrivals.all(arrival => arrival.place != place)
