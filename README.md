@@ -32,38 +32,61 @@ time, and when you've found everything you can compare it with the true bed.
 
 ## The rules that it keeps
 
-The rules are in site/src/rules. A proof covers calls that return, and says nothing about what's
-painted.
+The rules are in site/src/rules. A proof covers calls that return. Those about painting stop at what
+the painter is handed, and rely on Stet's experimental model of a page. The pixels are only tested.
 
 **Each charted depth is the reading minus the tide at that moment, in whole inches.**
 - Proved: every reading in the log has just that figure on the chart, and the chart has no other
   figures. Each is the true depth of the bed, whatever the hour it was taken at. A cast gives a
-  reading exactly when it lands in water within the line's reach.
-- Only tested: the tide's height at each minute, which follows the rule of twelfths. Between the
-  figures, the wash and the contours use estimates, which stay within the range of the figures nearby.
-  Figures that would crowd each other aren't all lettered, but the log lists every one.
+  reading exactly when it lands in water within seven boat lengths.
+- Proved: the text that's lettered at a cell is that cell's figure, with its sign. Between the
+  figures, the charted depth is a weighted mean of those nearby. The depth at which each color of the
+  wash is told to begin is the one that its key says.
+- Only tested: the tide's height at each minute, which follows the rule of twelfths. So is that the
+  figures do appear, on their spots. That test measures their ink, and can't tell one digit from
+  another. Figures that would crowd each other aren't all lettered, but the log lists every one.
 
 **Contours are drawn only where nearby readings support them.** Here that means three different
 spots sounded within four boat lengths. With one or two, the wash is pale, and with none it's blank.
 - Proved: each end of each stroke belongs to two neighboring cells that both have that support, and
   whose charted depths are on either side of the contour's. Sounding a spot again adds no support.
-- Only tested: that contours do appear where they should, and just where between the cells they pass.
-  So is the measuring of distance, which the claims share with the code.
+- Proved: wherever four cells in a square have that support, a contour that passes between two of them
+  has a stroke across the square. Both proofs hold of the strokes that are handed to the painter, so
+  none is left over from another voyage.
+- Only tested: just where between the cells a contour passes, that it's inked, and the wash's paleness.
 
 **Villages are placed only on channels that connect to the start at high tide.**
 - Proved: every village, and the sea, has an unbroken route to the start that floats the boat at high
-  water.
-- Only tested, for all 999 deltas: that none of the six places is dropped for want of a route, and
-  that just three are still shut at 39 inches of tide. Four deltas are also played to the end with
-  the tide moving.
+  water. Whatever has been done so far, a voyage can still be finished with the tide moving, and
+  without running aground.
+- Only tested, for all 999 deltas: that none of the six places is dropped for want of a route, that
+  just three are still shut at 39 inches of tide, and that the rumors warn of just those. Each delta
+  is also sailed to the end.
+
+**Brown water hides the depth.** Some hints are meant. Bare mud shows, and the egrets and the line of
+the shore tell of water up to 10 inches deep. The boat floats, strikes or is stranded until a stated
+hour. A rumor warns of a bar, and a village's huts face its way in.
+- Checked by the compiler: no code outside rules/ can read a delta's bed, so the view and the chart
+  get it through rules/sight.stet. A function that's added to rules/ could still give it away.
+- Proved: to the view, all water over 10 inches deep is the same. The chart's reeds are sketched from
+  just the ground within 12 lengths of the boat's track, as that looks at high water. Where Keep
+  sounding casts doesn't depend on how deeply any unsounded ground is covered.
+- Proved: the true bed is held back until everything is found, and the download never asks for it.
+- Only tested: where the egrets stand. The pilot is given the chart and the groundings, and no bed.
 
 **The boat is never lost for good.** It's proved that the boat moves exactly when both its own cell
 and the next have enough water, that a stranded boat floats within one tide, and that its way back to
 the start is deep enough at high water.
 
+**Each place is found once, and each act takes its time.** It's proved that a place is found exactly
+when the boat first comes within three lengths of a village, or level with the sea's buoy, and keeps
+that hour. So is that each act moves the clock by just the minutes that are given above. Which acts a
+key or a click leads to is only tested.
+
 All the rest is only tested, including the steering, the pilot, saving and what the page shows. Page
-tests read back the log, the tide, the places and sample pixels of both canvases. The lettering on
-the canvases has only been looked at, and the sounds haven't been listened to.
+tests read back the log, the tide, the places and sample pixels of both canvases. Downloaded pictures
+are only compared with each other. The lettering of names, titles and tags has only been looked at,
+and the sounds haven't been listened to.
 
 ## The code
 
@@ -71,8 +94,9 @@ In site/src, lookout/ paints the view from the boat, paper/ paints the chart, an
 they share. game.stet holds the voyage that's under way, and the files beside it are the page.
 
 A voyage is saved as the list of what was done, and is restored by replaying it. So a change to the
-generator, the tide or the time that an act takes also changes voyages that people have saved. Two
-tabs in one delta share a voyage, and if both act within the same second, one tab's acts are dropped.
+generator, the tide or the time that an act takes also changes voyages that people have saved, and a
+test keeps a checksum of all the deltas. Two tabs in one delta share a voyage, and if both act within
+the same second, one tab's acts are dropped.
 
 Of Stet's parts, it uses the look, icons, dialogs, tooltips, shortcuts, the data table, gestures, and
 zoomable's rules and buttons. It leaves these:
