@@ -28,9 +28,9 @@ pub fn take_up(trip: Voyage, heading: F64 = 0.0) -> BrowserTab {
 }
 
 // Saves a voyage through delta no. 1, as another tab would.
-pub fn save_elsewhere(tab: BrowserTab, trip: Voyage) {
+pub fn save_elsewhere(tab: BrowserTab, trip: Voyage, is_heard: Bool = true) {
   saved = as_saved(trip, 0.0)
-  tab.store(:local, "voyages", saved)
+  tab.store(:local, "voyages", saved, is_heard: is_heard)
   wait(250ms)
 }
 

@@ -1,5 +1,5 @@
 import test_tabs { css, wait }
-import ./playing { set_out, text_of }
+import ./playing { after, save_elsewhere, set_out, take_up, text_of }
 
 with test_tabs
 
@@ -65,6 +65,27 @@ test "two tabs in one delta share a voyage" {
   for tab in [first, second] {
     expect tab.name_of(css(".chart canvas")) == "Your chart, with 2 depths"
   }
+}
+
+test "two tabs that cast in the same second keep both soundings" {
+  (first, second) = (set_out(), set_out())
+  first.press("space")
+  second.press("q")
+  wait(2500ms)
+  for tab in [first, second] {
+    expect tab.name_of(css(".chart canvas")) == "Your chart, with 2 depths"
+    expect text_of(tab, ".hour") == "Day 1, 07:04"
+  }
+}
+
+test "a tab that slept while another sailed on doesn't save over that voyage" {
+  tab = take_up(after([:wait(2)]))
+  save_elsewhere(tab, after([:wait(2), :wait(120)]), is_heard: false)
+  tab.press("space")
+  wait(1500ms)
+  expect text_of(tab, ".hour") == "Day 1, 09:04"
+  tab.reload()
+  expect text_of(tab, ".hour") == "Day 1, 09:04"
 }
 
 test "two tabs that sail different deltas at once keep both voyages" {
