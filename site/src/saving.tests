@@ -1,5 +1,8 @@
+import json
 import test_tabs { css, wait }
 import ./playing { after, save_elsewhere, set_out, take_up, text_of }
+import ./rules/journal { Journal, Shelf }
+import ./rules/tide
 
 with test_tabs
 
@@ -86,6 +89,35 @@ test "a tab that slept while another sailed on doesn't save over that voyage" {
   expect text_of(tab, ".hour") == "Day 1, 09:04"
   tab.reload()
   expect text_of(tab, ".hour") == "Day 1, 09:04"
+}
+
+// `sail_elsewhere` is another tab's wait of an hour.
+type Step = cast | sail_elsewhere(is_heard: Bool) | pause
+type Steps = List<Step> where it.size <= 6
+
+test "however two tabs' saves fall, each act is kept just once" (steps: Steps) {
+  set_time_limit(5m)
+  tab = set_out()
+  var minute = 7 * 60
+  for step in steps {
+    match step {
+      :cast => {
+        tab.press("space")
+        minute += 2
+      }
+      :sail_elsewhere(is_heard) => {
+        stored = json.decode<Shelf>(tab.stored(:local, "voyages") else "\{}")
+        longer = Journal { number: 1, acts: stored.journal_for(1).acts + [-60] }
+        saved = json.encode(Shelf { journals: [longer] })
+        tab.store(:local, "voyages", saved, is_heard: is_heard)
+        minute += 60
+      }
+      :pause => wait(1250ms)
+    }
+  }
+
+  tab.reload()
+  expect text_of(tab, ".hour") == "Day 1, {tide.clock(minute)}"
 }
 
 test "two tabs that sail different deltas at once keep both voyages" {

@@ -46,13 +46,23 @@ fn decode(code: Code) -> Act {
 pub data Shelf { journals: List<Journal> = [] }
 pub Shelf is Json
 
+pub fn Shelf.find(self, number: terrain.Number) -> Journal? {
+  @journals.first_where(journal => journal.number == number)
+}
+
 // A delta that hasn't been sailed has an empty journal.
 pub fn Shelf.journal_for(self, number: terrain.Number) -> Journal {
-  @journals.first_where(journal => journal.number == number) else Journal { number }
+  @find(number) else Journal { number }
 }
 
 // An empty journal isn't kept, so that just looking at deltas can't push a chart off the shelf.
 pub fn Shelf.put(edit self, journal: Journal) {
+  // A save never takes back an act that was saved before, by this tab or by another.
+  claim if old @find(journal.number) is some(before) and not before.acts.is_empty() {
+    @journals.last() is some(after) and after.number == before.number
+      and after.acts.size >= before.acts.size and after.acts[..before.acts.size] == before.acts
+  }
+
   @journals.retain(other => other.number != journal.number)
   if journal.acts.is_empty() { return }
   @journals.push(journal)
