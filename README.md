@@ -95,8 +95,8 @@ they share. game.stet holds the voyage that's under way, and the files beside it
 
 A voyage is saved as the list of what was done, and is restored by replaying it. So a change to the
 generator, the tide or the time that an act takes also changes voyages that people have saved, and a
-test keeps a checksum of all the deltas. Two tabs in one delta share a voyage, and if both act within
-the same second, one tab's acts are dropped.
+test keeps a checksum of all the deltas. Two tabs in one delta share a voyage, and if one acts before
+it has heard of the other's acts, its own are replayed after those.
 
 Of Stet's parts, it uses the look, icons, dialogs, tooltips, shortcuts, the data table, gestures, and
 zoomable's rules and buttons. It leaves these:

@@ -5,7 +5,7 @@ import ./game
 import ./rules/journal { Journal, Shelf }
 import ./rules/terrain { Number }
 
-live shelf = storage.slot("voyages", Shelf {}, on.outside_change: catch_up())
+live shelf = storage.slot("voyages", Shelf {}, on.outside_change: hear_other_tab())
 
 // What this tab last saved or loaded.
 var kept = Journal { number: 1 }
@@ -25,9 +25,9 @@ pub fn open(number: Number) {
 }
 
 pub fn start_again() {
-  blank = Journal { number: game.number }
-  load(blank)
-  @shelf.change(it => it.put(blank))
+  number = game.number
+  @shelf.change(it => it.tear_up(number))
+  load(Journal { number })
 }
 
 fn load(journal: Journal) {
@@ -38,11 +38,20 @@ fn load(journal: Journal) {
 fn save() {
   if game.voyage.acts.size == @kept.acts.size { return }
   journal = Journal.of(game.number, game.voyage, game.helm.heading)
+  saved = @kept.acts.size
+
+  // This comes first, since `change` may report an outside change, which calls `save` again.
   @kept = journal
-  @shelf.change(it => it.put(journal))
+  @shelf.change(it => it.put(journal, saved))
+  catch_up()
 }
 
-// If another tab has sailed on in this delta, this one joins it, and so never saves over its work.
+fn hear_other_tab() {
+  save()
+  catch_up()
+}
+
+// If another tab has sailed on in this delta, this one joins it.
 fn catch_up() {
   journal = @shelf.value.journal_for(game.number)
   if journal.acts != @kept.acts { load(journal) }

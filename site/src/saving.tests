@@ -1,5 +1,5 @@
 import json
-import test_tabs { css, wait }
+import test_tabs { BrowserTab, css, wait }
 import ./playing { after, save_elsewhere, set_out, take_up, text_of }
 import ./rules/journal { Journal, Shelf }
 import ./rules/tide
@@ -91,28 +91,40 @@ test "a tab that slept while another sailed on doesn't save over that voyage" {
   expect text_of(tab, ".hour") == "Day 1, 09:04"
 }
 
-// `sail_elsewhere` is another tab's wait of an hour.
+// `sail_elsewhere` is another tab's wait of ten minutes.
 type Step = cast | sail_elsewhere(is_heard: Bool) | pause
-type Steps = List<Step> where it.size <= 6
 
-test "however two tabs' saves fall, each act is kept just once" (steps: Steps) {
+// Returns the minutes that the step adds to the voyage.
+fn take_step(tab: BrowserTab, step: Step) -> Int {
+  match step {
+    :cast => {
+      tab.press("space")
+      2
+    }
+    :sail_elsewhere(is_heard) => {
+      stored = json.decode<Shelf>(tab.stored(:local, "voyages") else "\{}")
+      longer = Journal { number: 1, acts: stored.journal_for(1).acts + [-10] }
+      saved = json.encode(Shelf { journals: [longer] })
+      tab.store(:local, "voyages", saved, is_heard: is_heard)
+      10
+    }
+    :pause => {
+      wait(1250ms)
+      0
+    }
+  }
+}
+
+test "however two tabs' saves fall, each act is kept just once" {
   set_time_limit(5m)
+  steps = [Step.cast, :sail_elsewhere(false), :sail_elsewhere(true), :pause]
   tab = set_out()
   var minute = 7 * 60
-  for step in steps {
-    match step {
-      :cast => {
-        tab.press("space")
-        minute += 2
-      }
-      :sail_elsewhere(is_heard) => {
-        stored = json.decode<Shelf>(tab.stored(:local, "voyages") else "\{}")
-        longer = Journal { number: 1, acts: stored.journal_for(1).acts + [-60] }
-        saved = json.encode(Shelf { journals: [longer] })
-        tab.store(:local, "voyages", saved, is_heard: is_heard)
-        minute += 60
-      }
-      :pause => wait(1250ms)
+  for first in steps {
+    for second in steps {
+      for step in [first, second, :cast, :pause] { minute += take_step(tab, step) }
+      expect (first, second, text_of(tab, ".hour"))
+        == (first, second, "Day 1, {tide.clock(minute)}")
     }
   }
 

@@ -55,16 +55,31 @@ pub fn Shelf.journal_for(self, number: terrain.Number) -> Journal {
   @find(number) else Journal { number }
 }
 
-// An empty journal isn't kept, so that just looking at deltas can't push a chart off the shelf.
-pub fn Shelf.put(edit self, journal: Journal) {
+// The journal's first `saved` acts have been saved before. The rest go after what's on the shelf,
+// which is more than those if another tab has sailed on.
+pub fn Shelf.put(edit self, journal: Journal, saved: Size) {
+  require saved <= journal.acts.size
+
   // A save never takes back an act that was saved before, by this tab or by another.
   claim if old @find(journal.number) is some(before) and not before.acts.is_empty() {
-    @journals.last() is some(after) and after.number == before.number
-      and after.acts.size >= before.acts.size and after.acts[..before.acts.size] == before.acts
+    @journals.last() is some(after)
+      and after.number == before.number
+      and after.acts == before.acts + journal.acts[saved..]
   }
 
+  acts = if @find(journal.number) is some(before) {
+    before.acts + journal.acts[saved..]
+  } else {
+    journal.acts
+  }
+
+  // An empty journal isn't kept, so that just looking at deltas can't push a chart off the shelf.
+  if acts.is_empty() { return }
   @journals.retain(other => other.number != journal.number)
-  if journal.acts.is_empty() { return }
-  @journals.push(journal)
+  @journals.push(Journal { ..journal, acts })
   if @journals.size > most_journals { _ = @journals.remove(0) }
+}
+
+pub fn Shelf.tear_up(edit self, number: terrain.Number) {
+  @journals.retain(other => other.number != number)
 }

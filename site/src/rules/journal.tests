@@ -12,10 +12,10 @@ test "any list of acts can be replayed" (number: terrain.Number, acts: List<Code
 
 test "the shelf keeps one journal for each of the last twenty deltas that were sailed" {
   var shelf = Shelf {}
-  for number in 1..=20 { shelf.put(Journal { number, acts: [0] }) }
-  shelf.put(Journal { number: 1, acts: [0, 0] })
-  shelf.put(Journal { number: 21, acts: [0] })
-  shelf.put(Journal { number: 22 })
+  for number in 1..=20 { shelf.put(Journal { number, acts: [0] }, 0) }
+  shelf.put(Journal { number: 1, acts: [0, 0] }, 1)
+  shelf.put(Journal { number: 21, acts: [0] }, 0)
+  shelf.put(Journal { number: 22 }, 0)
   expect shelf.journals.size == 20 and shelf.journal_for(1).acts == [0, 0]
   expect shelf.journal_for(2).acts.is_empty() and shelf.journal_for(3).acts == [0]
 }
