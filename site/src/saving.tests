@@ -148,3 +148,13 @@ test "a save that can't be read gives a new voyage" {
   tab = set_out(saved: `{"journals":[{"number":1,"acts":[0,99999]}]}`)
   expect text_of(tab, ".hour") == "Day 1, 07:00"
 }
+
+test "what couldn't be saved while the storage was full is saved on leaving, if there's room" {
+  tab = set_out()
+  tab.set_storage_full(true)
+  tab.press("space")
+  wait(1500ms)
+  tab.set_storage_full(false)
+  tab.reload()
+  expect text_of(tab, ".hour") == "Day 1, 07:02"
+}
