@@ -45,6 +45,19 @@ pub fn after(acts: [Act]) -> Voyage {
   trip
 }
 
+pub fn move_to(tab: BrowserTab, number: terrain.Number) {
+  tab.click("Another delta")
+  tab.type("Delta number", "{number}")
+  tab.click("Set out")
+}
+
+// Starts delta no. 1 again.
+pub fn tear_up(tab: BrowserTab) {
+  tab.click("Another delta")
+  tab.click("Start no. 1 again")
+  tab.click("Tear it up")
+}
+
 pub fn text_of(tab: BrowserTab, selector: Str) -> Text { tab.texts(css(selector)).join(" | ") }
 
 pub fn hold_key(tab: BrowserTab, key: Str, time: Duration) {

@@ -1,6 +1,6 @@
 import json
 import test_tabs { BrowserTab, css, wait }
-import ./playing { after, save_elsewhere, set_out, take_up, text_of }
+import ./playing { after, move_to, save_elsewhere, set_out, take_up, tear_up, text_of }
 import ./rules/journal { Journal, Shelf }
 import ./rules/tide
 
@@ -149,12 +149,18 @@ test "a save that can't be read gives a new voyage" {
   expect text_of(tab, ".hour") == "Day 1, 07:00"
 }
 
+type Change = sound | sound_and_move_on | tear_up
+
 test "what couldn't be saved while the storage was full is saved on leaving, if there's room" {
-  tab = set_out()
+  set_time_limit(2m)
+  change = each(Change.sound, :sound_and_move_on, :tear_up)
+  tab = take_up(after([:wait(60)]))
   tab.set_storage_full(true)
   tab.press("space")
+  if change == :sound_and_move_on { move_to(tab, 2) }
+  if change == :tear_up { tear_up(tab) }
   wait(1500ms)
   tab.set_storage_full(false)
-  tab.reload()
-  expect text_of(tab, ".hour") == "Day 1, 07:02"
+  tab.visit("/?delta=1")
+  expect text_of(tab, ".hour") == if change == :tear_up { "Day 1, 07:00" } else { "Day 1, 08:02" }
 }
