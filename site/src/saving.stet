@@ -70,5 +70,10 @@ task save_on_leaving {
   loop {
     await Window.wait_for(["pagehide", "blur"])
     save()
+
+    // The slot holds on to what it couldn't save, and tries again at its next change.
+    if @shelf.has_failed {
+      @shelf.change(_ => {})
+    }
   }
 }
