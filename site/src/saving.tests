@@ -164,3 +164,46 @@ test "what couldn't be saved while the storage was full is saved on leaving, if 
   tab.visit("/?delta=1")
   expect text_of(tab, ".hour") == if change == :tear_up { "Day 1, 07:00" } else { "Day 1, 08:02" }
 }
+
+// An hour has passed in each of deltas 1 to 20, and no. 1 was sailed longest ago.
+fn full_shelf() -> Text {
+  json.encode(Shelf { journals: List.filled_by(20, i => Journal { number: i + 1, acts: [-60] }) })
+}
+
+fn click_far_water(tab: BrowserTab) {
+  box = tab.bounding_box(css(".lookout canvas"))
+  tab.point_at(css(".lookout canvas"), box.width / 2.0, box.height * 0.45)
+  tab.pointer_down()
+  tab.pointer_up()
+  expect text_of(tab, ".remark") == "The line won't reach that far."
+}
+
+test "the chart that's just been left can be come back to, as the dialog says" {
+  saved = full_shelf()
+  tab = set_out(saved: saved)
+  move_to(tab, 21)
+  tab.press("space")
+  move_to(tab, 1)
+  expect text_of(tab, ".hour") == "Day 1, 08:00"
+}
+
+test "a click that the line can't reach doesn't cost the oldest chart" {
+  saved = full_shelf()
+  tab = set_out(saved: saved)
+  move_to(tab, 21)
+  click_far_water(tab)
+  wait(1500ms)
+  expect numbers_kept(tab).sorted() == List.filled_by(20, i => i + 1)
+}
+
+fn numbers_kept(tab: BrowserTab) -> List<Int> {
+  json.decode<Shelf>(tab.stored(:local, "voyages") else "").journals.map(it => Int(it.number))
+}
+
+test "an open voyage goes on if its save is pushed off the shelf" {
+  tab = take_up(after([:wait(60)]))
+  tab.store(:local, "voyages", `{"journals":[{"number":2,"acts":[0]}]}`)
+  tab.press("space")
+  tab.reload()
+  expect text_of(tab, ".hour") == "Day 1, 08:02"
+}
