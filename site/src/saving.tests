@@ -1,6 +1,8 @@
 import json
 import test_tabs { BrowserTab, css, wait }
-import ./playing { after, move_to, save_elsewhere, set_out, take_up, tear_up, text_of }
+import ./playing {
+  after, click_on_chart, hold_key, move_to, save_elsewhere, set_out, take_up, tear_up, text_of,
+}
 import ./rules/journal { Journal, Shelf }
 import ./rules/tide
 
@@ -206,4 +208,35 @@ test "an open voyage goes on if its save is pushed off the shelf" {
   tab.press("space")
   tab.reload()
   expect text_of(tab, ".hour") == "Day 1, 08:02"
+}
+
+// Uses each control that leaves the clock where it is.
+fn look_around(tab: BrowserTab) {
+  click_far_water(tab)
+  click_on_chart(tab, 56.0, 110.0)
+  hold_key(tab, "left", 250ms)
+  tab.press("k")
+  tab.type("Look ahead", "60")
+}
+
+test "the charts that are kept are the last twenty to be opened, of those where time has passed" {
+  set_time_limit(5m)
+  saved = full_shelf()
+  tab = set_out(saved: saved)
+  var expected = List.filled_by(19, i => i + 2) + [1]
+  for (number, sails) in [(21, false), (2, false), (22, true), (4, true), (3, false), (21, true)] {
+    move_to(tab, number)
+    look_around(tab)
+    if sails { tab.press("space") }
+    wait(1250ms)
+
+    is_charted = sails or expected.has(number)
+    if is_charted {
+      expected = expected.filter(other => other != number) + [number]
+    }
+
+    if expected.size > 20 { _ = expected.remove(0) }
+    expect numbers_kept(tab) == expected
+    expect tab.is_visible("Find five villages and the sea") == not is_charted
+  }
 }
