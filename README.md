@@ -27,7 +27,7 @@ a minute for each cell crossed, two for a cast, and fifteen for running aground.
 you until the next flood. Since Space casts, it's Enter that presses a button outside a dialog.
 
 There are 999 deltas, and the address names yours, so a friend can try the same one. The browser
-keeps your voyages in the last 20 that you sailed. You can download your chart as a picture at any
+keeps the 20 voyages that you last had open. You can download your chart as a picture at any
 time, and when you've found everything you can compare it with the true bed.
 
 ## The rules that it keeps

@@ -63,7 +63,7 @@ pub view Lookout() {
     <div aria-live="polite">
       if game.landfall is some(landfall) {
         <div class="banner landfall"><h2>{landfall.name}</h2><p>{landfall.news}</p></div>
-      } else if game.voyage.acts.is_empty() {
+      } else if not game.voyage.has_begun() {
         <div class="banner">
           <h2>"Find five villages and the sea"</h2>
           <p>"Cast the line to feel for the channel, and pole along it with the arrows."</p>

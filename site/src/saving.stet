@@ -9,6 +9,7 @@ live shelf = storage.slot("voyages", Shelf {}, on.outside_change: hear_other_tab
 
 // What this tab last saved or loaded.
 var kept = Journal { number: 1 }
+live is_unsaved = game.voyage.has_begun() and game.voyage.acts.size != @kept.acts.size
 
 pub fn random_number() -> Number { 1 + Random.below(terrain.delta_count) }
 
@@ -20,8 +21,12 @@ task start {
 // Takes up the voyage in a delta, where it was left.
 pub fn open(number: Number) {
   save()
-  load(@shelf.value.journal_for(number))
+  journal = @shelf.value.journal_for(number)
+  load(journal)
   router.replace("?delta={number}")
+
+  // This adds no acts, but makes the chart the last that would be pushed off the shelf.
+  if game.voyage.has_begun() { @shelf.change(it => it.put(journal, journal.acts.size)) }
 }
 
 pub fn start_again() {
@@ -36,7 +41,7 @@ fn load(journal: Journal) {
 }
 
 fn save() {
-  if game.voyage.acts.size == @kept.acts.size { return }
+  if not @is_unsaved { return }
   journal = Journal.of(game.number, game.voyage, game.helm.heading)
   saved = @kept.acts.size
 
@@ -51,14 +56,15 @@ fn hear_other_tab() {
   catch_up()
 }
 
-// If another tab has sailed on in this delta, this one joins it.
+// If another tab has sailed on in this delta, or started it again, this one joins it. A voyage that
+// has only been pushed off the shelf goes on, and its next save puts it back.
 fn catch_up() {
-  journal = @shelf.value.journal_for(game.number)
+  journal = @shelf.value.find(game.number) else return
   if journal.acts != @kept.acts { load(journal) }
 }
 
 task save_often {
-  run while game.voyage.acts.size != @kept.acts.size
+  run while @is_unsaved
 
   loop {
     await sleep(1s)

@@ -240,3 +240,11 @@ test "the charts that are kept are the last twenty to be opened, of those where 
     expect tab.is_visible("Find five villages and the sea") == not is_charted
   }
 }
+
+test "a chart that's torn up in one tab is torn up in the other" {
+  (first, second) = (take_up(after([:wait(60)])), set_out())
+  tear_up(first)
+  second.press("space")
+  wait(1500ms)
+  for tab in [first, second] { expect text_of(tab, ".hour") == "Day 1, 07:02" }
+}

@@ -42,7 +42,7 @@ fn decode(code: Code) -> Act {
   :cast(Cell { x: (code - first_cast) % columns, y: (code - first_cast) / columns })
 }
 
-// The journal of each delta that was lately sailed, oldest first.
+// The journal of each delta that has been sailed, with the one that was last opened at the end.
 pub data Shelf { journals: List<Journal> = [] }
 pub Shelf is Json
 
@@ -67,6 +67,13 @@ pub fn Shelf.put(edit self, journal: Journal, saved: Size) {
       and after.acts == before.acts + journal.acts[saved..]
   }
 
+  // Of the other charts, only the oldest can go, and only from a full shelf.
+  claim every age, other in old @journals {
+    if other.number != journal.number and not other.acts.is_empty() and old @journals.size <= 20 {
+      (age == 0 and old @journals.size == 20) or any kept in @journals { identical(kept, other) }
+    }
+  }
+
   acts = if @find(journal.number) is some(before) {
     before.acts + journal.acts[saved..]
   } else {
@@ -75,11 +82,13 @@ pub fn Shelf.put(edit self, journal: Journal, saved: Size) {
 
   // An empty journal isn't kept, so that just looking at deltas can't push a chart off the shelf.
   if acts.is_empty() { return }
-  @journals.retain(other => other.number != journal.number)
+  @journals.retain(other => other.number != journal.number and not other.acts.is_empty())
   @journals.push(Journal { ..journal, acts })
   if @journals.size > most_journals { _ = @journals.remove(0) }
 }
 
+// An empty journal is left until the next save, which tells other tabs that this was meant.
 pub fn Shelf.tear_up(edit self, number: terrain.Number) {
-  @journals.retain(other => other.number != number)
+  @journals =
+    @journals.map(other => if other.number == number { Journal { number } } else { other })
 }

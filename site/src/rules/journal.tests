@@ -19,3 +19,12 @@ test "the shelf keeps one journal for each of the last twenty deltas that were s
   expect shelf.journals.size == 20 and shelf.journal_for(1).acts == [0, 0]
   expect shelf.journal_for(2).acts.is_empty() and shelf.journal_for(3).acts == [0]
 }
+
+test "a chart that's torn up makes room for another" {
+  var shelf = Shelf { journals: List.filled_by(20, i => Journal { number: i + 1, acts: [0] }) }
+  shelf.tear_up(5)
+  shelf.put(Journal { number: 21, acts: [0] }, 0)
+  expect shelf.journals.map(journal => Int(journal.number))
+    == List.filled_by(21, i => i + 1).filter(number => number != 5)
+  expect shelf.journals.all(journal => journal.acts == [0])
+}

@@ -91,6 +91,9 @@ pub fn Voyage.new(take delta: Delta) -> Voyage {
   Voyage { delta: Frozen.of(delta), boat, track: [boat], chart: Chart(), sighted, arrivals }
 }
 
+// An act that takes no time, such as a cast that's out of reach, leaves nothing worth keeping.
+pub fn Voyage.has_begun(self) -> Bool { @minute > first_minute }
+
 pub fn Voyage.tide(self) -> tide.Height { tide.height(@minute) }
 
 pub fn Voyage.is_afloat(self) -> Bool { floats(@delta.bed.at(@boat), @tide()) }
