@@ -75,6 +75,21 @@ test "the last landfall ends the voyage once, and only then is the true bed on s
   expect tab.count(css(".tally")) == 0 and tab.count(css(".places .found")) == 6
 }
 
+test "the ending waits until a question about tearing up the chart has been answered" {
+  set_time_limit(2m)
+  tab = arrive(6)
+  tab.click("Another delta")
+  tab.click("Start no. 1 again")
+  wait(8s)
+  expect not tab.is_visible("The delta is charted")
+  tab.click("Cancel")
+  tab.click("Stay here")
+  wait(3250ms)
+  tab.click("See my chart")
+  wait(4s)
+  expect not tab.is_visible("The delta is charted")
+}
+
 test "the chart downloads as a picture" {
   tab = set_out()
   tab.click("Download chart")
