@@ -11,8 +11,14 @@ import ./help_dialog { HelpDialog }
 import ./log_view { LogView }
 import ./lookout_view { Lookout }
 import ./places_view { PlacesView }
+import ./saving
 import ./sounds
 import ./tide_view { TideView }
+
+// The only chart that's ever torn up is the one that the person was asked about.
+claim before saving.start_again(number) {
+  dialog.confirm(title: "Tear up your chart of delta no. {number}?") returned true
+}
 
 type Panel = help | log | deltas | ending
 

@@ -20,7 +20,7 @@ pub view DeltaDialog(on.close) {
       accept: "Tear it up",
       is_destructive: true,
     ) {
-      saving.start_again()
+      saving.start_again(game.number)
       await on.close()
     }
   }

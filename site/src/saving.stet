@@ -29,8 +29,7 @@ pub fn open(number: Number) {
   if game.voyage.has_begun() { @shelf.change(it => it.put(journal, journal.acts.size)) }
 }
 
-pub fn start_again() {
-  number = game.number
+pub fn start_again(number: Number) {
   @shelf.change(it => it.tear_up(number))
   load(Journal { number })
 }
