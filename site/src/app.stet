@@ -30,13 +30,13 @@ fn open(chosen: Panel) {
   @panel = chosen
 }
 
-// The ending comes with the last landfall, and not when a finished voyage is reopened.
 task show_ending {
-  run while game.voyage.is_complete() and game.landfall is not none
+  run while game.is_ending_due and @panel is none
 
   await sleep(3s)
   chart_view.show_all()
   open(:ending)
+  game.note_ending_shown()
 }
 
 view Page() {

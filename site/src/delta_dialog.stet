@@ -15,12 +15,13 @@ pub view DeltaDialog(on.close) {
   action start_again() {
     skip if running
 
+    number = game.number
     if await dialog.confirm(
-      "Tear up your chart of delta no. {game.number}?",
+      "Tear up your chart of delta no. {number}?",
       accept: "Tear it up",
       is_destructive: true,
     ) {
-      saving.start_again(game.number)
+      saving.start_again(number)
       await on.close()
     }
   }

@@ -43,6 +43,9 @@ var thrown_from = @helm.position
 pub data Landfall { name: Text, news: Text }
 pub var landfall: Landfall? = none
 
+// The ending comes with the last landfall, and not when a finished voyage is reopened.
+pub var is_ending_due = false
+
 var waiting_until: Minute? = none
 
 // A look at the tide to come lasts until the clock next moves.
@@ -58,6 +61,7 @@ pub fn resume(journal: Journal) {
   @resumed += 1
   @helm = Helm(@voyage, journal.heading)
   (@landfall, @glance, @last_throw) = (none, none, none)
+  @is_ending_due = false
   say(if journal.acts.is_empty() { remarks.welcome } else { remarks.welcome_back })
 }
 
@@ -165,8 +169,11 @@ fn advance(seconds: F64) {
   if @voyage.arrivals.get(found) is some(arrival) {
     halt()
     celebrate(@voyage.delta.places[arrival.place].site)
+    @is_ending_due = @voyage.is_complete()
   }
 }
+
+pub fn note_ending_shown() { @is_ending_due = false }
 
 pub fn cast(aim: Aim) { cast_at(aim.target(@helm)) }
 

@@ -31,7 +31,7 @@ pub fn open(number: Number) {
 
 pub fn start_again(number: Number) {
   @shelf.change(it => it.tear_up(number))
-  load(Journal { number })
+  if number == game.number { load(Journal { number }) }
 }
 
 fn load(journal: Journal) {
