@@ -75,6 +75,15 @@ test "the last landfall ends the voyage once, and only then is the true bed on s
   expect tab.count(css(".tally")) == 0 and tab.count(css(".places .found")) == 6
 }
 
+test "the ending gives the hour of the last landfall, though the clock has moved since" {
+  set_time_limit(2m)
+  tab = arrive(6)
+  landed = text_of(tab, ".hour")
+  tab.click(css(".waits button", showing: "low water"))
+  wait(3s)
+  expect text_of(tab, ".hour") != landed and tab.texts(css(".tally dd"))[0] == landed
+}
+
 test "the ending waits until a question about tearing up the chart has been answered" {
   set_time_limit(2m)
   tab = arrive(6)
