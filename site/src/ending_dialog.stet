@@ -13,7 +13,9 @@ pub view EndingDialog(on.close, on.move_on) {
         "Under the chart, you can now compare it with the true bed."
       </p>
       <dl class="tally">
-        <div><dt>"Finished"</dt><dd>{day_and_hour(game.voyage.minute)}</dd></div>
+        if game.voyage.finished_at() is some(minute) {
+          <div><dt>"Finished"</dt><dd>{day_and_hour(minute)}</dd></div>
+        }
         <div><dt>"Soundings"</dt><dd>"{game.voyage.log.size}"</dd></div>
         <div><dt>"Times aground"</dt><dd>"{game.voyage.groundings.size}"</dd></div>
       </dl>

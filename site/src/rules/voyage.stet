@@ -123,6 +123,17 @@ pub fn Voyage.is_complete(self) -> Bool {
   true
 }
 
+// The hour of the last landfall, once everything has been found.
+pub fn Voyage.finished_at(self) -> Minute? {
+  claim (result is not none) == (@is_complete() and not @arrivals.is_empty())
+  claim if result is some(minute) {
+    @arrivals.any(arrival => arrival.minute == minute)
+      and @arrivals.all(arrival => arrival.minute <= minute)
+  }
+
+  if @is_complete() and not @arrivals.is_empty() { @minute } else { none }
+}
+
 // The minutes that README.md says an act takes.
 spec fn cost(act: Act, outcome: Outcome) -> Int {
   match act {
