@@ -131,7 +131,8 @@ pub fn Voyage.finished_at(self) -> Minute? {
       and @arrivals.all(arrival => arrival.minute <= minute)
   }
 
-  if @is_complete() and not @arrivals.is_empty() { @minute } else { none }
+  if not @is_complete() { return none }
+  @arrivals.max_by(arrival => arrival.minute)?.minute
 }
 
 // The minutes that README.md says an act takes.
