@@ -1,6 +1,8 @@
+import json
 import test_tabs { BrowserTab, becomes_true, css, wait }
-import ./playing { color_on_chart, set_out, take_up, text_of }
+import ./playing { color_on_chart, move_to, set_out, take_up, text_of }
 import ./rules/compass
+import ./rules/journal { Journal, Shelf }
 import ./rules/old_hand { explore }
 
 with test_tabs
@@ -97,6 +99,15 @@ test "the ending waits until a question about tearing up the chart has been answ
   tab.click("See my chart")
   wait(4s)
   expect not tab.is_visible("The delta is charted")
+}
+
+test "a finished delta opens on its own chart, though the last one showed its true bed" {
+  set_time_limit(2m)
+  saved = json.encode(Shelf { journals: [1, 2].map(n => Journal.of(n, explore(n, 6), 0.0)) })
+  tab = set_out(saved: saved)
+  tab.click("Show the true bed")
+  move_to(tab, 2)
+  expect tab.is_visible("Show the true bed")
 }
 
 test "the chart downloads as a picture" {
