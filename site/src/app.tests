@@ -101,13 +101,18 @@ test "the ending waits until a question about tearing up the chart has been answ
   expect not tab.is_visible("The delta is charted")
 }
 
-test "a finished delta opens on its own chart, though the last one showed its true bed" {
+test "a delta, finished or not, opens as it would after a reload, whatever was done in the last" {
   set_time_limit(2m)
-  saved = json.encode(Shelf { journals: [1, 2].map(n => Journal.of(n, explore(n, 6), 0.0)) })
+  journals = [Journal.of(1, explore(1, 6), 0.0), Journal.of(2, explore(2, each(1, 6)), 0.0)]
+  saved = json.encode(Shelf { journals })
   tab = set_out(saved: saved)
-  tab.click("Show the true bed")
+  tab.press("space")
+  tab.type("Look ahead", "60")
+  for button in ["Show the true bed", "Zoom in", "Zoom in"] { tab.click(button) }
   move_to(tab, 2)
-  expect tab.is_visible("Show the true bed")
+  shown = tab.screen()
+  tab.reload()
+  expect shown == tab.screen()
 }
 
 test "the chart downloads as a picture" {
