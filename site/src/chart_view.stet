@@ -21,10 +21,19 @@ var wants_bed = false
 
 pub fn show_all() { @framing.magnify(0.0) }
 
-task reset_for_new_voyage {
-  run while not game.voyage.is_complete()
+task reset_for_another_delta {
   restart on game.number
 
+  reset()
+}
+
+task reset_when_finished_chart_is_torn_up {
+  run while not game.voyage.is_complete()
+
+  reset()
+}
+
+fn reset() {
   @framing = Viewport(first_scale)
   @wants_bed = false
 }
