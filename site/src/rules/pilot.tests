@@ -1,3 +1,5 @@
+import ./bed { is_reeds }
+import ./old_hand { explore }
 import ./samples { Spot, along, chart_of }
 
 // A pool eight cells square. A wall that's awash at low water runs down column 3, but for its last
@@ -42,5 +44,13 @@ test "a course is unbroken, and keeps to charted water" (
   for cell in lay_course(made, [], height, at, goal).reversed() {
     expect at.touches(cell) and made.depth(cell) is some(depth) and depth + height >= 36
     at = cell
+  }
+}
+
+test "he doesn't cut a corner through reeds that are drawn on the chart" {
+  trip = explore(1, 6)
+  for place in trip.delta.places {
+    course = lay_course(trip.chart, trip.groundings, trip.tide(), trip.boat, place.site.cell)
+    expect course.filter(cell => is_reeds(trip.delta.bed.at(cell))) == []
   }
 }
