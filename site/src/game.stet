@@ -103,7 +103,7 @@ task pass_time {
 pub fn make_for(goal: Cell) {
   halt()
   if not @voyage.is_afloat() { return report(:stranded) }
-  course = pilot.lay_course(@voyage.chart, @voyage.groundings, @voyage.tide(), @voyage.boat, goal)
+  course = pilot.course_to(@voyage, goal)
   say(remarks.on_course(course, @voyage.boat, goal))
   @helm.set_course(course)
 }

@@ -1,10 +1,11 @@
 // Lays a course by the chart alone. It's never given the bed, so a careless chart runs the boat
 // aground.
-import ./bed { draft, floats }
+import ./bed { draft, floats, is_reeds }
 import ./chart { Chart }
 import ./grid { Cell, Direction, Grid }
+import ./sight
 import ./tide
-import ./voyage { Grounding }
+import ./voyage { Grounding, Voyage }
 
 data Visit { cost: Int, cell: Cell }
 
@@ -14,7 +15,25 @@ fn is_open(chart: Chart, cell: Cell, height: tide.Height) -> Bool {
 }
 
 // Returns the cells to pass through, last first, which end as near to `goal` as open water goes.
-pub fn lay_course(
+pub fn course_to(voyage: Voyage, goal: Cell) -> List<Cell> {
+  // Nothing on the paper warns against a course: not the wash, the reeds or a red cross.
+  claim every cell in result {
+    (voyage.chart.depth(cell) is some(depth) and depth + voyage.tide() >= 36)
+      and not (sight.sketched_depth(voyage, cell) is some(ground) and is_reeds(ground))
+      and not has_struck(voyage.groundings, cell, voyage.tide())
+  }
+
+  lay_course(voyage.chart, voyage.groundings, voyage.tide(), voyage.boat, goal)
+}
+
+// Whether the boat has struck there on a tide that was no lower than this one.
+spec fn has_struck(groundings: [Grounding], cell: Cell, height: tide.Height) -> Bool {
+  any grounding in groundings {
+    grounding.cell == cell and tide.height(grounding.minute) >= height
+  }
+}
+
+internal fn lay_course(
   chart: Chart,
   groundings: [Grounding],
   height: tide.Height,

@@ -1,4 +1,3 @@
-import ./bed { is_reeds }
 import ./old_hand { explore }
 import ./samples { Spot, along, chart_of }
 
