@@ -148,7 +148,7 @@ action celebrate(site: Site) {
 }
 
 fn advance(seconds: F64) {
-  if not pilot.is_clear_ahead(@voyage.chart, @helm.course, @voyage.tide()) {
+  if not pilot.is_clear_ahead(@voyage, @helm.course) {
     halt()
     return say(remarks.course_shut)
   }

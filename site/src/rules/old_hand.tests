@@ -26,7 +26,7 @@ pub fn explore(number: terrain.Number, count: Size, short_by: Size = 0) -> Voyag
 
   for place in 0..count {
     goal = trip.delta.places[place].site.cell
-    course = pilot.lay_course(known, [], tide.high_water, trip.boat, goal)
+    course = pilot.lay_course(known, [], tide.high_water, trip.boat, goal, _ => false)
     for index in reverse (if place == count - 1 { short_by } else { 0 })..course.size {
       helm = Helm(trip, compass.bearing(trip.boat.middle(), course[max(0, index - 4)].middle()))
       if index % 3 != 0 and leadsman.next_target(trip, helm) is some(cell) {
