@@ -1,4 +1,7 @@
 import math { pi }
+import ./bed { Depth }
+import ./delta { Delta }
+import ./grid { Grid }
 import ./samples { along, voyage_down }
 import ./terrain
 
@@ -37,4 +40,20 @@ test "the boat turns to follow a course, and gives it up at a shoal that the cha
   stops = List.filled_by(30, _ => helm.steer(edit trip, [], 0.1)).filter_map(stop => stop)
   expect stops == [:grounded] and trip.boat == along(2) and not helm.is_moving()
   expect compass.name(helm.heading) == "east"
+}
+
+const middle = Cell { x: 50, y: 50 }
+
+fn open_water(shoals: [Cell]) -> Voyage {
+  var ground = Grid.filled<Depth>(60)
+  for shoal in shoals { ground.set(shoal, -30) }
+  Voyage(Delta(ground, middle, []))
+}
+
+test "the boat doesn't strike a shoal whose corner it clears" {
+  // A little east of north-east, it leaves its cell by the east side and not the north.
+  var trip = open_water([Cell { x: 50, y: 49 }])
+  var helm = Helm(trip, 0.9)
+  for _ in 0..2 { expect helm.steer(edit trip, [:ahead], 0.2) is none }
+  expect trip.track == [middle, Cell { x: 51, y: 50 }, Cell { x: 51, y: 49 }]
 }
