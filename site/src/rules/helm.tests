@@ -57,3 +57,23 @@ test "the boat doesn't strike a shoal whose corner it clears" {
   for _ in 0..2 { expect helm.steer(edit trip, [:ahead], 0.2) is none }
   expect trip.track == [middle, Cell { x: 51, y: 50 }, Cell { x: 51, y: 49 }]
 }
+
+test "on a straight run, the boat enters only cells that its line passes through" (
+  bearing: u8,
+  frames: [u8; 12],
+  goes_ahead: Bool,
+) {
+  var trip = open_water([])
+  var helm = Helm(trip, F64(bearing))
+  control: Control = if goes_ahead { :ahead } else { :astern }
+  for time in frames {
+    _ = helm.steer(edit trip, [control], F64(time) / 255.0 * longest_frame)
+  }
+
+  // A line passes through a cell if it's no further from the middle than a corner is.
+  across = compass.along(helm.heading).perpendicular()
+  furthest = (across.x.abs() + across.y.abs()) / 2.0
+  for cell in trip.track {
+    expect (cell.middle() - middle.middle()).dot(across).abs() <= furthest + 0.000001
+  }
+}
