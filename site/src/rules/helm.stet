@@ -53,14 +53,22 @@ pub fn Helm.steer(edit self, edit voyage: Voyage, held: [Control], seconds: F64)
   }
 
   target = @position + compass.along(@heading) * (@speed * seconds)
-  for direction in Direction.all {
-    if (target - voyage.boat.middle()).dot(unit(direction)) <= 0.5 { continue }
+  for direction in borders_crossed(voyage.boat, @position, target) {
     outcome = voyage.perform(:pole(direction))
     if outcome != :moved { return @halt(voyage, outcome) }
   }
 
   @position = target
   none
+}
+
+// The borders of a cell that a move from inside it goes past, in the order that it meets them.
+fn borders_crossed(cell: Cell, from: Point, to: Point) -> List<Direction> {
+  crossed = Direction.all.filter(way => (to - cell.middle()).dot(unit(way)) > 0.5)
+  crossed.sorted_by(way => {
+    gap = 0.5 - (from - cell.middle()).dot(unit(way))
+    gap / (to - from).dot(unit(way))
+  })
 }
 
 // The boat runs from the middle of one border to the next, which smooths a staircase into a line.
