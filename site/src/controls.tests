@@ -52,6 +52,15 @@ test "Enter on a button gives one short push" {
   expect text_of(tab, ".hour") == "Day 1, 07:01"
 }
 
+test "quick presses of Enter run the boat aground only once" {
+  set_time_limit(2m)
+  tab = set_out()
+  hold_key(tab, "right", 1s)
+  for _ in 0..14 { tab.press_in("Pole ahead", "enter") }
+  wait(6s)
+  expect text_of(tab, ".hour") == "Day 1, 07:19"
+}
+
 test "each cast is read, timed and corrected for the tide" {
   tab = set_out()
 
