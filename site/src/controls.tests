@@ -1,5 +1,5 @@
 import test_tabs { css, wait }
-import ./playing { hold_key, set_out, text_of }
+import ./playing { click_on_chart, hold_key, set_out, text_of }
 
 with test_tabs
 
@@ -59,6 +59,25 @@ test "quick presses of Enter run the boat aground only once" {
   for _ in 0..14 { tab.press_in("Pole ahead", "enter") }
   wait(6s)
   expect text_of(tab, ".hour") == "Day 1, 07:19"
+}
+
+type Drive = key | pushes | pilot
+
+test "however the boat was set going, it stays put once a dialog has stopped it" {
+  set_time_limit(2m)
+  tab = set_out()
+  tab.press("space")
+  match each(Drive.key, :pushes, :pilot) {
+    :key => tab.key_down("up")
+    :pushes => for _ in 0..6 { tab.press_in("Pole ahead", "enter") }
+    :pilot => click_on_chart(tab, 56.0, 110.0)
+  }
+
+  wait(750ms)
+  tab.click("How to play")
+  stopped = text_of(tab, ".hour")
+  wait(2s)
+  expect text_of(tab, ".hour") == stopped
 }
 
 test "each cast is read, timed and corrected for the tide" {
