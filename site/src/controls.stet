@@ -44,15 +44,6 @@ pub fn press(event: KeyEvent) {
 
 pub fn lift(event: KeyEvent) { game.release(control_for(event.code) else return) }
 
-// A button that's pressed by a key or a screen reader can't be held, so it gives one short push.
-action nudge(control: Control) {
-  queue if running
-
-  game.hold(control)
-  await sleep(400ms)
-  game.release(control)
-}
-
 pub view Controls() {
   <section class="controls" aria-label="Controls">
     <div role="group" aria-label="Pole and steer">
@@ -90,7 +81,7 @@ view HoldButton(control: Control, children: view()) {
     on.pointerleave={if event.pressure > 0.0 { game.release(control) }}
     on.pointercancel={game.release(control)}
     on.contextmenu={event.prevent_default()}
-    on.click={if event.click_count == 0 { nudge(control) }}
+    on.click={if event.click_count == 0 { game.nudge(control) }}
   >
     children()
   </button>

@@ -73,7 +73,17 @@ pub fn hold(control: Control) {
 
 pub fn release(control: Control) { @held.retain(other => other != control) }
 
+// A button that's pressed by a key or a screen reader can't be held, so it gives one short push.
+pub action nudge(control: Control) {
+  queue if running
+
+  hold(control)
+  await sleep(400ms)
+  release(control)
+}
+
 pub fn halt() {
+  nudge.stop()
   stop_waiting()
   dismiss_pilot()
   @held.clear()
