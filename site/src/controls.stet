@@ -32,13 +32,21 @@ table control_for(code: Str) -> Control? {
   else                   => none
 }
 
+type Meaning = steer(Control) | give(Order)
+
+fn meaning_of(edit keys: shortcuts.Listener, event: KeyEvent) -> Meaning? {
+  if event.ctrl or event.meta or event.alt { return none }
+  if control_for(event.code) is some(control) { return :steer(control) }
+  :give(try keys.press(event, commands))
+}
+
 pub fn press(event: KeyEvent) {
-  if event.ctrl or event.meta or event.alt { return }
-  if control_for(event.code) is some(control) {
-    event.prevent_default()
-    if not event.repeat { game.hold(control) }
-  } else if @listener.press(event, commands) is some(order) and not event.repeat {
-    obey(order)
+  meaning = meaning_of(edit @listener, event) else return
+  event.prevent_default()
+  if event.repeat { return }
+  match meaning {
+    :steer(control) => game.hold(control)
+    :give(order) => obey(order)
   }
 }
 

@@ -124,3 +124,20 @@ test "with Keep sounding on, the line is cast as the boat moves" {
   expect text_of(tab, ".hour") == "Day 1, 07:10"
   expect tab.has_text(css(".remark"), "on the chart")
 }
+
+// What each key in the top two rows of letters does, on a keyboard that has these letters there.
+fn meanings_on(letters: Str) -> List<Meaning> {
+  places = "QWERTYUIOPASDFGHJKL"
+  var keys = shortcuts.Listener(), found = List<Meaning>(), place = 0
+  for letter in letters.chars {
+    event = KeyEvent { key: "{letter}", code: "Key{Char(places[place])}" }
+    if meaning_of(edit keys, event) is some(meaning) { found.push(meaning) }
+    place += 1
+  }
+
+  found
+}
+
+test "a French keyboard has a key that casts to the left" {
+  expect meanings_on("azertyuiopqsdfghjkl").has(:give(:cast(:left)))
+}
