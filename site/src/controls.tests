@@ -138,6 +138,12 @@ fn meanings_on(letters: Str) -> List<Meaning> {
   found
 }
 
-test "a French keyboard has a key that casts to the left" {
-  expect meanings_on("azertyuiopqsdfghjkl").has(:give(:cast(:left)))
+test "American, French, Dvorak and Russian keyboards have a key for each control and order" {
+  found = meanings_on(
+    each("qwertyuiopasdfghjkl", "azertyuiopqsdfghjkl", "',.pyfgcrlaoeuidhtn", "йцукенгшщзфывапролд")
+  )
+  for control in Control.all { expect found.has(:steer(control)) }
+  for command in commands {
+    expect command.keys == "space" or found.has(:give(command.id))
+  }
 }
