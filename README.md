@@ -25,6 +25,7 @@ Chromium.
 The boat needs 36 inches of water, and the tide rises 48. The clock moves only when you act or wait:
 a minute for each cell crossed, two for a cast, and fifteen for running aground. The ebb can strand
 you until the next flood. Since Space casts, it's Enter that presses a button outside a dialog.
+On any keyboard, the keys work that are where an American one has these letters.
 
 There are 999 deltas, and the address names yours, so a friend can try the same one. The browser
 keeps the 20 voyages that you last had open. You can download your chart as a picture at any

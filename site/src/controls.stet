@@ -32,12 +32,21 @@ table control_for(code: Str) -> Control? {
   else                   => none
 }
 
+// On some keyboards an order's letter is missing, or is on that cross, so its place will do too.
+table order_for(code: Str) -> Order? {
+  "KeyQ" => :cast(:left)
+  "KeyE" => :cast(:right)
+  "KeyK" => :toggle_sounding
+  else   => none
+}
+
 type Meaning = steer(Control) | give(Order)
 
 fn meaning_of(edit keys: shortcuts.Listener, event: KeyEvent) -> Meaning? {
   if event.ctrl or event.meta or event.alt { return none }
   if control_for(event.code) is some(control) { return :steer(control) }
-  :give(try keys.press(event, commands))
+  if keys.press(event, commands) is some(order) { return :give(order) }
+  :give(try order_for(event.code))
 }
 
 pub fn press(event: KeyEvent) {
