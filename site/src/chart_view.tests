@@ -1,6 +1,7 @@
 import test_tabs { BrowserTab, css, wait }
 import ./playing {
-  after, click_on_chart, color_on_chart, pixel_on_chart, save_elsewhere, set_out, take_up, text_of,
+  after, click_on_chart, color_on_chart, hold_key, pixel_on_chart, save_elsewhere, set_out, take_up,
+  text_of,
 }
 import ./rules/contours
 import ./rules/grid { Cell }
@@ -28,6 +29,23 @@ test "the boat is marked where it is, and moves with the paper when that's dragg
   expect color_on_chart(tab, 56.0, 118.0) == "paper" and color_on_chart(tab, 60.0, 118.0) == "red"
   expect text_of(tab, ".hour") == "Day 1, 07:00"
   expect tab.has_text(css(".remark"), "Your boat needs 36 inches")
+}
+
+test "with the focus on the chart, the arrows look around it and don't steer" {
+  tab = set_out()
+  tab.press_in("Zoom in", "shift+tab")
+  hold_key(tab, "left", 500ms)
+
+  // The paper moves by a tenth of the frame.
+  length = pixel_on_chart(tab, 1.0, 0.0).x - pixel_on_chart(tab, 0.0, 0.0).x
+  moved = 56.0 + tab.bounding_box(css(".chart canvas")).width / 10.0 / length
+  expect color_on_chart(tab, 56.0, 118.0) == "paper" and color_on_chart(tab, moved, 118.0) == "red"
+  expect text_of(tab, ".heading") == "Heading north"
+
+  // After a click on the chart, they steer.
+  click_on_chart(tab, 56.0, 110.0)
+  hold_key(tab, "left", 500ms)
+  expect text_of(tab, ".heading") == "Heading north-west"
 }
 
 test "a click on the chart takes the boat there, but only through charted water" {
