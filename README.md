@@ -18,7 +18,8 @@ Chromium.
 |-|-|
 | Pole and steer | Hold the arrow keys, W, A, S and D, or the arrow buttons |
 | Cast the line | Press Space, Q or E, or click the water. K keeps casting as you go |
-| Steer by your chart | Click it. Drag, pinch or scroll to look around it |
+| Steer by your chart | Click it |
+| Look around your chart | Drag, pinch or scroll it, or Tab to it and use the arrows, + and − |
 | See the chart at a later hour | Drag along the tide curve |
 | Wait for the tide | Use the buttons above the curve |
 

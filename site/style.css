@@ -111,6 +111,7 @@ button kbd { padding: 0 5px; border: 1px solid; background: none; box-shadow: no
 
 .chart { border-radius: 8px 8px 0 0; background: var(--paper) }
 .chart canvas { cursor: pointer; touch-action: none }
+.chart canvas:focus-visible { outline: 3px solid var(--ink); outline-offset: -5px }
 
 /* The paper has browned at its edges. */
 .chart::after {

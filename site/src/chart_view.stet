@@ -18,6 +18,7 @@ pub const first_scale = 2.2
 var framing = Viewport(first_scale)
 var pointers = gestures.Pointers()
 var wants_bed = false
+var canvas_size = Point { x: 1.0, y: 1.0 }
 
 pub fn show_all() { @framing.magnify(0.0) }
 
@@ -58,6 +59,7 @@ fn keep_drawn(canvas: HTMLCanvasElement) {
     shown = Shown { page, pixels: canvas.width, helm: game.helm, version: game.version }
     if last_drawn == shown { continue }
     last_drawn = shown
+    @canvas_size = frame.size
 
     page.draw(pen, game.voyage, edit tracing)
     marks.draw_course(pen, frame, game.helm)
@@ -67,6 +69,14 @@ fn keep_drawn(canvas: HTMLCanvasElement) {
 
 fn follow(motion: Motion, event: PointerEvent) {
   @framing.follow(motion, Point { x: event.width, y: event.height }, game.helm.position)
+}
+
+// While the chart has the focus, the arrows move the paper and not the boat.
+fn follow_key(event: KeyEvent) {
+  motion = gestures.key(event, @canvas_size.x, @canvas_size.y) else return
+  event.prevent_default()
+  event.stop_propagation()
+  @framing.follow(motion, @canvas_size, game.helm.position)
 }
 
 fn make_for_pointer(event: PointerEvent) {
@@ -79,7 +89,10 @@ pub view ChartView() {
     <canvas
       role="img"
       aria-label="Your chart, with {game.voyage.chart.figures.size.with_noun("depth", "depths")}"
+      tabindex="0"
       on.mount={await keep_drawn(element)}
+      on.keydown={follow_key(event)}
+      on.mousedown.prevent={Window.focus("game")}
       on.pointerdown={if event.button == 0 { @pointers.press(event) }}
       on.pointermove={if @pointers.move(event) is some(motion) { follow(motion, event) }}
       on.pointerup={if @pointers.lift(event) { make_for_pointer(event) }}

@@ -48,6 +48,17 @@ test "with the focus on the chart, the arrows look around it and don't steer" {
   expect text_of(tab, ".heading") == "Heading north-west"
 }
 
+test "a tap on the chart doesn't scroll a short screen" {
+  tab = set_out()
+  tab.resize(844, 390)
+  tab.hover(css(".chart canvas"))
+  before = tab.bounding_box(css(".chart canvas"))
+  tab.tap(css(".chart canvas"))
+  wait(250ms)
+  expect tab.has_text(css(".remark"), "no way there")
+  expect tab.bounding_box(css(".chart canvas")) == before
+}
+
 test "a click on the chart takes the boat there, but only through charted water" {
   tab = set_out()
   click_on_chart(tab, 54.0, 114.0)

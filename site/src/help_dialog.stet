@@ -20,7 +20,8 @@ pub view HelpDialog(on.close) {
         <strong>"Make your chart. "</strong>
         "Each reading is charted less the tide. The wash stays pale, with no contours, until three "
         "spots have been sounded nearby. The contours are at −12, 12, 36 and 72 inches, and a red "
-        "cross is where you struck. Zoom in to see more figures."
+        "cross is where you struck. Zoom in to see more figures. To look around, drag the "
+        "chart, or Tab to it and use the arrows."
       </p>
       <p>
         <strong>"Steer by it. "</strong>
