@@ -151,6 +151,20 @@ pub fn Voyage.perform(edit self, act: Act) -> Outcome {
   claim @track == if result == :moved { old @track + [@boat] } else { old @track }
   claim @log == if result is :sounded(entry) { old @log + [entry] } else { old @log }
 
+  // A reading is of the spot that was cast at, and a red cross is where and when the boat struck.
+  claim (result is :sounded(_))
+    == (act is :cast(cell)
+      and (old @boat).is_within(7, cell)
+      and @delta.bed.at(cell) + old @tide() > 0)
+  claim if result is :sounded(entry) { act == :cast(entry.cell) and entry.minute == old @minute }
+  claim if result == :grounded {
+    act is :pole(direction)
+      and old @boat.next(direction) is some(cell)
+      and @groundings == old @groundings + [Grounding { cell, minute: old @minute }]
+  } else {
+    @groundings == old @groundings
+  }
+
   // A place stays found, and keeps the hour at which the boat got there.
   claim are_added(@arrivals, old @arrivals, @minute)
 
