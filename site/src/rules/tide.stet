@@ -20,8 +20,23 @@ const first_low_water = 234
 
 fn since_low_water(minute: Minute) -> Int { (minute - first_low_water).floor_mod(period) }
 
+// The tide in 62nds of an inch, added up from what each hour brings. A twelfth is 4 inches.
+spec fn by_twelfths(minute: Minute) -> Int {
+  elapsed = (minute - 234).floor_mod(744)
+  from_low = min(elapsed, 744 - elapsed)
+  4 * (
+    part_of(0, from_low) + 2 * part_of(1, from_low) + 3 * part_of(2, from_low)
+      + 3 * part_of(3, from_low) + 2 * part_of(4, from_low) + part_of(5, from_low)
+  )
+}
+
+// How many of these minutes fall in that hour of the flood.
+spec fn part_of(hour: Int, minutes: Int) -> Int { max(0, min(62, minutes - 62 * hour)) }
+
 // Rounded to the nearest inch.
 pub fn height(minute: Minute) -> Height {
+  claim -31 < 62 * result - by_twelfths(minute) <= 31
+
   elapsed = since_low_water(minute)
   (hour, past) = (elapsed / tidal_hour, elapsed % tidal_hour)
   blended = hourly_heights[hour] * (tidal_hour - past) + hourly_heights[hour + 1] * past
