@@ -17,10 +17,14 @@ pub data Journal { number: terrain.Number, heading: F64 = 0.0, acts: List<Code> 
 pub Journal is Json
 
 pub fn Journal.of(number: terrain.Number, voyage: Voyage, heading: F64) -> Journal {
+  claim result.number == number and result.acts.map(decode) == voyage.acts
+
   Journal { number, heading, acts: voyage.acts.map(encode) }
 }
 
 pub fn Journal.replay(self) -> Voyage {
+  claim result.acts == @acts.map(decode)
+
   var voyage = Voyage(terrain.generate(@number))
   for code in @acts { _ = voyage.perform(decode(code)) }
   voyage
