@@ -5,5 +5,9 @@ limits site
   may connect to self
   // A Sight covers the whole delta, and it's the view's camera that limits it to what's near.
   only site/src/lookout/ may use site/src/rules/sight.Sight.new
+  // Other code could learn any depth for nothing, by acting on a copy of the voyage.
+  only site/src/game, site/src/rules/ may use site/src/rules/voyage.Voyage.perform
+  only site/src/game may use site/src/rules/helm.Helm.steer, site/src/rules/journal.Journal.replay
+  only site/src/rules/ may use site/src/rules/finishing.finish
 
 ui site/
