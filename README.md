@@ -12,6 +12,20 @@ Chromium.
     stet test           # runs the tests, some of which need Chromium
     stet release        # writes the site to site/dist
 
+## Open questions
+
+The spec doesn't settle these. Each says what the page does today.
+- **Should a 21st voyage ask first?** It drops the chart that was opened longest ago, even a finished
+  one. The page could ask, or keep charts until the browser's storage is full.
+- **Should one damaged save hide the rest?** If any voyage can't be read, all of them start blank,
+  with no notice. The old text is kept under "voyages.unread". The page could keep those it can read.
+- **Should seen mud count on the chart?** Only readings do. So the wash can show deep water on a bank
+  where the lead landed dry, the pilot may steer onto it, and a contour can run over the reeds.
+- **Should a name give way to a figure?** Names and huts are drawn on top, and can hide a digit or a
+  minus sign, in the download too. The figures under them could be left out.
+- **Does the keyboard need a cursor?** It casts at four lengths and poles by hand. Only a pointer can
+  cast nearer or further, or give the pilot a goal.
+
 ## How to play
 
 | To | Do this |
@@ -29,8 +43,8 @@ you until the next flood. Since Space casts, it's Enter that presses a button ou
 On any keyboard, the keys work that are where an American one has these letters.
 
 There are 999 deltas, and the address names yours, so a friend can try the same one. The browser
-keeps the 20 voyages that you last had open. You can download your chart as a picture at any
-time, and when you've found everything you can compare it with the true bed.
+keeps the 20 voyages that you last had open. You can download your chart as a picture at any time,
+and when you've found everything you can compare it with the true bed.
 
 ## The rules that it keeps
 
@@ -40,13 +54,14 @@ the painter is handed, and rely on Stet's experimental model of a page. The pixe
 **Each charted depth is the reading minus the tide at that moment, in whole inches.**
 - Proved: every reading in the log has just that figure on the chart, and the chart has no other
   figures. Each is the true depth of the bed, whatever the hour it was taken at. A cast gives a
-  reading exactly when it lands in water within seven boat lengths.
+  reading exactly when it lands in water within seven boat lengths, and it's of the spot that was
+  cast at. The tide follows the rule of twelfths at every minute, to the nearest inch.
 - Proved: the text that's lettered at a cell is that cell's figure, with its sign. Between the
   figures, the charted depth is a weighted mean of those nearby. The depth at which each color of the
   wash is told to begin is the one that its key says.
-- Only tested: the tide's height at each minute, which follows the rule of twelfths. So is that the
-  figures do appear, on their spots. That test measures their ink, and can't tell one digit from
-  another. Figures that would crowd each other aren't all lettered, but the log lists every one.
+- Only tested: that the figures do appear, on their spots. That test measures their ink, and can't
+  tell one digit from another. Figures that would crowd each other aren't all lettered, but the log
+  lists every one.
 
 **Contours are drawn only where nearby readings support them.** Here that means three different
 spots sounded within four boat lengths. With one or two, the wash is pale, and with none it's blank.
@@ -68,13 +83,18 @@ spots sounded within four boat lengths. With one or two, the wash is pale, and w
 **Brown water hides the depth.** Some hints are meant. Bare mud shows, and the egrets and the line of
 the shore tell of water up to 10 inches deep. The boat floats, strikes or is stranded until a stated
 hour. A rumor warns of a bar, and a village's huts face its way in.
-- Checked by the compiler: no code outside rules/ can read a delta's bed, so the view and the chart
-  get it through rules/sight.stet. A function that's added to rules/ could still give it away.
+- Checked by the compiler: no code outside rules/ can read a delta's bed, and only game.stet can act
+  on a voyage or a copy of one. So the view and the chart get the bed through rules/sight.stet. A
+  function that's added to rules/ or game.stet could still give it away.
 - Proved: to the view, all water over 10 inches deep is the same. The chart's reeds are sketched from
   just the ground within 12 lengths of the boat's track, as that looks at high water. Where Keep
   sounding casts doesn't depend on how deeply any unsounded ground is covered.
 - Proved: the true bed is held back until everything is found, and the download never asks for it.
-- Only tested: where the egrets stand. The pilot is given the chart and the groundings, and no bed.
+- Only tested: where the egrets stand.
+
+**The pilot steers by the paper.** It's proved that when a course is laid, the chart shows enough
+water in each of its cells, with no reeds, and no red cross from a tide as high. That he finds a
+course, that it's unbroken, and that he stops short as the ebb shuts it are only tested.
 
 **The boat is never lost for good.** It's proved that the boat moves exactly when both its own cell
 and the next have enough water, that a stranded boat floats within one tide, and that its way back to
@@ -82,13 +102,22 @@ the start is deep enough at high water.
 
 **Each place is found once, and each act takes its time.** It's proved that a place is found exactly
 when the boat first comes within three lengths of a village, or level with the sea's buoy, and keeps
-that hour. So is that each act moves the clock by just the minutes that are given above. Which acts a
-key or a click leads to is only tested.
+that hour. So is that the voyage is finished at the last of those hours, and that each act moves the
+clock by just the minutes that are given above. Which acts a key or a click leads to is only tested.
 
-All the rest is only tested, including the steering, the pilot, saving and what the page shows. Page
-tests read back the log, the tide, the places and sample pixels of both canvases. Downloaded pictures
-are only compared with each other. The lettering of names, titles and tags has only been looked at,
-and the sounds haven't been listened to.
+**A chart isn't lost.**
+- Proved: a journal has every act of its voyage, and a replay does each in order. A save adds to the
+  voyage that's on the shelf, and takes nothing from it. It drops no other chart but the oldest of
+  twenty. The page starts a delta again only after a yes to a question that names it.
+- Only tested: when the page saves, which acts it counts as new, and that tearing up one chart leaves
+  the others. So are two tabs, and storage that's full.
+- If a save fails and another tab then saves, the first can't save again until it's reloaded, and so
+  loses what it hadn't saved. The page shows a notice when a save fails.
+
+All the rest is only tested, including the steering and what the page shows. Page tests read back
+the log, the tide, the places and sample pixels of both canvases. Downloaded pictures are only
+compared with each other. The lettering of names, titles and tags has only been looked at, and the
+sounds haven't been listened to.
 
 ## The code
 
@@ -102,8 +131,8 @@ it has heard of the other's acts, its own are replayed after those.
 
 Of Stet's parts, it uses the look, icons, dialogs, tooltips, shortcuts, the data table, gestures, and
 zoomable's rules and buttons. It leaves these:
-- The `Zoomable` view, since that takes the arrow keys, which steer, and the chart has to be redrawn
-  at each scale to fit in more figures.
+- The `Zoomable` view, since the arrows have to go on steering after a click on the chart, and that
+  has to be redrawn at each scale to fit in more figures.
 - Shortcuts for steering, since those keys are held and not just pressed.
 - Toasts, since readings come twice a second, and are easier to follow in one line under the view.
 - Panes, since on a phone the two sides are interleaved, and the chart has a zoom of its own.
