@@ -9,14 +9,14 @@ import ./rules/terrain
 import ./rules/voyage { Act, Voyage }
 import ./viewport { Viewport }
 
-// Delta no. 1, at four frames a second. The boat then goes 0.625 lengths a frame. Frames are slow
-// to draw without a GPU, so the scenery is held still.
-pub fn set_out(saved: Str? = none) -> BrowserTab {
+// A delta at four frames a second. The boat then goes 0.625 lengths a frame. Frames are slow to
+// draw without a GPU, so the scenery is held still.
+pub fn set_out(saved: Str? = none, number: terrain.Number = 1) -> BrowserTab {
   tab = open_blank_tab()
   tab.set_frame_rate(4)
   tab.set_reduced_motion(true)
   if saved is not none { tab.store(:local, "voyages", saved) }
-  tab.visit("/?delta=1")
+  tab.visit("/?delta={number}")
   wait(500ms)
   tab
 }

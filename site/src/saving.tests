@@ -167,6 +167,55 @@ test "what couldn't be saved while the storage was full is saved on leaving, if 
   expect text_of(tab, ".hour") == if change == :tear_up { "Day 1, 07:00" } else { "Day 1, 08:02" }
 }
 
+const failure = "Your changes couldn't be saved on this device."
+
+fn shows(tab: BrowserTab, notice: Str) -> Bool { tab.screen().contains(notice) }
+
+fn hour_and_depths(tab: BrowserTab) -> Text {
+  "{text_of(tab, ".hour")}. {tab.name_of(css(".chart canvas"))}"
+}
+
+// Delta no. 1 is saved at 08:00, and a cast after that couldn't be. There's room again now.
+fn with_a_failed_save() -> BrowserTab {
+  tab = take_up(after([:wait(60)]))
+  tab.set_storage_full(true)
+  tab.press("space")
+  wait(1500ms)
+  expect shows(tab, failure)
+  tab.set_storage_full(false)
+  tab
+}
+
+test "a tab whose save failed saves at its next act, though another has saved another delta" {
+  set_time_limit(2m)
+  first = with_a_failed_save()
+  second = set_out(number: 2)
+  second.press("space")
+  wait(1500ms)
+  first.press("q")
+  wait(2s)
+  expect not shows(first, failure)
+  for tab in [first, second] { tab.reload() }
+  expect hour_and_depths(first) == "Day 1, 08:04. Your chart, with 2 depths"
+  expect hour_and_depths(second) == "Day 1, 07:02. Your chart, with 1 depth"
+}
+
+test "a tab whose save failed adds its acts to those that another has saved in the same delta" {
+  set_time_limit(2m)
+  first = with_a_failed_save()
+  second = set_out()
+  second.press("e")
+  wait(1500ms)
+  first.press("q")
+  wait(2s)
+  expect not shows(first, failure)
+  for tab in [first, second] {
+    expect text_of(tab, ".hour") == "Day 1, 08:06"
+    tab.reload()
+    expect text_of(tab, ".hour") == "Day 1, 08:06"
+  }
+}
+
 // An hour has passed in each of deltas 1 to 20, and no. 1 was sailed longest ago.
 fn full_shelf() -> Text {
   json.encode(Shelf { journals: List.filled_by(20, i => Journal { number: i + 1, acts: [-60] }) })
