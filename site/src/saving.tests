@@ -4,6 +4,7 @@ import ./playing {
   after, click_on_chart, hold_key, move_to, save_elsewhere, set_out, take_up, tear_up, text_of,
 }
 import ./rules/journal { Journal, Shelf }
+import ./rules/terrain { Number }
 import ./rules/tide
 
 with test_tabs
@@ -93,7 +94,19 @@ test "a tab that slept while another sailed on doesn't save over that voyage" {
   expect text_of(tab, ".hour") == "Day 1, 09:04"
 }
 
-// `sail_elsewhere` is another tab's wait of ten minutes.
+fn stored_shelf(tab: BrowserTab) -> Shelf {
+  json.decode<Shelf>(tab.stored(:local, "voyages") else "\{}")
+}
+
+// Saves a wait of ten minutes, as another tab would.
+fn sail_elsewhere(tab: BrowserTab, number: Number, is_heard: Bool) {
+  stored = stored_shelf(tab)
+  longer = Journal { number, acts: stored.journal_for(number).acts + [-10] }
+  others = stored.journals.filter(journal => journal.number != number)
+  saved = json.encode(Shelf { journals: others + [longer] })
+  tab.store(:local, "voyages", saved, is_heard: is_heard)
+}
+
 type Step = cast | sail_elsewhere(is_heard: Bool) | pause
 
 // Returns the minutes that the step adds to the voyage.
@@ -104,10 +117,7 @@ fn take_step(tab: BrowserTab, step: Step) -> Int {
       2
     }
     :sail_elsewhere(is_heard) => {
-      stored = json.decode<Shelf>(tab.stored(:local, "voyages") else "\{}")
-      longer = Journal { number: 1, acts: stored.journal_for(1).acts + [-10] }
-      saved = json.encode(Shelf { journals: [longer] })
-      tab.store(:local, "voyages", saved, is_heard: is_heard)
+      sail_elsewhere(tab, 1, is_heard)
       10
     }
     :pause => {
@@ -216,6 +226,46 @@ test "a tab whose save failed adds its acts to those that another has saved in t
   }
 }
 
+test "whatever failed to save, and whatever was saved elsewhere, an act or leaving saves it once" {
+  set_time_limit(5m)
+  change = each(Change.sound, :sound_and_move_on, :tear_up)
+  is_leaving = each(false, true)
+  tab = take_up(after([:wait(60)]))
+
+  // The minutes that have been sailed in deltas 1 to 3.
+  var minutes = [60, 0, 0]
+  for (other, is_heard) in [(1, true), (1, false), (3, true), (3, false)] {
+    tab.set_storage_full(true)
+    tab.press("space")
+    if change == :sound_and_move_on { move_to(tab, 2) }
+    if change == :tear_up { tear_up(tab) }
+    tab.press("space")
+    wait(1250ms)
+    expect shows(tab, failure)
+    here = if change == :sound_and_move_on { 1 } else { 0 }
+    minutes[0] = if change == :tear_up { 0 } else { minutes[0] + 2 }
+    minutes[here] += 2
+
+    tab.set_storage_full(false)
+    sail_elsewhere(tab, other, is_heard)
+    minutes[other - 1] += 10
+    if is_leaving {
+      tab.reload()
+    } else {
+      tab.press("space")
+      minutes[here] += 2
+    }
+
+    wait(1250ms)
+    stored = stored_shelf(tab)
+    sailed = [1, 2, 3].map(number => stored.journal_for(number).replay().minute - 7 * 60)
+    expect (other, is_heard, sailed) == (other, is_heard, minutes)
+    expect text_of(tab, ".hour") == "Day 1, {tide.clock(7 * 60 + minutes[here])}"
+    expect not shows(tab, failure)
+    if change == :sound_and_move_on { move_to(tab, 1) }
+  }
+}
+
 // An hour has passed in each of deltas 1 to 20, and no. 1 was sailed longest ago.
 fn full_shelf() -> Text {
   json.encode(Shelf { journals: List.filled_by(20, i => Journal { number: i + 1, acts: [-60] }) })
@@ -248,7 +298,7 @@ test "a click that the line can't reach doesn't cost the oldest chart" {
 }
 
 fn numbers_kept(tab: BrowserTab) -> List<Int> {
-  json.decode<Shelf>(tab.stored(:local, "voyages") else "").journals.map(it => Int(it.number))
+  stored_shelf(tab).journals.map(it => Int(it.number))
 }
 
 test "an open voyage goes on if its save is pushed off the shelf" {
