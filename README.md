@@ -111,8 +111,8 @@ clock by just the minutes that are given above. Which acts a key or a click lead
   twenty. The page starts a delta again only after a yes to a question that names it.
 - Only tested: when the page saves, which acts it counts as new, and that tearing up one chart leaves
   the others. So are two tabs, and storage that's full.
-- If a save fails and another tab then saves, the first can't save again until it's reloaded, and so
-  loses what it hadn't saved. The page shows a notice when a save fails.
+- If a save fails, the page shows a notice, and the tab holds on to what it couldn't save. Once there's
+  room, its next act or leaving the page adds that to whatever other tabs have saved meanwhile.
 
 All the rest is only tested, including the steering and what the page shows. Page tests read back
 the log, the tide, the places and sample pixels of both canvases. Downloaded pictures are only

@@ -2,36 +2,45 @@
 import router
 import storage
 import ./game
+import ./rules/backlog { Backlog }
 import ./rules/journal { Journal, Shelf }
 import ./rules/terrain { Number }
+import ./store
 
-live shelf = storage.slot("voyages", Shelf {}, on.outside_change: hear_other_tab())
+live other_tabs = storage.watch(store.key, on.outside_change: hear_other_tab())
 
-// What this tab last saved or loaded.
+var backlog = Backlog()
+
+// The voyage as this tab last loaded it, or added it to the backlog.
 var kept = Journal { number: 1 }
-live is_unsaved = game.voyage.has_begun() and game.voyage.acts.size != @kept.acts.size
+live has_new_acts = game.voyage.has_begun() and game.voyage.acts.size != @kept.acts.size
 
 pub fn random_number() -> Number { 1 + Random.below(terrain.delta_count) }
 
+// The shelf as it will be once this tab has saved.
+fn shelf() -> Shelf { @backlog.applied_to(store.read()) }
+
 task start {
   linked = Number.of(router.query("delta")?.to_int() else 0)
-  open(linked else @shelf.value.journals.last()?.number else random_number())
+  open(linked else shelf().journals.last()?.number else random_number())
 }
 
 // Takes up the voyage in a delta, where it was left.
 pub fn open(number: Number) {
-  save()
-  journal = @shelf.value.journal_for(number)
+  note_new_acts()
+  journal = shelf().journal_for(number)
   load(journal)
   router.replace("?delta={number}")
 
   // This adds no acts, but makes the chart the last that would be pushed off the shelf.
-  if game.voyage.has_begun() { @shelf.change(it => it.put(journal, journal.acts.size)) }
+  if game.voyage.has_begun() { @backlog.sail(journal, journal.acts.size) }
+  save()
 }
 
 pub fn start_again(number: Number) {
-  @shelf.change(it => it.tear_up(number))
+  @backlog.tear_up(store.read().journal_for(number))
   if number == game.number { load(Journal { number }) }
+  save()
 }
 
 fn load(journal: Journal) {
@@ -39,31 +48,35 @@ fn load(journal: Journal) {
   game.resume(journal)
 }
 
-fn save() {
-  if not @is_unsaved { return }
+fn note_new_acts() {
+  if not @has_new_acts { return }
   journal = Journal.of(game.number, game.voyage, game.helm.heading)
-  saved = @kept.acts.size
-
-  // This comes first, since `change` may report an outside change, which calls `save` again.
+  @backlog.sail(journal, @kept.acts.size)
   @kept = journal
-  @shelf.change(it => it.put(journal, saved))
-  catch_up()
 }
 
+fn save() {
+  note_new_acts()
+  if @backlog.is_empty() { return }
+  latest = shelf()
+  if store.write(latest) { @backlog = Backlog() }
+  catch_up(latest)
+}
+
+// A save that failed isn't tried again here, or two idle tabs would both write at this moment.
 fn hear_other_tab() {
-  save()
-  catch_up()
+  if @has_new_acts { save() } else { catch_up(shelf()) }
 }
 
 // If another tab has sailed on in this delta, or started it again, this one joins it. A voyage that
 // has only been pushed off the shelf goes on, and its next save puts it back.
-fn catch_up() {
-  journal = @shelf.value.find(game.number) else return
+fn catch_up(latest: Shelf) {
+  journal = latest.find(game.number) else return
   if journal.acts != @kept.acts { load(journal) }
 }
 
 task save_often {
-  run while @is_unsaved
+  run while @has_new_acts
 
   loop {
     await sleep(1s)
@@ -75,10 +88,5 @@ task save_on_leaving {
   loop {
     await Window.wait_for(["pagehide", "blur"])
     save()
-
-    // The slot holds on to what it couldn't save, and tries again at its next change.
-    if @shelf.has_failed {
-      @shelf.change(_ => {})
-    }
   }
 }

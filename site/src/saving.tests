@@ -239,7 +239,9 @@ test "whatever failed to save, and whatever was saved elsewhere, an act or leavi
     tab.press("space")
     if change == :sound_and_move_on { move_to(tab, 2) }
     if change == :tear_up { tear_up(tab) }
-    tab.press("space")
+
+    // A chart that was made again just as it's saved would need no room.
+    tab.press(if is_heard { "space" } else { "q" })
     wait(1250ms)
     expect shows(tab, failure)
     here = if change == :sound_and_move_on { 1 } else { 0 }

@@ -48,7 +48,7 @@ fn decode(code: Code) -> Act {
 
 // The journal of each delta that has been sailed, with the one that was last opened at the end.
 pub data Shelf { journals: List<Journal> = [] }
-pub Shelf is Json
+pub Shelf is Json { is_saved = true }
 
 pub fn Shelf.find(self, number: terrain.Number) -> Journal? {
   @journals.first_where(journal => journal.number == number)
@@ -91,8 +91,12 @@ pub fn Shelf.put(edit self, journal: Journal, saved: Size) {
   if @journals.size > most_journals { _ = @journals.remove(0) }
 }
 
-// An empty journal is left until the next save, which tells other tabs that this was meant.
-pub fn Shelf.tear_up(edit self, number: terrain.Number) {
-  @journals =
-    @journals.map(other => if other.number == number { Journal { number } } else { other })
+// Only the acts that were torn up go, so any that another tab has saved since are kept. An empty
+// journal is left until the next save, which tells other tabs that this was meant.
+pub fn Shelf.tear_up(edit self, torn: Journal) {
+  for edit journal in @journals {
+    if journal.number == torn.number and journal.acts.starts_with(torn.acts) {
+      journal = Journal { number: torn.number, acts: copy journal.acts[torn.acts.size..] }
+    }
+  }
 }

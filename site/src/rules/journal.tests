@@ -22,7 +22,7 @@ test "the shelf keeps one journal for each of the last twenty deltas that were s
 
 test "a chart that's torn up makes room for another" {
   var shelf = Shelf { journals: List.filled_by(20, i => Journal { number: i + 1, acts: [0] }) }
-  shelf.tear_up(5)
+  shelf.tear_up(Journal { number: 5, acts: [0] })
   shelf.put(Journal { number: 21, acts: [0] }, 0)
   expect shelf.journals.map(journal => Int(journal.number))
     == List.filled_by(21, i => i + 1).filter(number => number != 5)

@@ -1,0 +1,47 @@
+// What one tab has done that isn't saved yet. It's kept as changes, and not as a shelf, so that it
+// can be added to whatever other tabs have saved by the time that there's room.
+import ./journal { Journal, Shelf }
+
+data Sailing { journal: Journal, saved: Size } where saved <= journal.acts.size
+type Change = sail(Sailing) | tear_up(Journal)
+
+table Change.number(self) -> Int {
+  :sail(sailing) => sailing.journal.number
+  :tear_up(torn) => torn.number
+}
+
+pub type Backlog { changes: List<Change> }
+
+pub fn Backlog.new() -> Backlog { Backlog { changes: [] } }
+
+pub fn Backlog.is_empty(self) -> Bool { @changes.is_empty() }
+
+// The journal's first `saved` acts are on the shelf already, or in this backlog.
+pub fn Backlog.sail(edit self, journal: Journal, saved: Size) {
+  require saved <= journal.acts.size
+
+  // However long the storage stays full, a stretch of sailing is one change.
+  if @changes.last() is some(:sail(earlier)) and earlier.journal.number == journal.number {
+    longer = Journal { ..journal, acts: earlier.journal.acts + journal.acts[saved..] }
+    @changes[@changes.size - 1] = :sail(Sailing { journal: longer, saved: earlier.saved })
+  } else {
+    @changes.push(:sail(Sailing { journal, saved }))
+  }
+}
+
+// `torn` is the chart as it's saved now. Its acts that haven't been saved never will be.
+pub fn Backlog.tear_up(edit self, torn: Journal) {
+  @changes.retain(change => change.number() != torn.number)
+  @changes.push(:tear_up(torn))
+}
+
+pub fn Backlog.applied_to(self, take shelf: Shelf) -> Shelf {
+  for change in @changes {
+    match change {
+      :sail(sailing) => shelf.put(sailing.journal, sailing.saved)
+      :tear_up(torn) => shelf.tear_up(torn)
+    }
+  }
+
+  shelf
+}
