@@ -4,6 +4,7 @@ import ./playing {
   after, click_on_chart, hold_key, move_to, save_elsewhere, set_out, take_up, tear_up, text_of,
 }
 import ./rules/journal { Journal, Shelf }
+import ./rules/old_hand { explore }
 import ./rules/terrain { Number }
 import ./rules/tide
 
@@ -279,6 +280,23 @@ fn click_far_water(tab: BrowserTab) {
   tab.pointer_down()
   tab.pointer_up()
   expect text_of(tab, ".remark") == "The line won't reach that far."
+}
+
+test "a 21st voyage leaves the other twenty, with the finished one that was opened longest ago" {
+  set_time_limit(2m)
+  var shelf = json.decode<Shelf>(full_shelf())
+  shelf.journals[0] = Journal.of(1, explore(1, 6), 0.0)
+  saved = json.encode(shelf)
+  tab = set_out(saved: saved, number: 21)
+  tab.press("space")
+  tab.reload()
+  expect text_of(tab, ".hour") == "Day 1, 07:02"
+  expect numbers_kept(tab) == List.filled_by(21, i => i + 1)
+  expect stored_shelf(tab).journals[..20] == shelf.journals
+  tab.visit("/?delta=1")
+  expect tab.count(css(".places .found")) == 6
+  tab.click("Another delta")
+  expect tab.has_text(css("dialog"), "This browser keeps every chart until you tear it up")
 }
 
 test "the chart that's just been left can be come back to, as the dialog says" {
