@@ -71,10 +71,10 @@ pub fn Shelf.put(edit self, journal: Journal, saved: Size) {
       and after.acts == before.acts + journal.acts[saved..]
   }
 
-  // Of the other charts, only the oldest can go, and only from a full shelf.
-  claim every age, other in old @journals {
-    if other.number != journal.number and not other.acts.is_empty() and old @journals.size <= 20 {
-      (age == 0 and old @journals.size == 20) or any kept in @journals { identical(kept, other) }
+  // Every other chart stays just as it was, however many there are.
+  claim every other in old @journals {
+    if other.number != journal.number and not other.acts.is_empty() {
+      any kept in @journals { identical(kept, other) }
     }
   }
 
