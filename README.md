@@ -15,8 +15,6 @@ Chromium.
 ## Open questions
 
 The spec doesn't settle these. Each says what the page does today.
-- **Should a 21st voyage ask first?** It drops the chart that was opened longest ago, even a finished
-  one. The page could ask, or keep charts until the browser's storage is full.
 - **Should one damaged save hide the rest?** If any voyage can't be read, all of them start blank,
   with no notice. The old text is kept under "voyages.unread". The page could keep those it can read.
 - **Should seen mud count on the chart?** Only readings do. So the wash can show deep water on a bank
@@ -43,7 +41,8 @@ you until the next flood. Since Space casts, it's Enter that presses a button ou
 On any keyboard, the keys work that are where an American one has these letters.
 
 There are 999 deltas, and the address names yours, so a friend can try the same one. The browser
-keeps the 20 voyages that you last had open. You can download your chart as a picture at any time,
+keeps every chart until you tear it up, and the bare address returns to the one that you last opened.
+You can download your chart as a picture at any time,
 and when you've found everything you can compare it with the true bed.
 
 ## The rules that it keeps
@@ -107,8 +106,8 @@ clock by just the minutes that are given above. Which acts a key or a click lead
 
 **A chart isn't lost.**
 - Proved: a journal has every act of its voyage, and a replay does each in order. A save adds to the
-  voyage that's on the shelf, and takes nothing from it. It drops no other chart but the oldest of
-  twenty. The page starts a delta again only after a yes to a question that names it.
+  voyage that's on the shelf, and takes nothing from it. It leaves every other chart as it was.
+  The page starts a delta again only after a yes to a question that names it.
 - Only tested: when the page saves, which acts it counts as new, and that tearing up one chart leaves
   the others. So are two tabs, and storage that's full.
 - If a save fails, the page shows a notice, and the tab holds on to what it couldn't save. Once there's

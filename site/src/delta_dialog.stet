@@ -1,6 +1,5 @@
 import widgets/dialog
 import ./game
-import ./rules/journal { most_journals }
 import ./rules/terrain { Number, delta_count }
 import ./saving
 
@@ -35,7 +34,7 @@ pub view DeltaDialog(on.close) {
       </label>
       <p>
         "They run from 1 to {delta_count}, and each is the same for everyone. "
-        "This browser keeps your last {most_journals} charts, so you can come back to no. {game.number}."
+        "This browser keeps every chart until you tear it up, so you can come back to no. {game.number}."
       </p>
       <footer>
         <button type="button" class="ghost" on.click={start_again()}>

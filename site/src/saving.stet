@@ -32,7 +32,7 @@ pub fn open(number: Number) {
   load(journal)
   router.replace("?delta={number}")
 
-  // This adds no acts, but makes the chart the last that would be pushed off the shelf.
+  // This adds no acts, but makes the chart the one that the bare address returns to.
   if game.voyage.has_begun() { @backlog.sail(journal, journal.acts.size) }
   save()
 }
@@ -69,7 +69,7 @@ fn hear_other_tab() {
 }
 
 // If another tab has sailed on in this delta, or started it again, this one joins it. A voyage that
-// has only been pushed off the shelf goes on, and its next save puts it back.
+// is just missing from the shelf goes on, and its next save puts it back.
 fn catch_up(latest: Shelf) {
   journal = latest.find(game.number) else return
   if journal.acts != @kept.acts { load(journal) }

@@ -270,7 +270,7 @@ test "whatever failed to save, and whatever was saved elsewhere, an act or leavi
 }
 
 // An hour has passed in each of deltas 1 to 20, and no. 1 was sailed longest ago.
-fn full_shelf() -> Text {
+fn twenty_charts() -> Text {
   json.encode(Shelf { journals: List.filled_by(20, i => Journal { number: i + 1, acts: [-60] }) })
 }
 
@@ -284,7 +284,7 @@ fn click_far_water(tab: BrowserTab) {
 
 test "a 21st voyage leaves the other twenty, with the finished one that was opened longest ago" {
   set_time_limit(2m)
-  var shelf = json.decode<Shelf>(full_shelf())
+  var shelf = json.decode<Shelf>(twenty_charts())
   shelf.journals[0] = Journal.of(1, explore(1, 6), 0.0)
   saved = json.encode(shelf)
   tab = set_out(saved: saved, number: 21)
@@ -300,7 +300,7 @@ test "a 21st voyage leaves the other twenty, with the finished one that was open
 }
 
 test "the chart that's just been left can be come back to, as the dialog says" {
-  saved = full_shelf()
+  saved = twenty_charts()
   tab = set_out(saved: saved)
   move_to(tab, 21)
   tab.press("space")
@@ -308,8 +308,8 @@ test "the chart that's just been left can be come back to, as the dialog says" {
   expect text_of(tab, ".hour") == "Day 1, 08:00"
 }
 
-test "a click that the line can't reach doesn't cost the oldest chart" {
-  saved = full_shelf()
+test "a click that the line can't reach doesn't begin a chart" {
+  saved = twenty_charts()
   tab = set_out(saved: saved)
   move_to(tab, 21)
   click_far_water(tab)
@@ -321,7 +321,7 @@ fn numbers_kept(tab: BrowserTab) -> List<Int> {
   stored_shelf(tab).journals.map(it => Int(it.number))
 }
 
-test "an open voyage goes on if its save is pushed off the shelf" {
+test "an open voyage goes on if its save goes missing from the shelf" {
   tab = take_up(after([:wait(60)]))
   tab.store(:local, "voyages", `{"journals":[{"number":2,"acts":[0]}]}`)
   tab.press("space")
@@ -338,9 +338,9 @@ fn look_around(tab: BrowserTab) {
   tab.type("Look ahead", "60")
 }
 
-test "the charts that are kept are the last twenty to be opened, of those where time has passed" {
+test "every chart where time has passed is kept, in the order that they were last opened" {
   set_time_limit(5m)
-  saved = full_shelf()
+  saved = twenty_charts()
   tab = set_out(saved: saved)
   var expected = List.filled_by(19, i => i + 2) + [1]
   for (number, sails) in [(21, false), (2, false), (22, true), (4, true), (3, false), (21, true)] {
@@ -354,7 +354,6 @@ test "the charts that are kept are the last twenty to be opened, of those where 
       expected = expected.filter(other => other != number) + [number]
     }
 
-    if expected.size > 20 { _ = expected.remove(0) }
     expect numbers_kept(tab) == expected
     expect tab.is_visible("Find five villages and the sea") == not is_charted
   }

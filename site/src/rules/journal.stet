@@ -6,8 +6,6 @@ import ./terrain
 import ./tide
 import ./voyage { Act, Voyage }
 
-pub const most_journals = 20
-
 // A long voyage has thousands of acts, so each is saved as one number. A wait is its minutes made
 // negative, 0 to 3 are the directions, and the rest are casts at each cell.
 const first_cast = 4
@@ -73,7 +71,7 @@ pub fn Shelf.put(edit self, journal: Journal, saved: Size) {
 
   // Every other chart stays just as it was, however many there are.
   claim every other in old @journals {
-    if other.number != journal.number and not other.acts.is_empty() {
+    if other.number != journal.number {
       any kept in @journals { identical(kept, other) }
     }
   }
@@ -84,15 +82,13 @@ pub fn Shelf.put(edit self, journal: Journal, saved: Size) {
     journal.acts
   }
 
-  // An empty journal isn't kept, so that just looking at deltas can't push a chart off the shelf.
   if acts.is_empty() { return }
-  @journals.retain(other => other.number != journal.number and not other.acts.is_empty())
+  @journals.retain(other => other.number != journal.number)
   @journals.push(Journal { ..journal, acts })
-  if @journals.size > most_journals { _ = @journals.remove(0) }
 }
 
 // Only the acts that were torn up go, so any that another tab has saved since are kept. An empty
-// journal is left until the next save, which tells other tabs that this was meant.
+// journal is left, which tells a tab that still has the chart open not to put it back.
 pub fn Shelf.tear_up(edit self, torn: Journal) {
   for edit journal in @journals {
     if journal.number == torn.number and journal.acts.starts_with(torn.acts) {
