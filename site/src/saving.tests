@@ -157,9 +157,33 @@ test "two tabs that sail different deltas at once keep both voyages" {
   expect text_of(first, ".hour") == "Day 1, 07:02" and text_of(second, ".hour") == "Day 1, 07:04"
 }
 
-test "a save that can't be read gives a new voyage" {
-  tab = set_out(saved: `{"journals":[{"number":1,"acts":[0,99999]}]}`)
+const damage = "A saved chart couldn't be read"
+
+test "a save that can't be read gives a new voyage, and a notice that can be dismissed" {
+  tab = set_out(saved: each(`{"journals":[{"number":1,"acts":[0,99999]}]}`, "mud"))
+  expect text_of(tab, ".hour") == "Day 1, 07:00" and shows(tab, damage)
+  tab.click("Dismiss")
+  tab.press("space")
+  wait(1500ms)
+  expect text_of(tab, ".hour") == "Day 1, 07:02" and not shows(tab, damage)
+}
+
+test "one damaged voyage starts afresh, and the others open" {
+  set_time_limit(2m)
+  saved = `{"journals":[{"number":1,"acts":[-60]},{"number":2,"acts":[0,99999]},`
+    + `{"number":3,"acts":[-120]}]}`
+  tab = set_out(saved: saved)
+  expect text_of(tab, ".hour") == "Day 1, 08:00" and shows(tab, damage)
+  move_to(tab, 2)
   expect text_of(tab, ".hour") == "Day 1, 07:00"
+  move_to(tab, 3)
+  expect text_of(tab, ".hour") == "Day 1, 09:00"
+  tab.press("space")
+  tab.reload()
+  expect text_of(tab, ".hour") == "Day 1, 09:02" and not shows(tab, damage)
+  move_to(tab, 1)
+  expect text_of(tab, ".hour") == "Day 1, 08:00"
+  expect tab.stored(:local, "voyages.unread") == saved
 }
 
 type Change = sound | sound_and_move_on | tear_up
