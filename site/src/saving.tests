@@ -186,6 +186,47 @@ test "one damaged voyage starts afresh, and the others open" {
   expect tab.stored(:local, "voyages.unread") == saved
 }
 
+test "however and wherever a voyage is damaged, the rest are kept, and no text is lost" {
+  set_time_limit(5m)
+  damaged = [
+    `{"number":1000,"acts":[0]}`,
+    `{"number":2,"acts":"mud"}`,
+    `{"number":2,"actz":[0]}`,
+    `{"number":2,"acts":[0,?]}`,
+    `{"number":2,"acts":[0,`,
+    `{"number":3,"acts":[0]}`,
+    "null",
+  ]
+  tab = set_out()
+  var texts = List<Text>()
+  for index, voyage in damaged {
+    var voyages: List<Text> = [`{"number":1,"acts":[-60]}`, `{"number":3,"acts":[-120]}`]
+    voyages.insert(index % 3, voyage)
+    saved = `{"journals":[` + voyages.join(",") + "]}"
+    tab.store(:local, "voyages", saved, is_heard: false)
+    tab.reload()
+    expect (voyage, text_of(tab, ".hour"), shows(tab, damage)) == (voyage, "Day 1, 08:00", true)
+    expect stored_shelf(tab).journal_for(3).acts == [-120]
+
+    texts.push(saved)
+    set_aside = tab.stored(:local, "voyages.unread") else ""
+    expect texts.all(text => set_aside.contains(text))
+  }
+}
+
+test "damaged text isn't saved over until there's room to set it aside" {
+  tab = set_out(saved: "mud")
+  tab.set_storage_full(true)
+  tab.press("space")
+  wait(1500ms)
+  expect shows(tab, failure) and tab.stored(:local, "voyages") == "mud"
+  tab.set_storage_full(false)
+  tab.press("space")
+  wait(1500ms)
+  expect not shows(tab, failure) and tab.stored(:local, "voyages.unread") == "mud"
+  expect stored_shelf(tab).journal_for(1).acts.size == 2
+}
+
 type Change = sound | sound_and_move_on | tear_up
 
 test "what couldn't be saved while the storage was full is saved on leaving, if there's room" {
