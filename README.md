@@ -15,8 +15,6 @@ Chromium.
 ## Open questions
 
 The spec doesn't settle these. Each says what the page does today.
-- **Should one damaged save hide the rest?** If any voyage can't be read, all of them start blank,
-  with no notice. The old text is kept under "voyages.unread". The page could keep those it can read.
 - **Should seen mud count on the chart?** Only readings do. So the wash can show deep water on a bank
   where the lead landed dry, the pilot may steer onto it, and a contour can run over the reeds.
 - **Should a name give way to a figure?** Names and huts are drawn on top, and can hide a digit or a
@@ -112,6 +110,8 @@ clock by just the minutes that are given above. Which acts a key or a click lead
   the others. So are two tabs, and storage that's full.
 - If a save fails, the page shows a notice, and the tab holds on to what it couldn't save. Once there's
   room, its next act or leaving the page adds that to whatever other tabs have saved meanwhile.
+- A voyage that can't be read starts afresh, with a notice, and the others open as they were. Before
+  that text is saved over, all of it is added to what's kept under "voyages.unread".
 
 All the rest is only tested, including the steering and what the page shows. Page tests read back
 the log, the tide, the places and sample pixels of both canvases. Downloaded pictures are only
@@ -128,10 +128,10 @@ generator, the tide or the time that an act takes also changes voyages that peop
 test keeps a checksum of all the deltas. Two tabs in one delta share a voyage, and if one acts before
 it has heard of the other's acts, its own are replayed after those.
 
-Of Stet's parts, it uses the look, icons, dialogs, tooltips, shortcuts, the data table, gestures, and
-zoomable's rules and buttons. It leaves these:
+Of Stet's parts, it uses the look, icons, dialogs, toasts, tooltips, shortcuts, the data table,
+gestures, and zoomable's rules and buttons. It leaves these:
 - The `Zoomable` view, since the arrows have to go on steering after a click on the chart, and that
   has to be redrawn at each scale to fit in more figures.
 - Shortcuts for steering, since those keys are held and not just pressed.
-- Toasts, since readings come twice a second, and are easier to follow in one line under the view.
+- Toasts for readings, since those come twice a second, and are easier to follow in one line under the view.
 - Panes, since on a phone the two sides are interleaved, and the chart has a zoom of its own.

@@ -1,5 +1,6 @@
 import icons { Icon }
 import widgets/dialog { ConfirmDialog }
+import widgets/toasts { ToastList }
 import widgets/tooltips { Tooltips }
 import ./chart_view { ChartView }
 import ./controls { Controls }
@@ -66,6 +67,7 @@ view Page() {
       }
     }
     <ConfirmDialog/>
+    <ToastList/>
     <Tooltips/>
   </main>
 }

@@ -1,7 +1,8 @@
 // The shelf in the browser's storage, which every tab shares.
-import json
 import storage
+import widgets/toasts
 import ./rules/journal { Shelf }
+import ./rules/transcript { Transcript }
 
 // These slots only write, and show the notice when that fails. After a failure, a slot's own value
 // no longer follows other tabs, so the storage is always read directly.
@@ -15,20 +16,47 @@ fn as_read(text: Str) -> Text? { text }
 
 fn as_written(text: Text) -> Text { text }
 
+// What was in the storage when this tab last looked.
+var seen = Transcript.of(Shelf {})
+
 pub fn read() -> Shelf {
-  json.try_decode<Shelf>(Storage.get(:local, key) else "") else Shelf {}
+  look()
+  @seen.shelf
 }
 
-// Returns whether the shelf was saved. Text that can't be read is set aside first.
+fn look() {
+  text = Storage.get(:local, key) else Transcript.of(Shelf {}).text
+  if text == @seen.text { return }
+  @seen = Transcript.read(text)
+  if @seen.is_damaged {
+    toasts.show(
+      "A saved chart couldn't be read, so its delta starts afresh.",
+      kind: :warning,
+      duration: 0s,
+    )
+  }
+}
+
+// Returns whether the shelf was saved.
 pub fn write(shelf: Shelf) -> Bool {
-  before = Storage.get(:local, key)
-  if before is some(text) and json.try_decode<Shelf>(text) is none {
-    @set_aside.set(text)
-    if @set_aside.has_failed { return false }
+  look()
+  if not set_damage_aside() { return false }
+  next = Transcript.of(shelf)
+  if next.text == @seen.text and not @voyages.has_failed { return true }
+  @voyages.set(next.text)
+  if @voyages.has_failed { return false }
+  @seen = next
+  true
+}
+
+// A damaged text goes after any that were set aside before. Returns false if there's no room.
+fn set_damage_aside() -> Bool {
+  if not @seen.is_damaged and not @set_aside.has_failed { return true }
+  var texts = Storage.get(:local, unread_key) else ""
+  if @seen.is_damaged and not texts.contains(@seen.text) {
+    texts.add(if texts.is_empty() { @seen.text } else { "\n{@seen.text}" })
   }
 
-  text = json.encode(shelf)
-  if before == text and not @voyages.has_failed { return true }
-  @voyages.set(text)
-  not @voyages.has_failed
+  @set_aside.set(texts)
+  not @set_aside.has_failed
 }

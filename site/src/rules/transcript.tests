@@ -1,0 +1,43 @@
+import ./journal { Code }
+
+type Voyages = List<List<Code>> where it.size <= 6
+
+fn shelf_of(voyages: Voyages) -> Shelf {
+  Shelf {
+    journals: List.filled_by(voyages.size, i => Journal {
+      number: i + 1,
+      heading: -0.5,
+      acts: voyages[i],
+    }),
+  }
+}
+
+test "a shelf reads back whole, however its text is spaced" (voyages: Voyages) {
+  shelf = shelf_of(voyages)
+  written = Transcript.of(shelf)
+  expect written.text == json.encode(shelf)
+  for text in [copy written.text, json.pretty(written.text)] {
+    read = Transcript.read(text)
+    expect read.shelf == shelf and not read.is_damaged
+  }
+}
+
+test "damage anywhere in the text costs only the journals that it touches" {
+  shelf = shelf_of([[-60], [0, 1], [12828]])
+  text = json.encode(shelf)
+  for from in 0..text.size {
+    for to in from..=text.size {
+      for stain in ["", "\{", "}", "\"", "?"] {
+        damaged = "{text[..from]}{stain}{text[to..]}"
+        read = Transcript.read(damaged)
+        for journal in shelf.journals {
+          written = json.encode(journal)
+          start = text.find_bytes(written) else panic("a journal wasn't written")
+          if to <= start or start + written.size <= from { expect read.shelf.journals.has(journal) }
+        }
+
+        if json.try_decode<Shelf>(damaged) is none { expect read.is_damaged }
+      }
+    }
+  }
+}
