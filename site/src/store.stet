@@ -17,17 +17,17 @@ fn as_read(text: Str) -> Text? { text }
 fn as_written(text: Text) -> Text { text }
 
 // What was in the storage when this tab last looked.
-var seen = Transcript.of(Shelf {})
+var seen = Transcript()
 
 pub fn read() -> Shelf {
   look()
-  @seen.shelf
+  @seen.shelf()
 }
 
 fn look() {
-  text = Storage.get(:local, key) else Transcript.of(Shelf {}).text
+  text = Storage.get(:local, key) else Transcript().text
   if text == @seen.text { return }
-  @seen = Transcript.read(text)
+  @seen = Transcript.read(text, @seen)
   if @seen.is_damaged {
     toasts.show(
       "A saved chart couldn't be read, so its delta starts afresh.",
@@ -41,7 +41,7 @@ fn look() {
 pub fn write(shelf: Shelf) -> Bool {
   look()
   if not set_damage_aside() { return false }
-  next = Transcript.of(shelf)
+  next = Transcript.of(shelf, @seen)
   if next.text == @seen.text and not @voyages.has_failed { return true }
   @voyages.set(next.text)
   if @voyages.has_failed { return false }

@@ -1,26 +1,72 @@
 // A shelf as text. Each journal is read by itself, so that damage to one costs no other.
+//
+// Reading or writing a hundred journals takes several frames. So a transcript is made with the help
+// of an earlier one, and only the journals that differ are read or written.
 import json
 import ./journal { Journal, Shelf }
+import ./terrain { Number }
+
+data Entry { journal: Journal, text: Text }
+type Entries = Map<Number, Frozen<Entry>>
 
 // `is_damaged` says that the text has something in it that isn't on the shelf.
 pub type Transcript {
   pub readonly text: Text,
-  pub readonly shelf: Shelf,
+  entries: Entries,
   pub readonly is_damaged: Bool = false,
 }
 
-pub fn Transcript.of(shelf: Shelf) -> Transcript { Transcript { text: json.encode(shelf), shelf } }
+pub fn Transcript.new() -> Transcript { Transcript { text: joined(Map()), entries: Map() } }
 
-// A journal has no braces inside it, so it can be found however broken the text around it is.
-pub fn Transcript.read(text: Str) -> Transcript {
-  var shelf = Shelf {}
-  for part in text.split('{') {
-    (fields, some(_)) = part.cut('}') else continue
-    journal = json.try_decode<Journal>("\{{fields}}") else continue
-    if shelf.find(journal.number) is none { shelf.journals.push(journal) }
+pub fn Transcript.shelf(self) -> Shelf { shelf_from(@entries) }
+
+pub fn Transcript.of(shelf: Shelf, earlier: Transcript) -> Transcript {
+  var entries: Entries = Map()
+  for journal in shelf.journals {
+    if earlier.entries.get(journal.number) is some(known) and known.journal == journal {
+      entries[journal.number] = known
+    } else {
+      entries[journal.number] = written_entry(journal)
+    }
   }
 
-  Transcript { text, shelf, is_damaged: not spells(text, shelf) }
+  Transcript { text: joined(entries), entries }
+}
+
+// A journal has no braces inside it, so it can be found however broken the text around it is.
+pub fn Transcript.read(text: Str, earlier: Transcript) -> Transcript {
+  known = earlier.entries.values()
+  var entries: Entries = Map()
+  for part in text.split('{') {
+    (fields, some(_)) = part.cut('}') else continue
+    found = "\{{fields}}"
+    entry = known.first_where(other => other.text == found) else read_entry(found) else continue
+    if not entries.has(entry.journal.number) { entries[entry.journal.number] = entry }
+  }
+
+  is_whole = text == joined(entries) or spells(text, shelf_from(entries))
+  Transcript { text, entries, is_damaged: not is_whole }
+}
+
+fn written_entry(journal: Journal) -> Frozen<Entry> {
+  Frozen.of(Entry { journal, text: json.encode(journal) })
+}
+
+// A field that isn't known is left out, so the text then counts as damaged.
+fn read_entry(text: Str) -> Frozen<Entry>? {
+  journal = json.decode_saved<Journal>(text) catch _ {
+    return written_entry(try json.try_decode<Journal>(text))
+  }
+
+  Frozen.of(Entry { journal, text })
+}
+
+fn shelf_from(entries: Entries) -> Shelf {
+  Shelf { journals: entries.map((_, entry) => copy entry.journal) }
+}
+
+fn joined(entries: Entries) -> Text {
+  `{"journals":[` + entries.map((_, entry) => entry.text[..]).join(",") + "]}"
 }
 
 fn spells(text: Str, shelf: Shelf) -> Bool {

@@ -12,28 +12,32 @@ fn shelf_of(voyages: Voyages) -> Shelf {
   }
 }
 
-test "a shelf reads back whole, however its text is spaced" (voyages: Voyages) {
+test "a shelf reads back whole, whatever came before it" (before: Voyages, voyages: Voyages) {
   shelf = shelf_of(voyages)
-  written = Transcript.of(shelf)
-  expect written.text == json.encode(shelf)
+  earlier = Transcript.of(each(shelf_of(before), shelf), Transcript())
+  written = Transcript.of(shelf, earlier)
+  expect written.text == json.encode(shelf) and written.shelf() == shelf
   for text in [copy written.text, json.pretty(written.text)] {
-    read = Transcript.read(text)
-    expect read.shelf == shelf and not read.is_damaged
+    read = Transcript.read(text, earlier)
+    expect read.shelf() == shelf and not read.is_damaged
   }
 }
 
 test "damage anywhere in the text costs only the journals that it touches" {
   shelf = shelf_of([[-60], [0, 1], [12828]])
   text = json.encode(shelf)
+  earlier = each(Transcript(), Transcript.of(shelf, Transcript()))
   for from in 0..text.size {
     for to in from..=text.size {
       for stain in ["", "\{", "}", "\"", "?"] {
         damaged = "{text[..from]}{stain}{text[to..]}"
-        read = Transcript.read(damaged)
+        read = Transcript.read(damaged, earlier)
         for journal in shelf.journals {
           written = json.encode(journal)
           start = text.find_bytes(written) else panic("a journal wasn't written")
-          if to <= start or start + written.size <= from { expect read.shelf.journals.has(journal) }
+          if to <= start or start + written.size <= from {
+            expect read.shelf().journals.has(journal)
+          }
         }
 
         if json.try_decode<Shelf>(damaged) is none { expect read.is_damaged }
