@@ -5,6 +5,8 @@ import ./playing {
 }
 import ./rules/contours
 import ./rules/grid { Cell }
+import ./rules/network
+import ./rules/old_hand { explore }
 import ./rules/terrain
 import ./rules/voyage { Act, Voyage }
 
@@ -168,10 +170,15 @@ test "another tab's voyage replaces the chart, though its clock reads the same" 
   expect color_on_chart(tab, 53.3, 115.6) == "paper"
 }
 
-// The columns of pixels that have ink in them, counted from the middle of a cell, at full zoom.
-fn inked_columns(tab: BrowserTab, cell: Cell) -> List<Int> {
+// The columns of pixels that have ink in them, counted from the middle of a cell.
+fn inked_columns(
+  tab: BrowserTab,
+  cell: Cell,
+  scale: F64 = 7.0,
+  boat: Point = network.head,
+) -> List<Int> {
   wait(250ms)
-  at = pixel_on_chart(tab, F64(cell.x), F64(cell.y), scale: 7.0)
+  at = pixel_on_chart(tab, F64(cell.x), F64(cell.y), scale: scale, boat: boat)
   List.filled_by(37, i => i - 18).filter(across => {
     [-6.0, -5.0, -3.0, -2.0, -1.0, 0.0, 2.0, 3.0].any(down => {
       tab.color_at(css(".chart canvas"), at.x + F64(across), at.y + down).g < 160
@@ -196,6 +203,25 @@ test "each figure is lettered on its spot, with a character for each digit and f
     expect (right - left + 1 + 4) / 8 == text.char_count()
     expect (left + right).abs() <= 4
   }
+}
+
+test "the 51 that Saltpost's name would touch is left out, until zooming clears it" {
+  set_time_limit(2m)
+  trip = explore(1, 1)
+  (cell, boat) = (Cell { x: 72, y: 103 }, trip.boat.middle())
+  entry = trip.log.first_where(sounding => sounding.cell == cell) else panic("it wasn't sounded")
+  tab = take_up(trip)
+
+  // The name begins just right of the spot, so the 5 would be clear of it.
+  expect not inked_columns(tab, cell, scale: first_scale, boat: boat)
+    .any(across => -6 <= across < 0)
+  for _ in 0..2 { tab.click("Zoom in") }
+  inked = inked_columns(tab, cell, boat: boat)
+  expect inked.any(across => -7 <= across < -1) and inked.any(across => 1 < across <= 7)
+
+  tab.click("Log")
+  expect tab.texts(css("tbody tr"))
+    .has("Day 1, {tide.clock(entry.minute)} {entry.reading} {entry.reading - 51} 51")
 }
 
 test "only the reeds that the boat has passed are sketched" {

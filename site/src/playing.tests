@@ -67,16 +67,17 @@ pub fn hold_key(tab: BrowserTab, key: Str, time: Duration) {
   wait(500ms)
 }
 
-// Where a point is on the chart, as it's framed at the start.
+// Where a point is on the chart, as it's framed around the boat.
 pub fn pixel_on_chart(
   tab: BrowserTab,
   x: F64,
   y: F64,
   scale: F64 = chart_view.first_scale,
+  boat: Point = network.head,
 ) -> Point {
   box = tab.bounding_box(css(".chart canvas"))
   Viewport(scale)
-    .frame(Point { x: box.width, y: box.height }, network.head)
+    .frame(Point { x: box.width, y: box.height }, boat)
     .pixel_of(Point { x, y })
 }
 
