@@ -34,6 +34,7 @@ class Tab:
         target = self.send("Target.createTarget", url="about:blank")
         self.session = self.send("Target.attachToTarget", flatten=True, **target)
         self.send("Page.enable")
+        self.send("Page.setDownloadBehavior", behavior="deny")
         self.resize(1280, 800)
         still = {"name": "prefers-reduced-motion", "value": "reduce"}
         self.send("Emulation.setEmulatedMedia", features=[still])
@@ -71,6 +72,9 @@ class Tab:
     def resize(self, width, height):
         self.send("Emulation.setDeviceMetricsOverride",
                   width=width, height=height, deviceScaleFactor=1, mobile=False)
+
+    def before_each_page(self, script):
+        self.send("Page.addScriptToEvaluateOnNewDocument", source=script.read_text())
 
     def open(self, journals):
         """Opens delta no. 1, with just these voyages saved."""

@@ -1,0 +1,54 @@
+#!/usr/bin/env -S python3 -B
+"""Crowds each kind of mark with figures, and checks that none is hidden at any zoom."""
+from chromium import FINISHED, HERE, open_tab
+
+STEPS = [(0, -1), (1, 0), (0, 1), (-1, 0)]
+
+
+def sounded_all_round(acts):
+    """Adds a cast at every spot within reach of where these acts leave the boat."""
+    x, y = 56, 118
+    for act in acts:
+        if 0 <= act < 4:
+            x, y = x + STEPS[act][0], y + STEPS[act][1]
+    near = [(x + dx, y + dy) for dx in range(-7, 8) for dy in range(-7, 8)]
+    return acts + [4 + row * 112 + column for column, row in near if 0 <= row < 128]
+
+
+def check(tab, what):
+    assert tab.run("painting.length"), f"{what}: nothing was lettered"
+    faults = tab.run("[...new Set(faults)]")
+    assert not faults, f"{what}: {', '.join(faults)}"
+
+
+VOYAGES = {
+    "the rumor": sounded_all_round(FINISHED["acts"][:56]),
+    "Saltpost": sounded_all_round(FINISHED["acts"][:71]),
+    "the sea": sounded_all_round(FINISHED["acts"]),
+    "red crosses": sounded_all_round([]) + [-620] + [1] * 5 + [3] * 9 + [1] * 3 + [0] * 7,
+}
+
+with open_tab() as tab:
+    tab.before_each_page(HERE / "watch_figures.js")
+    heading = 0
+    for name, acts in VOYAGES.items():
+        for size in [(1280, 800), (844, 390), (1920, 1200)]:
+            heading += 0.55
+            tab.resize(*size)
+            tab.open([{"number": 1, "heading": heading, "acts": acts}])
+            for button in ["Zoom in", "Show all"] + ["Zoom in"] * 3:
+                tab.click(button)
+                check(tab, f"{name}, at {size}, by {button}")
+        tab.click("Download chart")
+        check(tab, f"{name}, in the download")
+
+    # The pilot's dots lie over the water that has been sounded.
+    tab.open([{"number": 1, "acts": sounded_all_round([-186])}])
+    x, y = tab.run("""{
+        const box = document.querySelector('.chart canvas').getBoundingClientRect();
+        [box.x + box.width / 2, box.y + box.height / 2]
+    }""")
+    for event in ["mousePressed", "mouseReleased"]:
+        tab.send("Input.dispatchMouseEvent", type=event, x=x, y=y, button="left", clickCount=1)
+    tab.wait_for("document.querySelector('.hour').textContent >= 'Day 1, 15:08'")
+    check(tab, "under the pilot")
