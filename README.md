@@ -17,8 +17,6 @@ Chromium.
 The spec doesn't settle these. Each says what the page does today.
 - **Should seen mud count on the chart?** Only readings do. So the wash can show deep water on a bank
   where the lead landed dry, the pilot may steer onto it, and a contour can run over the reeds.
-- **Should a name give way to a figure?** Names and huts are drawn on top, and can hide a digit or a
-  minus sign, in the download too. The figures under them could be left out.
 - **Does the keyboard need a cursor?** It casts at four lengths and poles by hand. Only a pointer can
   cast nearer or further, or give the pilot a goal.
 
@@ -59,6 +57,15 @@ the painter is handed, and rely on Stet's experimental model of a page. The pixe
 - Only tested: that the figures do appear, on their spots. That test measures their ink, and can't
   tell one digit from another. Figures that would crowd each other aren't all lettered, but the log
   lists every one.
+
+**No mark on the chart hides any part of a figure.** One that a name, a rumor's name, a hut, the buoy,
+a red cross or the boat would touch is left out, even the newest, until zooming or the boat's moving
+clears it. The rumor's ring and the pilot's dots run under the figures. The log, the wash and the
+contours use every reading.
+- Proved: the figures are lettered after the marks, and none that's lettered comes within its halo's
+  reach of a rectangle that a mark is said to cover.
+- Only tested: that those rectangles do cover the marks, that no figure cuts into another, and that a
+  figure comes back. A script checks the pixels at five zooms, and in the download.
 
 **Contours are drawn only where nearby readings support them.** Here that means three different
 spots sounded within four boat lengths. With one or two, the wash is pale, and with none it's blank.

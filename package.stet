@@ -9,5 +9,7 @@ limits site
   only site/src/game, site/src/rules/ may use site/src/rules/voyage.Voyage.perform
   only site/src/game may use site/src/rules/helm.Helm.steer, site/src/rules/journal.Journal.replay
   only site/src/rules/ may use site/src/rules/finishing.finish
+  // The sheet letters the figures last, and a mark that was drawn after it could hide one.
+  only site/src/paper/sheet may use site/src/paper/marks.stet
 
 ui site/

@@ -5,10 +5,8 @@ import extra/zoomable/buttons
 import ./game
 import ./paint/pen { fit }
 import ./paper/inks { Wash }
-import ./paper/marks
 import ./paper/sheet { Sheet }
 import ./rules/grid { Cell, Point }
-import ./rules/helm { Helm }
 import ./rules/tide
 import ./rules/tracing { Tracing }
 import ./viewport { Viewport }
@@ -40,7 +38,7 @@ fn reset() {
 }
 
 // The chart is drawn again only when one of these has changed.
-data Shown { page: Sheet, pixels: Int, helm: Helm, version: game.Version }
+data Shown { page: Sheet, pixels: Int, version: game.Version }
 
 fn keep_drawn(canvas: HTMLCanvasElement) {
   pen = canvas.get_context("2d") else return
@@ -53,17 +51,16 @@ fn keep_drawn(canvas: HTMLCanvasElement) {
       frame,
       number: game.number,
       height: tide.height(game.foreseen else game.voyage.minute),
+      helm: game.helm,
       shows_bed: @wants_bed,
     }
 
-    shown = Shown { page, pixels: canvas.width, helm: game.helm, version: game.version }
+    shown = Shown { page, pixels: canvas.width, version: game.version }
     if last_drawn == shown { continue }
     last_drawn = shown
     @canvas_size = frame.size
 
     page.draw(pen, game.voyage, edit tracing)
-    marks.draw_course(pen, frame, game.helm)
-    marks.draw_boat(pen, frame, game.helm)
   }
 }
 

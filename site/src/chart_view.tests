@@ -224,6 +224,25 @@ test "the 51 that Saltpost's name would touch is left out, until zooming clears 
     .has("Day 1, {tide.clock(entry.minute)} {entry.reading} {entry.reading - 51} 51")
 }
 
+test "even the newest figure gives way to the boat, and comes back once that has passed" {
+  set_time_limit(2m)
+  var trip = sounded([Cell { x: 56, y: 117 }])
+  tab = take_up(trip)
+  for _ in 0..2 { tab.click("Zoom in") }
+  var is_lettered = List<Bool>()
+  for _ in 0..3 {
+    save_elsewhere(tab, trip)
+    at = pixel_on_chart(tab, 56.0, 117.0, scale: 7.0, boat: trip.boat.middle())
+
+    // The ink has less red in it than the boat or the wash.
+    row = List.filled_by(17, i => tab.color_at(css(".chart canvas"), at.x + F64(i - 8), at.y))
+    is_lettered.push(row.any(color => color.r < 120))
+    _ = trip.perform(:pole(:north))
+  }
+
+  expect is_lettered == [true, false, true]
+}
+
 test "only the reeds that the boat has passed are sketched" {
   tab = set_out()
 

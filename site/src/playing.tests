@@ -76,9 +76,7 @@ pub fn pixel_on_chart(
   boat: Point = network.head,
 ) -> Point {
   box = tab.bounding_box(css(".chart canvas"))
-  Viewport(scale)
-    .frame(Point { x: box.width, y: box.height }, boat)
-    .pixel_of(Point { x, y })
+  Viewport(scale).frame(Point { x: box.width, y: box.height }, boat).pixel_of(Point { x, y })
 }
 
 pub fn click_on_chart(tab: BrowserTab, x: F64, y: F64, scale: F64 = chart_view.first_scale) {

@@ -6,8 +6,14 @@ import ../remarks { signed }
 import ../rules/chart { Figure }
 import ../rules/contours { Stroke }
 import ../rules/grid { Cell, Grid, mark_around }
+import ./bounds { Bounds }
 import ./frame { Frame }
 import ./inks
+
+// How far a figure's halo reaches beyond its ink. It's given a pixel more, since type is moved to
+// whole pixels and its edges are blurred.
+const halo = 1.25
+const clearance = halo + 1.0
 
 // Each stroke bows a little, as a hand's would.
 pub fn draw_contours(pen: Pen, frame: Frame, strokes: [Stroke]) {
@@ -37,10 +43,16 @@ pub fn draw_contours(pen: Pen, frame: Frame, strokes: [Stroke]) {
   }
 }
 
-pub fn draw_figures(pen: Pen, frame: Frame, figures: [Figure]) {
+// A figure is lettered whole or not at all, so one that would touch any of the `marks` is left out.
+pub fn draw_figures(pen: Pen, frame: Frame, figures: [Figure], marks: [Bounds]) {
   // What's lettered at a cell is that cell's figure, in whole inches and with its sign.
   claim before letter(_, _, cell, text) {
     any figure in figures { figure.cell == cell and text == spelled(figure.depth) }
+  }
+
+  claim before letter(_, _, cell, text) {
+    last ink_of(_, _, cell, text) returned ink
+      and not marks.any(mark => mark.touches(ink.grown(clearance)))
   }
 
   size = (frame.scale * 0.9).clamp(10.5, 16.0)
@@ -49,17 +61,30 @@ pub fn draw_figures(pen: Pen, frame: Frame, figures: [Figure]) {
 
   // A halo keeps a contour from being read as a minus sign.
   pen.stroke_style = "rgb(244 234 208 / 60%)"
-  pen.line_width = 2.5
+  pen.line_width = 2.0 * halo
   pen.line_join = :round
   area = frame.area()
+  var taken = List<Bounds>()
   for figure in spaced_out(figures, u8((size * 2.0 / frame.scale).to_int_clamped(0, 20))) {
     if not area.has(figure.cell.x, figure.cell.y) { continue }
-    letter(pen, frame, figure.cell, signed(figure.depth))
+    text = signed(figure.depth)
+    ink = ink_of(pen, frame, figure.cell, text)
+    reach = ink.grown(clearance)
+
+    // Long figures can meet though their spots are spaced out. One that a mark has displaced keeps
+    // its room, so that the others don't reshuffle as the boat passes.
+    if taken.any(other => other.touches(reach)) { continue }
+    taken.push(ink)
+    if not marks.any(mark => mark.touches(reach)) { letter(pen, frame, figure.cell, text) }
   }
 }
 
 spec fn spelled(depth: Int) -> Text {
   if depth >= 0 { "{depth}" } else { "−{-depth}" }
+}
+
+fn ink_of(pen: Pen, frame: Frame, cell: Cell, text: Str) -> Bounds {
+  Bounds.of_text(pen, text, frame.pixel_of(cell.middle()))
 }
 
 fn letter(pen: Pen, frame: Frame, cell: Cell, text: Str) {
@@ -68,7 +93,7 @@ fn letter(pen: Pen, frame: Frame, cell: Cell, text: Str) {
   pen.fill_text(text, at.x, at.y)
 }
 
-// Leaves out each figure that's within `gap` of one that was kept. The newest always shows, and
+// Leaves out each figure that's within `gap` of one that was kept. The newest is always kept, and
 // after it the oldest have first choice, so that the chart doesn't reshuffle at each cast.
 fn spaced_out(figures: [Figure], gap: u8) -> List<Figure> {
   claim result.first() == figures.last()

@@ -2,6 +2,7 @@
 import browser
 import ../paint/pen { Pen }
 import ../rules/contours { are_supported, are_unbroken }
+import ../rules/helm { Helm }
 import ../rules/sight
 import ../rules/tide
 import ../rules/tracing { Tracing }
@@ -13,12 +14,26 @@ import ./ornaments
 import ./penwork
 import ./washes
 
-// `number` is the delta's, and `height` is the tide at which to color the channels.
-pub data Sheet { frame: Frame, number: Int, height: tide.Height, shows_bed: Bool = false }
+// `number` is the delta's, and `height` is the tide at which to color the channels. The boat is
+// marked only if there's a `helm`.
+pub data Sheet {
+  frame: Frame,
+  number: Int,
+  height: tide.Height,
+  helm: Helm? = none,
+  shows_bed: Bool = false,
+}
 
 pub fn Sheet.draw(self, pen: Pen, voyage: Voyage, edit tracing: Tracing) {
   claim before sight.true_bed(_) { @shows_bed }
-  claim before penwork.draw_figures(_, _, figures) { figures == voyage.chart.figures }
+  claim before penwork.draw_figures(_, _, figures, _) { figures == voyage.chart.figures }
+
+  // The figures keep clear of all the marks, and no mark is drawn after them.
+  claim before penwork.draw_figures(_, _, _, avoided) {
+    last marks.draw(_, _, _, _) returned covered and identical(avoided, covered[..])
+  }
+
+  claim before marks.draw(_, _, _, _) { not penwork.draw_figures called }
   claim before penwork.draw_contours(_, _, strokes) {
     are_supported(strokes, voyage.chart.figures) and are_unbroken(strokes, voyage.chart.figures)
   }
@@ -39,7 +54,6 @@ pub fn Sheet.draw(self, pen: Pen, voyage: Voyage, edit tracing: Tracing) {
 
   ornaments.draw(pen, @frame, @number)
   penwork.draw_contours(pen, @frame, tracing.strokes)
-  penwork.draw_figures(pen, @frame, voyage.chart.figures)
-  marks.draw_groundings(pen, @frame, voyage.groundings)
-  marks.draw_places(pen, @frame, voyage)
+  covered = marks.draw(pen, @frame, voyage, @helm)
+  penwork.draw_figures(pen, @frame, voyage.chart.figures, covered)
 }

@@ -1,0 +1,59 @@
+// The upright rectangle of pixels that something on the chart covers.
+import browser
+import ../paint/pen { Pen }
+import ../rules/grid { Point }
+
+pub data Bounds { left: F64, top: F64, right: F64, bottom: F64 }
+
+pub fn Bounds.around(points: [Point]) -> Bounds {
+  var (least, most) = (points[0], points[0])
+  for point in points { (least, most) = (least.min(point), most.max(point)) }
+  Bounds { left: least.x, top: least.y, right: most.x, bottom: most.y }
+}
+
+// The ink of a text, as the pen would now write it there.
+pub fn Bounds.of_text(pen: Pen, text: Str, at: Point) -> Bounds {
+  size = pen.measure_text(text)
+  Bounds {
+    left: at.x - size.actual_bounding_box_left,
+    top: at.y - size.actual_bounding_box_ascent,
+    right: at.x + size.actual_bounding_box_right,
+    bottom: at.y + size.actual_bounding_box_descent,
+  }
+}
+
+pub fn Bounds.grown(self, margin: F64) -> Bounds {
+  Bounds {
+    left: @left - margin,
+    top: @top - margin,
+    right: @right + margin,
+    bottom: @bottom + margin,
+  }
+}
+
+pub fn Bounds.placed(self, origin: Point, scale: F64) -> Bounds {
+  Bounds {
+    left: origin.x + @left * scale,
+    top: origin.y + @top * scale,
+    right: origin.x + @right * scale,
+    bottom: origin.y + @bottom * scale,
+  }
+}
+
+pub fn Bounds.touches(self, other: Bounds) -> Bool {
+  // Two that have any point in common touch, and two with a gap between them don't.
+  claim every x: F64 {
+    every y: F64 {
+      if holds(self, x, y) and holds(other, x, y) { result }
+    }
+  }
+
+  claim if @right < other.left or other.right < @left { not result }
+  claim if @bottom < other.top or other.bottom < @top { not result }
+
+  @left <= other.right and other.left <= @right and @top <= other.bottom and other.top <= @bottom
+}
+
+spec fn holds(bounds: Bounds, x: F64, y: F64) -> Bool {
+  bounds.left <= x <= bounds.right and bounds.top <= y <= bounds.bottom
+}
