@@ -130,6 +130,29 @@ test "the page fits a phone" {
   expect not tab.overflows_horizontally(css("html"))
 }
 
+// The view, the eight buttons and the chart have to be on the screen, apart, and fit to use.
+fn expect_playable(tab: BrowserTab, width: Int, height: Int) {
+  tab.resize(width, height)
+  wait(250ms)
+  (canvases, buttons) =
+    (tab.bounding_boxes(css("canvas")), tab.bounding_boxes(css(".controls button")))
+  expect canvases.size == 2 and canvases.all(box => box.width >= 200.0 and box.height >= 140.0)
+  expect buttons.size == 8 and buttons.all(box => box.width >= 34.0 and box.height >= 42.0)
+  boxes = canvases + buttons
+  for index, box in boxes {
+    expect box.x >= 0.0 and box.x + box.width <= F64(width)
+    expect box.y >= 0.0 and box.y + box.height <= F64(height)
+    expect not boxes[..index].any(other => other.overlaps(box))
+  }
+
+  expect not tab.overflows_horizontally(css("html"))
+}
+
+test "a phone that's held sideways shows the view, the buttons and the chart together" {
+  set_time_limit(2m)
+  expect_playable(take_up(explore(1, 1)), 844, 390)
+}
+
 test "the sound stays off after a reload" {
   tab = set_out()
   tab.click("Mute")
