@@ -1,9 +1,10 @@
 import json
 import test_tabs { BrowserTab, becomes_true, css, wait }
-import ./playing { color_on_chart, move_to, set_out, take_up, text_of }
+import ./playing { after, color_on_chart, hold_key, move_to, set_out, take_up, text_of }
 import ./rules/compass
 import ./rules/journal { Journal, Shelf }
 import ./rules/old_hand { explore }
+import ./rules/voyage { Act }
 
 with test_tabs
 
@@ -151,6 +152,27 @@ fn expect_playable(tab: BrowserTab, width: Int, height: Int) {
 test "a phone that's held sideways shows the view, the buttons and the chart together" {
   set_time_limit(2m)
   expect_playable(take_up(explore(1, 1)), 844, 390)
+}
+
+test "every size of phone can play either way up, and can scroll to the tide and the places" {
+  set_time_limit(2m)
+
+  // A finished chart has the longest key, and running aground makes the longest remark.
+  tab = take_up(
+    if each(true, false) { explore(1, 6) } else { after(List.filled(4, Act.pole(:east))) },
+    heading: 1.57,
+  )
+  hold_key(tab, "up", 1s)
+  for (long, short) in [(568, 320), (667, 375), (740, 360), (844, 340), (915, 412), (956, 440)] {
+    expect_playable(tab, long, short)
+  }
+
+  for (long, short) in [(800, 360), (844, 390), (932, 430)] { expect_playable(tab, short, long) }
+
+  tab.resize(844, 390)
+  tab.hover(css(".places li:last-child"))
+  tab.click(css(".waits button", showing: "high water"))
+  expect tab.has_text(css(".remark"), "watch the tide")
 }
 
 test "the sound stays off after a reload" {
