@@ -34,7 +34,8 @@ The spec doesn't settle these. Each says what the page does today.
 The boat needs 36 inches of water, and the tide rises 48. The clock moves only when you act or wait:
 a minute for each cell crossed, two for a cast, and fifteen for running aground. The ebb can strand
 you until the next flood. Since Space casts, it's Enter that presses a button outside a dialog.
-On any keyboard, the keys work that are where an American one has these letters.
+On any keyboard, the keys work that are where an American one has these letters. A phone can be held
+either way up. Sideways, the chart is beside the view, and the tide and the places are further down.
 
 There are 999 deltas, and the address names yours, so a friend can try the same one. The browser
 keeps every chart until you tear it up, and the bare address returns to the one that you last opened.

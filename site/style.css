@@ -214,3 +214,44 @@ dialog.log { width: 34rem }
   .controls kbd { display: none }
   dialog.log { max-width: 100vw; padding-inline: 14px }
 }
+
+/* On a phone that's held sideways, the chart is beside the view, and the buttons are under both. */
+
+@media (min-width: 560px) and (max-width: 960px) and (max-height: 500px) {
+  html { background: var(--timber) }
+
+  /* The last row has no height, so that the others fill the screen and it hangs below them. */
+  main {
+    display: grid;
+    grid-template:
+      "header chart" auto
+      "view chart" minmax(0, 1fr)
+      "remark key" auto
+      "controls controls" auto
+      "tide places" 0
+      / minmax(0, 7fr) minmax(0, 5fr);
+    gap: 0 8px;
+    height: 100dvh;
+    min-height: 0;
+    padding: 4px 8px 0;
+  }
+
+  main > header { grid-area: header; flex-wrap: nowrap; gap: 0 }
+  main > header button { padding-inline: 8px }
+  main > header .wide-only, .controls kbd { display: none }
+  h1 { font-size: 1.1rem; white-space: nowrap }
+  .boat-side, .chart-side { display: contents }
+  .lookout { grid-area: view; height: auto }
+  .chart { grid-area: chart; height: auto }
+  .remark { grid-area: remark; min-height: 40px; margin: 0; padding: 2px 8px }
+  .remark, .banner p, .hour, .heading { font-size: 0.85rem }
+  .key { grid-area: key; align-content: center; margin: 0; padding: 0 4px }
+  .controls { grid-area: controls; flex-wrap: nowrap; padding-block: 6px }
+  .controls [role=group]:first-child { order: 0; width: auto; flex-grow: 3 }
+  .tide { grid-area: tide; align-self: start }
+  .places { grid-area: places; align-self: start; grid-template-columns: 1fr 1fr; padding-bottom: 8px }
+
+  /* A notice mustn't cover the buttons. */
+  .toasts { --toasts-inset: auto 8px 58px auto }
+  #notices { margin-bottom: 44px }
+}

@@ -52,7 +52,8 @@ test "with the focus on the chart, the arrows look around it and don't steer" {
 
 test "a tap on the chart doesn't scroll a short screen" {
   tab = set_out()
-  tab.resize(844, 390)
+  (width, height) = each((844, 390), (844, 520))
+  tab.resize(width, height)
   tab.hover(css(".chart canvas"))
   before = tab.bounding_box(css(".chart canvas"))
   tab.tap(css(".chart canvas"))
