@@ -1,6 +1,8 @@
 import json
-import test_tabs { BrowserTab, becomes_true, css, wait }
-import ./playing { after, color_on_chart, hold_key, move_to, set_out, take_up, text_of }
+import test_tabs { BrowserTab, css, wait }
+import ./playing {
+  after, color_on_chart, download_chart, hold_key, move_to, set_out, take_up, text_of,
+}
 import ./rules/compass
 import ./rules/journal { Journal, Shelf }
 import ./rules/old_hand { explore }
@@ -117,10 +119,10 @@ test "a delta, finished or not, opens as it would after a reload, whatever was d
 }
 
 test "the chart downloads as a picture" {
+  set_time_limit(2m)
   tab = set_out()
-  tab.click("Download chart")
-  expect becomes_true(5s, () => tab.downloads().size == 1)
-  file = tab.downloads()[0]
+  file = download_chart(tab)
+  expect tab.downloads().size == 1
   expect file.name == "delta-1.png" and file.body[1..].starts_with("PNG")
   expect file.body.be32(16) == 2340 and file.body.be32(20) == 2660
 }

@@ -1,4 +1,4 @@
-import test_tabs { BrowserTab, becomes_true }
+import test_tabs { BrowserTab }
 import ./playing { after, save_elsewhere, set_out }
 import ./rules/grid { Cell }
 import ./rules/voyage { Act }
@@ -7,10 +7,7 @@ with test_tabs
 
 fn picture_after(tab: BrowserTab, acts: [Act]) -> List<u8> {
   save_elsewhere(tab, after(acts))
-  earlier = tab.downloads().size
-  tab.click("Download chart")
-  expect becomes_true(5s, () => tab.downloads().size > earlier)
-  tab.downloads()[earlier].body
+  playing.download_chart(tab).body
 }
 
 test "the picture has a sounding, and is the same whichever tide that was taken on" {

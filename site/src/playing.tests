@@ -1,6 +1,6 @@
 // Steps and questions that the page's tests share.
 import json
-import test_tabs { BrowserTab, css, open_blank_tab, wait }
+import test_tabs { BrowserTab, TestFile, css, open_blank_tab, wait }
 import ./chart_view
 import ./rules/grid { Point }
 import ./rules/journal { Journal, Shelf }
@@ -56,6 +56,15 @@ pub fn tear_up(tab: BrowserTab) {
   tab.click("Another delta")
   tab.click("Start no. 1 again")
   tab.click("Tear it up")
+}
+
+// The browser encodes the picture in real time, and any wait on the page's clock may be over sooner.
+// So it's the test's own time limit that ends this, if no picture comes.
+pub fn download_chart(tab: BrowserTab) -> TestFile {
+  earlier = tab.downloads().size
+  tab.click("Download chart")
+  while tab.downloads().size == earlier { wait(250ms) }
+  tab.downloads()[earlier]
 }
 
 pub fn text_of(tab: BrowserTab, selector: Str) -> Text { tab.texts(css(selector)).join(" | ") }
