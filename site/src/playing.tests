@@ -58,8 +58,8 @@ pub fn tear_up(tab: BrowserTab) {
   tab.click("Tear it up")
 }
 
-// The browser encodes the picture in real time, and any wait on the page's clock may be over sooner.
-// So it's the test's own time limit that ends this, if no picture comes.
+// The browser encodes the picture in real time, and any wait on the page's clock may be over
+// sooner. So it's the test's own time limit that ends this, if no picture comes.
 pub fn download_chart(tab: BrowserTab) -> TestFile {
   earlier = tab.downloads().size
   tab.click("Download chart")

@@ -47,6 +47,14 @@ pub fn draw_throw(pen: Pen, camera: Camera, target: Point, age: F64) {
 // Each tag has the water that's there now, so it keeps up with the tide. One that would overlap a
 // newer one is left out.
 pub fn draw_tags(pen: Pen, camera: Camera, voyage: Voyage) {
+  // A tag gives a sounding's charted depth, with the tide as it is at this minute.
+  claim before draw_tag(_, _, tag) {
+    any sounding in voyage.log {
+      water = sounding.reading - tide.height(sounding.minute) + tide.height(voyage.minute)
+      tag.text == (if water > 0 { "{water} in" } else { "dry" }) and tag.is_enough == (water >= 36)
+    }
+  }
+
   var taken = List<Point>()
   for sounding in reverse voyage.log[max(0, voyage.log.size - most_tags)..] {
     point = sounding.cell.middle()
