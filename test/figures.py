@@ -25,6 +25,7 @@ VOYAGES = {
     "the rumor": sounded_all_round(FINISHED["acts"][:56]),
     "Saltpost": sounded_all_round(FINISHED["acts"][:71]),
     "the sea": sounded_all_round(FINISHED["acts"]),
+    "the buoy": sounded_all_round(FINISHED["acts"]) + [1] * 5,
     "red crosses": sounded_all_round([]) + [-620] + [1] * 5 + [3] * 9 + [1] * 3 + [0] * 7,
 }
 
@@ -43,6 +44,13 @@ with open_tab() as tab:
                 check(tab, f"{name}, at {size}, by {button}", may_be_bare=is_tiny)
         tab.click("Download chart")
         check(tab, f"{name}, in the download")
+
+        # The opening zoom has another scale in each window, and so other figures by each mark.
+        tab.open([{"number": 1, "heading": heading, "acts": acts}])
+        for width in range(900, 2100, 80):
+            tab.resize(width, width * 3 // 4)
+            tab.draw()
+            check(tab, f"{name}, at a width of {width}")
 
     # The pilot's dots lie over the water that has been sounded.
     tab.open([{"number": 1, "acts": sounded_all_round([-186])}])
