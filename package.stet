@@ -9,6 +9,9 @@ limits site
   only site/src/game, site/src/rules/ may use site/src/rules/voyage.Voyage.perform
   only site/src/game may use site/src/rules/helm.Helm.steer, site/src/rules/journal.Journal.replay
   only site/src/rules/ may use site/src/rules/finishing.finish
+  // Every change to a saved chart goes through the backlog, and is saved in one place.
+  only site/src/rules/ may use site/src/rules/journal.Shelf.put, site/src/rules/journal.Shelf.tear_up
+  only site/src/saving may use site/src/store.write
   // The sheet letters the figures last, and a mark that was drawn after it could hide one.
   only site/src/paper/sheet may use site/src/paper/marks.stet
 

@@ -12,6 +12,7 @@ import ./help_dialog { HelpDialog }
 import ./log_view { LogView }
 import ./lookout_view { Lookout }
 import ./places_view { PlacesView }
+import ./rules/backlog { Backlog }
 import ./saving
 import ./sounds
 import ./tide_view { TideView }
@@ -20,6 +21,8 @@ import ./tide_view { TideView }
 claim before saving.start_again(number) {
   dialog.confirm(title: "Tear up your chart of delta no. {number}?") returned true
 }
+
+claim never uses Backlog.tear_up except [saving.start_again]
 
 type Panel = help | log | deltas | ending
 

@@ -62,11 +62,18 @@ pub fn Shelf.journal_for(self, number: terrain.Number) -> Journal {
 pub fn Shelf.put(edit self, journal: Journal, saved: Size) {
   require saved <= journal.acts.size
 
-  // A save never takes back an act that was saved before, by this tab or by another.
-  claim if old @find(journal.number) is some(before) and not before.acts.is_empty() {
-    @journals.last() is some(after)
-      and after.number == before.number
-      and after.acts == before.acts + journal.acts[saved..]
+  // A save never takes back an act that was saved before, by this tab or by another, and adds each
+  // new one once.
+  spec expected = if old @find(journal.number) is some(before) {
+    before.acts + journal.acts[saved..]
+  } else {
+    journal.acts
+  }
+
+  claim if expected.is_empty() {
+    identical(self, old self)
+  } else {
+    @journals.last() is some(after) and after.number == journal.number and after.acts == expected
   }
 
   // Every other chart stays just as it was, however many there are.
@@ -90,6 +97,16 @@ pub fn Shelf.put(edit self, journal: Journal, saved: Size) {
 // Only the acts that were torn up go, so any that another tab has saved since are kept. An empty
 // journal is left, which tells a tab that still has the chart open not to put it back.
 pub fn Shelf.tear_up(edit self, torn: Journal) {
+  claim @journals.size == old @journals.size
+  claim every index, before in old @journals {
+    after = @journals[index]
+    if before.number == torn.number and before.acts.starts_with(torn.acts) {
+      after.number == before.number and after.acts == before.acts[torn.acts.size..]
+    } else {
+      identical(after, before)
+    }
+  }
+
   for edit journal in @journals {
     if journal.number == torn.number and journal.acts.starts_with(torn.acts) {
       journal = Journal { number: torn.number, acts: copy journal.acts[torn.acts.size..] }
