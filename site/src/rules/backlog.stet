@@ -1,6 +1,7 @@
 // What one tab has done that isn't saved yet. It's kept as changes, and not as a shelf, so that it
 // can be added to whatever other tabs have saved by the time that there's room.
 import ./journal { Journal, Shelf }
+import ./terrain { Number }
 
 data Sailing { journal: Journal, saved: Size } where saved <= journal.acts.size
 type Change = sail(Sailing) | tear_up(Journal)
@@ -36,7 +37,12 @@ pub fn Backlog.tear_up(edit self, torn: Journal) {
 }
 
 pub fn Backlog.applied_to(self, take shelf: Shelf) -> Shelf {
-  for change in @changes {
+  // A chart that this tab hasn't torn up keeps every act, whoever saved it.
+  claim every number: Number { is_spared(number, @changes, old shelf, result) }
+
+  for done, change in @changes {
+    invariant every number: Number { is_spared(number, @changes[..done], old shelf, shelf) }
+
     match change {
       :sail(sailing) => shelf.put(sailing.journal, sailing.saved)
       :tear_up(torn) => shelf.tear_up(torn)
@@ -44,4 +50,9 @@ pub fn Backlog.applied_to(self, take shelf: Shelf) -> Shelf {
   }
 
   shelf
+}
+
+spec fn is_spared(number: Number, changes: [Change], before: Shelf, after: Shelf) -> Bool {
+  changes.any(change => change is :tear_up(torn) and torn.number == number)
+    or after.journal_for(number).acts.starts_with(before.journal_for(number).acts)
 }

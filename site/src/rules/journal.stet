@@ -83,6 +83,11 @@ pub fn Shelf.put(edit self, journal: Journal, saved: Size) {
     }
   }
 
+  claim every number: terrain.Number {
+    @journal_for(number).acts
+      == if number == journal.number { expected } else { old @journal_for(number).acts }
+  }
+
   acts = if @find(journal.number) is some(before) {
     before.acts + journal.acts[saved..]
   } else {
@@ -105,6 +110,10 @@ pub fn Shelf.tear_up(edit self, torn: Journal) {
     } else {
       identical(after, before)
     }
+  }
+
+  claim every number: terrain.Number {
+    if number != torn.number { @journal_for(number).acts == old @journal_for(number).acts }
   }
 
   for edit journal in @journals {
