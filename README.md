@@ -10,15 +10,8 @@ Chromium.
     stet run --watch    # serves it, and prints the address
     stet prove          # proves the claims
     stet test           # runs the tests, some of which need Chromium
+    stet test --scripts # and those in test/, which drive the built page with Python and Chromium
     stet release        # writes the site to site/dist
-
-## Open questions
-
-The spec doesn't settle these. Each says what the page does today.
-- **Should seen mud count on the chart?** Only readings do. So the wash can show deep water on a bank
-  where the lead landed dry, the pilot may steer onto it, and a contour can run over the reeds.
-- **Does the keyboard need a cursor?** It casts at four lengths and poles by hand. Only a pointer can
-  cast nearer or further, or give the pilot a goal.
 
 ## How to play
 
@@ -39,8 +32,20 @@ either way up. Sideways, the chart is beside the view, and the tide and the plac
 
 There are 999 deltas, and the address names yours, so a friend can try the same one. The browser
 keeps every chart until you tear it up, and the bare address returns to the one that you last opened.
-You can download your chart as a picture at any time,
-and when you've found everything you can compare it with the true bed.
+You can download the whole chart as a picture at any time, and when you've found everything you can
+compare it with the true bed.
+
+## Limits
+
+- Only readings make the wash and the contours, and mud that you've seen doesn't count. So the wash
+  can show deep water on a bank where the lead landed dry, the pilot may steer onto it, and a contour
+  can run over the reeds.
+- The keyboard has no cursor. It casts at four lengths and poles by hand. Only a pointer can cast
+  nearer or further, or give the pilot a goal.
+- On the screen, the chart's edge, or a button or label that floats over it, can cut across a figure
+  until the paper is moved.
+- A browser has no lock on its storage, so if two tabs save within a few milliseconds, one's latest
+  acts can be lost. To keep that rare, a tab saves only when it's used or left.
 
 ## The rules that it keeps
 
@@ -55,9 +60,10 @@ the painter is handed, and rely on Stet's experimental model of a page. The pixe
 - Proved: the text that's lettered at a cell is that cell's figure, with its sign. Between the
   figures, the charted depth is a weighted mean of those nearby. The depth at which each color of the
   wash is told to begin is the one that its key says.
-- Only tested: that the figures do appear, on their spots. That test measures their ink, and can't
-  tell one digit from another. Figures that would crowd each other aren't all lettered, but the log
-  lists every one.
+- Only tested: that the figures do appear, on their spots, and that the canvas is given that very
+  text. Figures that would crowd each other aren't all lettered, but the log lists every one.
+- Proved: each tag in the view is handed a sounding's charted depth plus the tide as it is now. That
+  it stands on that sounding's spot, and is written as it's handed, is only tested.
 
 **No mark on the chart hides any part of a figure.** One that a name, a rumor's name, a hut, the buoy,
 a red cross or the boat would touch is left out, even the newest, until zooming or the boat's moving
@@ -66,7 +72,7 @@ contours use every reading.
 - Proved: the figures are lettered after the marks, and none that's lettered comes within its halo's
   reach of a rectangle that a mark is said to cover.
 - Only tested: that those rectangles do cover the marks, that no figure cuts into another, and that a
-  figure comes back. A script checks the pixels at five zooms, and in the download.
+  figure comes back. A script checks the pixels at many scales, and in the download.
 
 **Contours are drawn only where nearby readings support them.** Here that means three different
 spots sounded within four boat lengths. With one or two, the wash is pale, and with none it's blank.
@@ -110,26 +116,29 @@ when the boat first comes within three lengths of a village, or level with the s
 that hour. So is that the voyage is finished at the last of those hours, and that each act moves the
 clock by just the minutes that are given above. Which acts a key or a click leads to is only tested.
 
-**A chart isn't lost.**
-- Proved: a journal has every act of its voyage, and a replay does each in order. A save adds to the
-  voyage that's on the shelf, and takes nothing from it. It leaves every other chart as it was.
-  The page starts a delta again only after a yes to a question that names it.
-- Only tested: when the page saves, which acts it counts as new, and that tearing up one chart leaves
-  the others. So are two tabs, and storage that's full.
-- If a save fails, the page shows a notice, and the tab holds on to what it couldn't save. Once there's
-  room, its next act or leaving the page adds that to whatever other tabs have saved meanwhile.
+**A saved chart that can be read is lost only when it's torn up, and each act is saved once.**
+- Proved: a journal has every act of its voyage, and a replay does each in order. A save adds the acts
+  that it's told are new to the voyage that's on the shelf, and leaves every other chart as it was.
+  What a tab has still to save takes no act from any chart but one that it tore up. The page tears
+  one up only after a yes to a question that names it.
+- Only tested: when the page saves, which acts it counts as new, and turning the shelf into text and
+  back. So are two tabs, storage that's full, damaged text, and the time that a save takes.
+- If a save fails, the page shows a notice and drops nothing. The tab holds on to what it couldn't
+  save, and once there's room, its next act or leaving the page adds that to whatever other tabs have
+  saved meanwhile. A tearing up that's saved late spares any acts that they've added since.
 - A voyage that can't be read starts afresh, with a notice, and the others open as they were. Before
   that text is saved over, all of it is added to what's kept under "voyages.unread".
 
 All the rest is only tested, including the steering and what the page shows. Page tests read back
-the log, the tide, the places and sample pixels of both canvases. Downloaded pictures are only
-compared with each other. The lettering of names, titles and tags has only been looked at, and the
-sounds haven't been listened to.
+the log, the tide, the places, the layout on phones and sample pixels of both canvases. Scripts read
+back the text of the figures and the tags, and find the borders, the title and three places in a
+download. The sounds haven't been listened to.
 
 ## The code
 
 In site/src, lookout/ paints the view from the boat, paper/ paints the chart, and paint/ has what
-they share. game.stet holds the voyage that's under way, and the files beside it are the page.
+they share. game.stet holds the voyage that's under way, saving.stet and store.stet keep it, and the
+files beside them are the page.
 
 A voyage is saved as the list of what was done, and is restored by replaying it. So a change to the
 generator, the tide or the time that an act takes also changes voyages that people have saved, and a
