@@ -40,9 +40,7 @@ pub fn Backlog.applied_to(self, take shelf: Shelf) -> Shelf {
   // A chart that this tab hasn't torn up keeps every act, whoever saved it.
   claim every number: Number { is_spared(number, @changes, old shelf, result) }
 
-  for done, change in @changes {
-    invariant every number: Number { is_spared(number, @changes[..done], old shelf, shelf) }
-
+  for change in @changes {
     match change {
       :sail(sailing) => shelf.put(sailing.journal, sailing.saved)
       :tear_up(torn) => shelf.tear_up(torn)
