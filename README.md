@@ -20,6 +20,7 @@ Chromium.
 | Pole and steer | Hold the arrow keys, W, A, S and D, or the arrow buttons |
 | Cast the line | Press Space, Q or E, or click the water. K keeps casting as you go |
 | Steer by your chart | Click it |
+| Go back through proven water | Press P or Passage, choose a goal or click your track, and Go. Escape cancels or stops |
 | Look around your chart | Drag, pinch or scroll it, or Tab to it and use the arrows, + and − |
 | See the chart at a later hour | Drag along the tide curve |
 | Wait for the tide | Use the buttons above the curve |
@@ -34,6 +35,32 @@ There are 999 deltas, and the address names yours, so a friend can try the same 
 keeps every chart until you tear it up, and the bare address returns to the one that you last opened.
 You can download the whole chart as a picture at any time, and when you've found everything you can
 compare it with the true bed.
+
+## Passages
+
+A spot is *proven* for a tide, and any higher, if its figure plus that tide makes 36 inches, or if
+the boat has entered it or floated in it on that tide, at any minute. A move counts at the minute it
+begins, and the wash proves nothing. Each length of the boat's track is solid if both its spots are
+proven for the tide that the chart shows, and broken if not. The download shows high water, so its
+track is all solid.
+
+Passage stops the boat, and offers the start and each found place. While it's open, a click on the
+chart chooses the spot of the track that's nearest to the spot clicked, and the first visited on a
+tie. The plan is the course that arrives soonest by what's proven now, waiting wherever it must, and
+of those the shortest. "At best" is its hour with no delay, and "at the latest" is the promise. If
+the voyage changes before Go, the plan is dropped, and the goals stay on offer.
+
+The boatman keeps to that course, and moves at the first minute that he may. Where he would wait two
+minutes or more, and the next spot has no figure, he first casts at it, once. Keep sounding casts
+nothing meanwhile. The ebb doesn't end a passage, but these do: Escape, Stop, a cast by hand, steering,
+a click on the chart, a wait, opening a dialog or Passage, finding a new place, leaving the window,
+another tab's acts, and a reload.
+
+These must always hold:
+- A passage never runs the boat aground, and unless it's stopped, it arrives no later than it promised.
+- At any hour there's a passage to the start, to each found place and to each spot of the track.
+- A plan and the drawn track tell nothing of the bed beyond the figures and where and when the boat
+  has floated.
 
 ## Limits
 
