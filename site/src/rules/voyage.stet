@@ -3,6 +3,7 @@ import ./bed { floats, is_route }
 import ./chart { Chart, Figure, Sounding }
 import ./delta { Delta, Place }
 import ./grid { Cell, Direction, Grid, mark_around }
+import ./proven { Proven }
 import ./tide { Minute }
 
 pub const first_minute = 7 * 60
@@ -41,6 +42,7 @@ pub type Voyage {
   pub readonly track: List<Cell>,
   pub readonly log: List<Sounding> = [],
   pub readonly chart: Chart,
+  pub readonly proven: Proven,
   internal readonly sighted: Grid<Bool>,
   pub readonly groundings: List<Grounding> = [],
   pub readonly arrivals: List<Arrival> = [],
@@ -59,6 +61,13 @@ pub type Voyage {
   claim every figure in @chart.figures { figure.depth == @delta.bed.at(figure.cell) }
   // The boat is never trapped, since at high water it can go back the way that it came.
   claim is_route(@track, @delta.bed, @delta.start, @boat, tide.high_water)
+  // Proven water does float the boat, and once the boat has moved, all its track is proven water.
+  claim every cell: Cell {
+    every height: tide.Height {
+      if @proven.has(cell, height) { @delta.bed.at(cell) + height >= 36 }
+    }
+  }
+  claim @track.size == 1 or every cell in @track { @proven.has(cell, tide.high_water) }
   claim every cell: Cell {
     @sighted.at(cell) == @track.any(passed => passed.is_within(sight, cell))
   }
@@ -82,13 +91,22 @@ spec fn are_distinct(arrivals: [Arrival]) -> Bool {
 
 pub fn Voyage.new(take delta: Delta) -> Voyage {
   require floats(delta.bed.at(delta.start), tide.high_water)
+  claim every cell: Cell {
+    every height: tide.Height {
+      result.proven.has(cell, height)
+        == (cell == result.boat
+          and has_floated(result.delta.bed.at(cell), first_minute, first_minute, height))
+    }
+  }
 
   boat = delta.start
   var sighted = Grid.filled(false)
   mark_around(edit sighted, boat, sight)
   var arrivals = List<Arrival>()
   note_arrivals(edit arrivals, delta.places, boat, first_minute)
-  Voyage { delta: Frozen.of(delta), boat, track: [boat], chart: Chart(), sighted, arrivals }
+  var proven = Proven()
+  note_floating(edit proven, boat, delta.bed.at(boat), first_minute, first_minute)
+  Voyage { delta: Frozen.of(delta), boat, track: [boat], chart: Chart(), proven, sighted, arrivals }
 }
 
 // An act that takes no time, such as a cast that's out of reach, leaves nothing worth keeping.
@@ -168,14 +186,48 @@ pub fn Voyage.perform(edit self, act: Act) -> Outcome {
   // A place stays found, and keeps the hour at which the boat got there.
   claim are_added(@arrivals, old @arrivals, @minute)
 
+  // Water is proven by a figure, or by the boat's floating in it, and by nothing else.
+  claim every cell: Cell {
+    every height: tide.Height {
+      @proven.has(cell, height)
+        == ((old @proven).has(cell, height)
+          or (result is :sounded(entry) and entry.cell == cell and entry.corrected() + height >= 36)
+          or cell == @boat and has_floated(@delta.bed.at(cell), old @minute, @minute, height))
+    }
+  }
+
+  began = @minute
   @acts.push(act)
-  match act {
+  outcome: Outcome = match act {
     :pole(direction) => @pole(direction)
     :cast(cell) => @cast(cell)
     :wait(minutes) => {
       @minute += minutes
       :waited
     }
+  }
+
+  note_floating(edit @proven, @boat, @delta.bed.at(@boat), began, @minute)
+  outcome
+}
+
+// Whether a boat over this depth floated at one of these minutes, on a tide no higher than
+// `height`.
+spec fn has_floated(depth: Int, first: Minute, last: Minute, height: tide.Height) -> Bool {
+  any minute in first..=last { 36 - depth <= tide.height(minute) <= height }
+}
+
+fn note_floating(edit proven: Proven, boat: Cell, depth: Int, first: Minute, last: Minute) {
+  claim every cell: Cell {
+    every height: tide.Height {
+      proven.has(cell, height)
+        == ((old proven).has(cell, height)
+          or cell == boat and has_floated(depth, first, last, height))
+    }
+  }
+
+  for minute in first..=last {
+    if floats(depth, tide.height(minute)) { proven.note(boat, tide.height(minute)) }
   }
 }
 
@@ -197,6 +249,7 @@ fn Voyage.pole(edit self, direction: Direction) -> Outcome {
     return :grounded
   }
 
+  @proven.note(next, @tide())
   @boat = next
   @track.push(next)
   @minute += minutes_to_pole
@@ -219,6 +272,7 @@ fn Voyage.cast(edit self, cell: Cell) -> Outcome {
   if sounding.reading <= 0 { return :dry }
   @log.push(sounding)
   @chart.add(sounding)
+  @proven.note(cell, bed.draft - sounding.corrected())
   :sounded(sounding)
 }
 
