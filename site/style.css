@@ -138,6 +138,10 @@ button kbd { padding: 0 5px; border: 1px solid; background: none; box-shadow: no
 
 .key li { display: flex; align-items: center; gap: 5px; margin: 0 }
 .key i { width: 14px; height: 11px; border: 1px solid #3a2d2066; border-radius: 2px }
+.key span { display: flex; align-items: center; gap: 3px; white-space: nowrap }
+.key .lines i { width: 15px; height: 2px; border: 0; border-radius: 0; background: currentColor }
+.key .lines .broken { background: repeating-linear-gradient(90deg, currentColor 0 3px, transparent 3px 6px) }
+.key u { min-width: 1.4em; border-bottom-style: solid; line-height: 1; text-align: center; text-decoration: none }
 .doubtful { background: linear-gradient(90deg, #d6ded0 50%, #eedbb7 50%) }
 
 /* The tide */
@@ -245,7 +249,7 @@ dialog.log { width: 34rem }
   .chart { grid-area: chart; height: auto }
   .remark { grid-area: remark; min-height: 40px; margin: 0; padding: 2px 8px }
   .remark, .banner p, .hour, .heading { font-size: 0.85rem }
-  .key { grid-area: key; align-content: center; margin: 0; padding: 0 4px }
+  .key { grid-area: key; align-content: center; margin: 0; padding: 0 4px; font-size: 0.7rem; line-height: 1.2 }
   .controls { grid-area: controls; flex-wrap: nowrap; padding-block: 6px }
   .controls [role=group]:first-child { order: 0; width: auto; flex-grow: 3 }
   .tide { grid-area: tide; align-self: start }

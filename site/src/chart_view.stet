@@ -6,6 +6,8 @@ import ./game
 import ./paint/pen { fit }
 import ./paper/inks { Wash }
 import ./paper/sheet { Sheet }
+import ./remarks { signed }
+import ./rules/contours { Level }
 import ./rules/grid { Cell, Point }
 import ./rules/tide
 import ./rules/tracing { Tracing }
@@ -113,6 +115,23 @@ pub view ChartView() {
       <li><i style.background-color={wash.color}></i>{wash.label}</li>
     }
     <li><i class="doubtful"></i>"Doubtful"</li>
+    <li class="lines">
+      "Track:"
+      <span><i style.color={inks.track}></i>"proven on this tide"</span>
+      <span><i class="broken" style.color={inks.track}></i>"not proven"</span>
+    </li>
+    <li class="lines">
+      "Contours:"
+      for level in Level.all {
+        (color, weight) = inks.of_contour(level)
+
+        // The line is under its depth, since in front it would be read as a minus.
+        <u style.border-color={color} style.border-bottom-width="{(weight * 2.2).round()}px">
+          {signed(level.depth)}
+        </u>
+      }
+      "in"
+    </li>
     if game.voyage.is_complete() {
       <li>
         <button class="link" on.click={@wants_bed = not @wants_bed}>

@@ -262,6 +262,9 @@ test "all four contours are inked wherever they were traced" {
   strokes = contours.trace_all(trip.chart)
   expect Set.of(strokes.map(stroke => stroke.level)).size == 4
   tab = take_up(trip)
+
+  // A few strokes end in a figure's halo, so the chart's height decides how pale their pixel is.
+  tab.resize(1280, 820)
   for _ in 0..2 { tab.click("Zoom in") }
   wait(250ms)
   for stroke in strokes {
@@ -282,4 +285,29 @@ test "the wash deepens with each of the first three spots, and no further" {
   })
 
   expect reds[0] > reds[1] > reds[2] > reds[3] and reds[3] == reds[4]
+}
+
+// The color of each of these spots of column 56, and of the point halfway to the next one north.
+fn colors_north(tab: BrowserTab, rows: [F64]) -> List<Text> {
+  rows.flat_map(y => [y, y - 0.5]).map(y => color_on_chart(tab, 56.0, y, scale: 7.0))
+}
+
+test "the track is broken at low water, though it's been passed twice, and solid looking ahead" {
+  there_and_back = List.filled(4, Act.pole(:north)) + List.filled(4, Act.pole(:south))
+  tab = take_up(after(there_and_back + [:wait(550)]))
+  for _ in 0..2 { tab.click("Zoom in") }
+  expect text_of(tab, ".hour") == "Day 1, 16:18"
+  expect colors_north(tab, [116.0, 115.0]) == ["paper", "violet", "paper", "violet"]
+
+  // These spots were first entered on 24 inches. The flood has 22 at 19:06, and 26 at 19:30.
+  tab.type("Look ahead", "168")
+  expect colors_north(tab, [116.0, 115.0]) == ["paper", "violet", "paper", "violet"]
+  tab.type("Look ahead", "192")
+  expect colors_north(tab, [116.0, 115.0]) == ["violet", "violet", "violet", "violet"]
+  expect colors_north(tab, [113.0]) == ["paper", "paper"]
+}
+
+test "the key explains the track, and gives each contour's depth" {
+  expect set_out().texts(css(".key .lines"))
+    == ["Track: proven on this tide not proven", "Contours: −12 12 36 72 in"]
 }

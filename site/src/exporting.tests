@@ -21,3 +21,18 @@ test "the picture has a sounding, and is the same whichever tide that was taken 
   ]
   expect are_alike == [true, false]
 }
+
+test "the picture has the track" {
+  set_time_limit(2m)
+  tab = set_out()
+
+  // The boat has been to the same spots in each, and so has seen the same reeds.
+  (north, east, south, west) =
+    (Act.pole(:north), Act.pole(:east), Act.pole(:south), Act.pole(:west))
+  open_square = picture_after(tab, [north, east, south])
+  are_alike = [
+    picture_after(tab, [:wait(60), north, east, south]) == open_square,
+    picture_after(tab, [north, east, south, west]) == open_square,
+  ]
+  expect are_alike == [true, false]
+}

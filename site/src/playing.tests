@@ -98,7 +98,7 @@ pub fn click_on_chart(tab: BrowserTab, x: F64, y: F64, scale: F64 = chart_view.f
 const chart_colors: List<(Text, Int, Int, Int)> = [
   ("paper", 244, 234, 208), ("pale", 214, 222, 208), ("sand", 220, 178, 115),
   ("green", 180, 218, 184), ("blue", 134, 189, 209), ("marsh", 211, 212, 160), ("red", 165, 50, 31),
-  ("ink", 58, 45, 32),
+  ("ink", 58, 45, 32), ("violet", 129, 64, 168),
 ]
 
 // The name of the chart's color that's nearest to what's drawn at a point.

@@ -20,13 +20,7 @@ pub fn draw_contours(pen: Pen, frame: Frame, strokes: [Stroke]) {
   area = frame.area()
   pen.line_cap = :round
   for level in contours.Level.all {
-    (color, weight) = match level {
-      :high_water => ("#8a5422", 1.2)
-      :half_tide => ("#5d6a55", 0.9)
-      :low_water => ("#1f4a5e", 1.3)
-      :fathom => ("#356f8a", 0.9)
-    }
-
+    (color, weight) = inks.of_contour(level)
     pen.stroke_style = color
     pen.line_width = weight * (frame.scale / 10.0).sqrt()
     pen.begin_path()

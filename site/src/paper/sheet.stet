@@ -12,10 +12,11 @@ import ./inks
 import ./marks
 import ./ornaments
 import ./penwork
+import ./track
 import ./washes
 
-// `number` is the delta's, and `height` is the tide at which to color the channels. The boat is
-// marked only if there's a `helm`.
+// `number` is the delta's, and `height` is the tide at which to show the channels and the track.
+// The boat is marked only if there's a `helm`.
 pub data Sheet {
   frame: Frame,
   number: Int,
@@ -38,6 +39,12 @@ pub fn Sheet.draw(self, pen: Pen, voyage: Voyage, edit tracing: Tracing) {
     are_supported(strokes, voyage.chart.figures) and are_unbroken(strokes, voyage.chart.figures)
   }
 
+  claim before track.draw(_, _, cells, proven, height) {
+    cells == voyage.track and identical(proven, voyage.proven) and height == @height
+  }
+
+  claim before track.draw(_, _, _, _, _) { not penwork.draw_figures called }
+
   tracing.follow(voyage.chart)
   pen.text_align = :center
   pen.text_baseline = :middle
@@ -54,6 +61,7 @@ pub fn Sheet.draw(self, pen: Pen, voyage: Voyage, edit tracing: Tracing) {
 
   ornaments.draw(pen, @frame, @number)
   penwork.draw_contours(pen, @frame, tracing.strokes)
+  track.draw(pen, @frame, voyage.track, voyage.proven, @height)
   covered = marks.draw(pen, @frame, voyage, @helm)
   penwork.draw_figures(pen, @frame, voyage.chart.figures, covered)
 }

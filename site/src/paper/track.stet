@@ -1,0 +1,36 @@
+// Where the boat has been.
+import browser
+import ../paint/pen { Pen, add_line }
+import ../rules/grid { Cell }
+import ../rules/proven { Proven }
+import ../rules/tide
+import ./frame { Frame }
+import ./inks
+
+pub fn draw(pen: Pen, frame: Frame, track: [Cell], proven: Proven, height: tide.Height) {
+  claim before add_length(_, _, from, to, is_solid) {
+    is_solid == (proven.has(from, height) and proven.has(to, height))
+  }
+
+  area = frame.area()
+  pen.stroke_style = inks.track
+  pen.line_width = (frame.scale * 0.16).clamp(1.3, 2.4)
+  pen.line_cap = :round
+  pen.begin_path()
+  for index in 1..track.size {
+    (from, to) = (track[index - 1], track[index])
+    if not area.has(to.x, to.y) { continue }
+    add_length(pen, frame, from, to, proven.has(from, height) and proven.has(to, height))
+  }
+
+  pen.stroke()
+}
+
+// A broken length is a dash at its middle. The pen's own dashes would fill each other's gaps
+// wherever the boat has passed twice.
+fn add_length(pen: Pen, frame: Frame, from: Cell, to: Cell, is_solid: Bool) {
+  (start, end) = (frame.pixel_of(from.middle()), frame.pixel_of(to.middle()))
+  gap = if is_solid { 0.0 } else { min(0.49, 0.25 + pen.line_width / 2.0 / frame.scale) }
+  (first, last) = (start.mix(end, gap), end.mix(start, gap))
+  add_line(pen, first.x, first.y, last.x, last.y)
+}
