@@ -26,3 +26,19 @@ internal fn Proven.note(edit self, spot: Cell, inches: Int) {
 
   @lowest.set(spot, min(@lowest.at(spot), inches))
 }
+
+// The first minute, from `now` on, at which both spots are proven, if they ever are.
+pub fn Proven.first_chance(self, from: Cell, to: Cell, now: Minute) -> Minute? {
+  claim (result is not none) == (@has(from, tide.high_water) and @has(to, tide.high_water))
+  claim if result is some(minute) {
+    now <= minute <= now + tide.period
+      and @has(from, tide.height(minute))
+      and @has(to, tide.height(minute))
+      and every earlier in now..minute {
+        not (@has(from, tide.height(earlier)) and @has(to, tide.height(earlier)))
+      }
+  }
+
+  wanted = try tide.Height.of(max(0, max(@lowest.at(from), @lowest.at(to))))
+  tide.next_reaching(now, wanted)
+}
