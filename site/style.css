@@ -104,7 +104,7 @@ canvas { position: absolute; inset: 0; width: 100%; height: 100% }
 .controls [role=group] { display: flex; gap: 4px }
 .controls button { min-height: 42px }
 .hold { width: 44px; padding: 0; touch-action: none; user-select: none }
-.held, .controls [aria-pressed=true] { background: #27585c; border-color: #6fb0b0 }
+.held, .controls [aria-pressed=true], .controls [aria-expanded=true], .goals [aria-pressed=true] { background: #27585c; border-color: #6fb0b0 }
 button kbd { padding: 0 5px; border: 1px solid; background: none; box-shadow: none; color: inherit; font: 0.7rem/1.5 system-ui, sans-serif; opacity: 0.7 }
 
 /* The chart */
@@ -143,6 +143,17 @@ button kbd { padding: 0 5px; border: 1px solid; background: none; box-shadow: no
 .key .lines .broken { background: repeating-linear-gradient(90deg, currentColor 0 3px, transparent 3px 6px) }
 .key u { min-width: 1.4em; border-bottom-style: solid; line-height: 1; text-align: center; text-decoration: none }
 .doubtful { background: linear-gradient(90deg, #d6ded0 50%, #eedbb7 50%) }
+
+/* A passage */
+
+.passage { display: flex; flex-wrap: wrap; align-items: center; gap: 6px; padding: 8px 12px; border: 1px solid var(--brass); border-radius: 8px; background: var(--plank) }
+.passage strong { color: var(--brass) }
+.passage > button { min-width: 64px; min-height: 42px }
+.goals { display: flex; flex-wrap: wrap; gap: 4px; width: 100% }
+.terms { display: grid; flex: 1; align-content: center; line-height: 1.25; font-variant-numeric: lining-nums }
+
+/* There's always room for a plan's three lines, so that the chart stays put as goals are tried. */
+.planner .terms { min-height: 3.75em }
 
 /* The tide */
 

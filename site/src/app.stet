@@ -11,6 +11,7 @@ import ./game
 import ./help_dialog { HelpDialog }
 import ./log_view { LogView }
 import ./lookout_view { Lookout }
+import ./passage_view { PassageView }
 import ./places_view { PlacesView }
 import ./rules/backlog { Backlog }
 import ./saving
@@ -58,6 +59,7 @@ view Page() {
       <TideView/>
     </div>
     <div class="chart-side">
+      <PassageView/>
       <ChartView/>
       <PlacesView/>
     </div>

@@ -133,14 +133,14 @@ test "the page fits a phone" {
   expect not tab.overflows_horizontally(css("html"))
 }
 
-// The view, the eight buttons and the chart have to be on the screen, apart, and fit to use.
+// The view, the nine buttons and the chart have to be on the screen, apart, and fit to use.
 fn expect_playable(tab: BrowserTab, width: Int, height: Int) {
   tab.resize(width, height)
   wait(250ms)
   (canvases, buttons) =
     (tab.bounding_boxes(css("canvas")), tab.bounding_boxes(css(".controls button")))
   expect canvases.size == 2 and canvases.all(box => box.width >= 200.0 and box.height >= 140.0)
-  expect buttons.size == 8 and buttons.all(box => box.width >= 34.0 and box.height >= 42.0)
+  expect buttons.size == 9 and buttons.all(box => box.width >= 34.0 and box.height >= 42.0)
   boxes = canvases + buttons
   for index, box in boxes {
     expect box.x >= 0.0 and box.x + box.width <= F64(width)

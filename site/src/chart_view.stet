@@ -6,6 +6,7 @@ import ./game
 import ./paint/pen { fit }
 import ./paper/inks { Wash }
 import ./paper/sheet { Sheet }
+import ./planning
 import ./remarks { signed }
 import ./rules/contours { Level }
 import ./rules/grid { Cell, Point }
@@ -54,6 +55,7 @@ fn keep_drawn(canvas: HTMLCanvasElement) {
       number: game.number,
       height: tide.height(game.foreseen else game.voyage.minute),
       helm: game.helm,
+      course: planning.offered?.course else [],
       shows_bed: @wants_bed,
     }
 
@@ -80,7 +82,8 @@ fn follow_key(event: KeyEvent) {
 
 fn make_for_pointer(event: PointerEvent) {
   frame = @framing.frame(Point { x: event.width, y: event.height }, game.helm.position)
-  game.make_for(Cell.nearest(frame.point_at(Point { x: event.x, y: event.y })))
+  cell = Cell.nearest(frame.point_at(Point { x: event.x, y: event.y }))
+  if planning.is_open { planning.choose_near(cell) } else { game.make_for(cell) }
 }
 
 pub view ChartView() {

@@ -2,16 +2,18 @@
 import icons { Icon }
 import widgets/shortcuts { Command }
 import ./game
+import ./planning
 import ./rules/helm { Control }
 import ./rules/leadsman { Aim }
 
-pub type Order = cast(Aim) | toggle_sounding
+pub type Order = cast(Aim) | toggle_sounding | plan_passage
 
 pub const commands: List<Command<Order>> = [
   Command { id: :cast(:ahead), label: "Cast ahead", keys: "space" },
   Command { id: :cast(:left), label: "Cast to the left", keys: "q" },
   Command { id: :cast(:right), label: "Cast to the right", keys: "e" },
   Command { id: :toggle_sounding, label: "Keep sounding as you go", keys: "k" },
+  Command { id: :plan_passage, label: "Plan a passage", keys: "p" },
 ]
 
 var listener = shortcuts.Listener()
@@ -20,6 +22,7 @@ fn obey(order: Order) {
   match order {
     :cast(aim) => game.cast(aim)
     :toggle_sounding => game.toggle_sounding()
+    :plan_passage => planning.open()
   }
 }
 
@@ -37,6 +40,7 @@ table order_for(code: Str) -> Order? {
   "KeyQ" => :cast(:left)
   "KeyE" => :cast(:right)
   "KeyK" => :toggle_sounding
+  "KeyP" => :plan_passage
   else   => none
 }
 
@@ -50,6 +54,7 @@ fn meaning_of(edit keys: shortcuts.Listener, event: KeyEvent) -> Meaning? {
 }
 
 pub fn press(event: KeyEvent) {
+  if event.key == "Escape" { return planning.close() }
   meaning = meaning_of(edit @listener, event) else return
   event.prevent_default()
   if event.repeat { return }
@@ -83,6 +88,14 @@ pub view Controls() {
       on.click={game.toggle_sounding()}
     >
       "Keep sounding" <kbd>"K"</kbd>
+    </button>
+    <button
+      aria-label="Passage"
+      aria-expanded={planning.is_open}
+      data-tip="Plan a way back through proven water"
+      on.click={planning.open()}
+    >
+      "Passage" <kbd>"P"</kbd>
     </button>
   </section>
 }

@@ -88,8 +88,14 @@ pub fn pixel_on_chart(
   Viewport(scale).frame(Point { x: box.width, y: box.height }, boat).pixel_of(Point { x, y })
 }
 
-pub fn click_on_chart(tab: BrowserTab, x: F64, y: F64, scale: F64 = chart_view.first_scale) {
-  at = pixel_on_chart(tab, x, y, scale: scale)
+pub fn click_on_chart(
+  tab: BrowserTab,
+  x: F64,
+  y: F64,
+  scale: F64 = chart_view.first_scale,
+  boat: Point = network.head,
+) {
+  at = pixel_on_chart(tab, x, y, scale: scale, boat: boat)
   tab.point_at(css(".chart canvas"), at.x, at.y)
   tab.pointer_down()
   tab.pointer_up()
@@ -98,7 +104,7 @@ pub fn click_on_chart(tab: BrowserTab, x: F64, y: F64, scale: F64 = chart_view.f
 const chart_colors: List<(Text, Int, Int, Int)> = [
   ("paper", 244, 234, 208), ("pale", 214, 222, 208), ("sand", 220, 178, 115),
   ("green", 180, 218, 184), ("blue", 134, 189, 209), ("marsh", 211, 212, 160), ("red", 165, 50, 31),
-  ("ink", 58, 45, 32), ("violet", 129, 64, 168),
+  ("ink", 58, 45, 32), ("violet", 129, 64, 168), ("yellow", 255, 210, 31),
 ]
 
 // The name of the chart's color that's nearest to what's drawn at a point.
@@ -107,9 +113,10 @@ pub fn color_on_chart(
   x: F64,
   y: F64,
   scale: F64 = chart_view.first_scale,
+  boat: Point = network.head,
 ) -> Text {
   wait(250ms)
-  at = pixel_on_chart(tab, x, y, scale: scale)
+  at = pixel_on_chart(tab, x, y, scale: scale, boat: boat)
   seen = tab.color_at(css(".chart canvas"), at.x, at.y)
   nearest = chart_colors.min_by(
     ((_, r, g, b)) => (seen.r - r).abs() + (seen.g - g).abs() + (seen.b - b).abs()

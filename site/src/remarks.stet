@@ -4,6 +4,7 @@ import ./rules/chart { Sounding }
 import ./rules/compass
 import ./rules/delta { Site }
 import ./rules/grid { Cell }
+import ./rules/plan { Goal }
 import ./rules/rumor { Rumor }
 import ./rules/tide
 import ./rules/voyage { Outcome, Voyage, minutes_to_shove_off }
@@ -44,6 +45,14 @@ pub fn on_course(course: [Cell], boat: Cell, goal: Cell) -> Text {
   end = course.first()
     else return "Your chart shows no way there on this tide. Sound further, or wait."
   if end == goal { "Steering by your chart." } else { "Steering as near as your chart allows." }
+}
+
+pub fn goal_name(goal: Goal, voyage: Voyage) -> Text {
+  match goal {
+    :place(site) => site.name
+    :spot(cell) if cell == voyage.delta.start => "The start"
+    :spot(cell) => "Your track at ({cell.x}, {cell.y})"
+  }
 }
 
 pub fn day_and_hour(minute: tide.Minute) -> Text { "Day {tide.day(minute)}, {tide.clock(minute)}" }

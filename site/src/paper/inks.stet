@@ -6,6 +6,7 @@ pub const ink: Literal = "#3a2d20"
 pub const red_ink: Literal = "#a5321f"
 pub const pencil: Literal = "#6f6758"
 pub const track: Literal = "#8140a8"
+pub const course: Literal = "#ffd21f"
 
 // Each contour's color, and its width in pixels at ten to a boat's length. No two are alike, since
 // it's by these that the key tells their depths.

@@ -3,6 +3,7 @@ import browser
 import ../paint/pen { Pen }
 import ../rules/contours { are_supported, are_unbroken }
 import ../rules/helm { Helm }
+import ../rules/plan { Waypoint }
 import ../rules/sight
 import ../rules/tide
 import ../rules/tracing { Tracing }
@@ -16,12 +17,13 @@ import ./track
 import ./washes
 
 // `number` is the delta's, and `height` is the tide at which to show the channels and the track.
-// The boat is marked only if there's a `helm`.
+// The boat is marked only if there's a `helm`, and `course` is a passage's.
 pub data Sheet {
   frame: Frame,
   number: Int,
   height: tide.Height,
   helm: Helm? = none,
+  course: List<Waypoint> = [],
   shows_bed: Bool = false,
 }
 
@@ -60,6 +62,7 @@ pub fn Sheet.draw(self, pen: Pen, voyage: Voyage, edit tracing: Tracing) {
   }
 
   ornaments.draw(pen, @frame, @number)
+  track.draw_course(pen, @frame, @course)
   penwork.draw_contours(pen, @frame, tracing.strokes)
   track.draw(pen, @frame, voyage.track, voyage.proven, @height)
   covered = marks.draw(pen, @frame, voyage, @helm)

@@ -1,7 +1,8 @@
-// Where the boat has been.
+// Where the boat has been, and where a passage will take it.
 import browser
-import ../paint/pen { Pen, add_line }
+import ../paint/pen { Pen, add_line, fill_oval }
 import ../rules/grid { Cell }
+import ../rules/plan { Waypoint }
 import ../rules/proven { Proven }
 import ../rules/tide
 import ./frame { Frame }
@@ -33,4 +34,23 @@ fn add_length(pen: Pen, frame: Frame, from: Cell, to: Cell, is_solid: Bool) {
   gap = if is_solid { 0.0 } else { min(0.49, 0.25 + pen.line_width / 2.0 / frame.scale) }
   (first, last) = (start.mix(end, gap), end.mix(start, gap))
   add_line(pen, first.x, first.y, last.x, last.y)
+}
+
+// A broad stroke of color for the track to run over, with a blot at the goal.
+pub fn draw_course(pen: Pen, frame: Frame, course: [Waypoint]) {
+  goal = frame.pixel_of(course.last()?.cell.middle() else return)
+  width = (frame.scale * 0.7).clamp(5.0, 12.0)
+  pen.stroke_style = inks.course
+  pen.line_width = width
+  pen.line_join = :round
+  pen.line_cap = :round
+  pen.begin_path()
+  for waypoint in course {
+    at = frame.pixel_of(waypoint.cell.middle())
+    pen.line_to(at.x, at.y)
+  }
+
+  pen.stroke()
+  pen.fill_style = inks.course
+  fill_oval(pen, goal.x, goal.y, width * 1.2, width * 1.2)
 }
