@@ -7,7 +7,7 @@ limits site
   only site/src/lookout/ may use site/src/rules/sight.Sight.new
   // Other code could learn any depth for nothing, by acting on a copy of the voyage.
   only site/src/game, site/src/rules/ may use site/src/rules/voyage.Voyage.perform
-  only site/src/game may use site/src/rules/helm.Helm.steer, site/src/rules/journal.Journal.replay
+  only site/src/game may use site/src/rules/helm.Helm.steer, site/src/rules/helm.Helm.sail, site/src/rules/journal.Journal.replay
   only site/src/rules/ may use site/src/rules/finishing.finish
   // Every change to a saved chart goes through the backlog, and is saved in one place.
   only site/src/rules/ may use site/src/rules/journal.Shelf.put, site/src/rules/journal.Shelf.tear_up

@@ -55,7 +55,7 @@ fn keep_drawn(canvas: HTMLCanvasElement) {
       number: game.number,
       height: tide.height(game.foreseen else game.voyage.minute),
       helm: game.helm,
-      course: planning.offered?.course else [],
+      course: planning.offered?.course else game.helm.passage?.plan.course else [],
       shows_bed: @wants_bed,
     }
 

@@ -54,7 +54,11 @@ fn meaning_of(edit keys: shortcuts.Listener, event: KeyEvent) -> Meaning? {
 }
 
 pub fn press(event: KeyEvent) {
-  if event.key == "Escape" { return planning.close() }
+  if event.key == "Escape" {
+    planning.close()
+    return game.end_passage()
+  }
+
   meaning = meaning_of(edit @listener, event) else return
   event.prevent_default()
   if event.repeat { return }

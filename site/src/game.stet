@@ -6,9 +6,10 @@ import ./rules/helm { Control, Helm, longest_frame }
 import ./rules/journal { Journal }
 import ./rules/leadsman { Aim }
 import ./rules/pilot
+import ./rules/plan { Plan, Waypoint }
 import ./rules/terrain
 import ./rules/tide { Minute }
-import ./rules/voyage { Outcome, Voyage }
+import ./rules/voyage { Outcome, Pause, Voyage }
 import ./sounds
 
 // While the boatman keeps sounding, he casts each time that the boat has gone this many lengths.
@@ -24,7 +25,9 @@ pub var number: terrain.Number = 1
 pub var voyage = Voyage(terrain.generate(@number))
 pub var helm = Helm(@voyage, 0.0)
 var news: Text? = remarks.welcome
-pub live remark = @news else remarks.advice(@voyage, @keeps_sounding)
+live advice =
+  if @helm.passage is none { remarks.advice(@voyage, @keeps_sounding) } else { remarks.on_passage }
+pub live remark = @news else @advice
 var remarked_at = @voyage.boat
 pub var held = List<Control>()
 pub var keeps_sounding = false
@@ -105,7 +108,14 @@ task pass_time {
   loop {
     now = await Window.next_frame()
     seconds = min((now - last_frame) / 1000.0, longest_frame)
-    if @waiting_until is some(until) { idle(until, seconds) } else { advance(seconds) }
+    if @waiting_until is some(until) {
+      idle(until, seconds)
+    } else if @helm.passage is not none {
+      sail(seconds)
+    } else {
+      advance(seconds)
+    }
+
     last_frame = now
   }
 }
@@ -119,9 +129,39 @@ pub fn make_for(goal: Cell) {
 }
 
 fn dismiss_pilot() {
+  end_passage()
   if @helm.course.is_empty() { return }
   @helm.stop()
   @news = none
+}
+
+pub fn embark(plan: Plan) {
+  require plan.lengths() > 0
+
+  now = Waypoint { cell: @voyage.boat, minute: @voyage.minute }
+  if plan.course[0] != now { panic("the plan is out of date") }
+  halt()
+  @helm.embark(plan)
+  @news = none
+}
+
+pub fn end_passage() {
+  if @helm.passage is none { return }
+  @helm.stop()
+  say(remarks.passage_stopped)
+}
+
+fn sail(seconds: F64) {
+  (found, step) = (@voyage.arrivals.size, @helm.next_step(@voyage))
+  if not @voyage.boat.is_within(remark_range, @remarked_at) { @news = none }
+  outcome = @helm.sail(edit @voyage, seconds, minutes_waited_in(seconds))
+  if (step, outcome) is (some(:cast(cell)), some(reading)) { report_cast(cell, reading) }
+  if @helm.passage is some(passage) and passage.has_arrived() {
+    say(remarks.on_passage_made(passage.plan, @voyage))
+    @helm.stop()
+  }
+
+  note_landfall(found)
 }
 
 pub fn look_ahead(minutes: Int) {
@@ -137,9 +177,12 @@ pub fn wait_until(minute: Minute) {
 }
 
 fn idle(until: Minute, seconds: F64) {
-  minutes = (seconds * minutes_waited_a_second).round().to_int_clamped(1, until - @voyage.minute)
-  _ = @voyage.perform(:wait(minutes))
+  _ = @voyage.perform(:wait(min(minutes_waited_in(seconds), until - @voyage.minute)))
   if @voyage.minute == until { stop_waiting() }
+}
+
+fn minutes_waited_in(seconds: F64) -> Pause {
+  (seconds * minutes_waited_a_second).round().to_int_clamped(1, tide.period)
 }
 
 fn stop_waiting() {
@@ -176,11 +219,15 @@ fn advance(seconds: F64) {
     if leadsman.next_target(@voyage, @helm) is some(cell) { cast_at(cell) }
   }
 
-  if @voyage.arrivals.get(found) is some(arrival) {
-    halt()
-    celebrate(@voyage.delta.places[arrival.place].site)
-    @is_ending_due = @voyage.is_complete()
-  }
+  note_landfall(found)
+}
+
+// Stops for any place that has been found since there were this many.
+fn note_landfall(found: Size) {
+  arrival = @voyage.arrivals.get(found) else return
+  halt()
+  celebrate(@voyage.delta.places[arrival.place].site)
+  @is_ending_due = @voyage.is_complete()
 }
 
 pub fn note_ending_shown() { @is_ending_due = false }
@@ -189,7 +236,12 @@ pub fn cast(aim: Aim) { cast_at(aim.target(@helm)) }
 
 pub fn cast_at(cell: Cell) {
   stop_waiting()
+  end_passage()
   outcome = @voyage.perform(:cast(cell))
+  report_cast(cell, outcome)
+}
+
+fn report_cast(cell: Cell, outcome: Outcome) {
   report(outcome)
   if outcome == :too_far { return }
   @last_throw = Throw { number: (@last_throw?.number else 0) + 1, cell }

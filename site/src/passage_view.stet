@@ -1,11 +1,14 @@
-// The goals and the plan, over the chart.
+// The goals and the plan, and then the promise while the passage lasts.
 import ./game
 import ./planning
 import ./remarks { day_and_hour }
 import ./rules/passage
+import ./rules/plan { Plan }
+import ./rules/tide
 
 pub view PassageView() {
   if planning.is_open { <Planner/> }
+  if game.helm.passage is some(under_way) { <Promise plan={under_way.plan}/> }
 }
 
 view Planner() {
@@ -36,6 +39,30 @@ view Planner() {
         <p>"Choose a goal, or click your track on the chart."</p>
       }
     </div>
+    <button
+      class="primary"
+      disabled={planning.offered?.lengths() is none | some(0)}
+      on.click={planning.go()}
+    >
+      "Go"
+    </button>
     <button on.click={planning.close()}>"Cancel"</button>
+  </section>
+}
+
+view Promise(plan: Plan) {
+  <section class="passage promise" aria-label="The passage">
+    <div class="terms" role="status">
+      <p>
+        "{remarks.goal_name(plan.goal, game.voyage)}: "
+        <strong>"{day_and_hour(plan.at_the_latest())} at the latest"</strong>
+      </p>
+      if game.helm.next_step(game.voyage) is some(:wait(until)) {
+        <p>"Waiting for the tide until {tide.clock(until)}"</p>
+      } else {
+        <p>"Under way"</p>
+      }
+    </div>
+    <button on.click={game.end_passage()}>"Stop"</button>
   </section>
 }

@@ -1,11 +1,13 @@
-import test_tabs { BrowserTab, css, wait }
+import json
+import test_tabs { BrowserTab, becomes_true, css, wait }
 import ./playing {
   after, click_on_chart, color_on_chart, hold_key, move_to, save_elsewhere, set_out, take_up,
   text_of,
 }
 import ./rules/grid { Cell, Direction, Point }
+import ./rules/journal { Shelf }
 import ./rules/old_hand { explore }
-import ./rules/voyage { Act }
+import ./rules/voyage { Act, Voyage }
 
 with test_tabs
 
@@ -24,11 +26,12 @@ test "at first the only goal is the start, and the boat is there" {
   tab.press("p")
   expect text_of(tab, ".goals button") == "The start" and terms(tab) == no_plan
   tab.click("The start")
-  expect terms(tab) == "The start: you're there already."
+  expect terms(tab) == "The start: you're there already." and tab.is_disabled("Go")
   expect text_of(tab, ".hour") == "Day 1, 07:00"
 }
 
 test "Escape or Cancel closes the plan, and then a click on the chart is for the pilot again" {
+  set_time_limit(2m)
   tab = take_up(after(four_north))
   tab.click("Passage")
   tab.click("The start")
@@ -84,7 +87,7 @@ test "any change to the voyage drops the plan, but turning or looking ahead does
   }
 
   wait(1s)
-  expect terms(tab) == no_plan
+  expect terms(tab) == no_plan and tab.is_disabled("Go")
 }
 
 test "opening Passage stops the clock, and another delta closes it" {
@@ -113,4 +116,156 @@ test "a finished voyage has seven goals" {
   expect terms(tab) == "Saltpost: 155 lengths | Day 3, 13:26 at best | Day 4, 01:03 at the latest"
   tab.click("The start")
   expect terms(tab) == "The start: 169 lengths | Day 3, 13:40 at best | Day 4, 01:17 at the latest"
+}
+
+// Gives the hour at which the passage ends.
+fn sail_out(tab: BrowserTab, longest: Duration = 10s) -> Text {
+  expect becomes_true(longest, () => not tab.is_visible("Stop"))
+  text_of(tab, ".hour")
+}
+
+// The voyage, as it's saved.
+fn saved(tab: BrowserTab) -> Voyage {
+  wait(1250ms)
+  json.decode<Shelf>(tab.stored(:local, "voyages") else "").journal_for(1).replay()
+}
+
+fn depths(tab: BrowserTab) -> Text { tab.name_of(css(".chart canvas")) }
+
+// Opens the page at 16:18, after these moves.
+fn at_low_water(moves: [Act]) -> BrowserTab { take_up(after(moves + [:wait(558 - moves.size)])) }
+
+test "Go takes the boat back over its track with no cast, and says when it has arrived" {
+  set_time_limit(2m)
+  tab = set_out()
+  hold_key(tab, "up", 1500ms)
+  plan_for_start(tab)
+  tab.click("Go")
+  expect terms(tab) == "The start: Day 1, 07:08 at the latest | Under way"
+  expect sail_out(tab) == "Day 1, 07:08" and depths(tab) == "Your chart, with 0 depths"
+  expect text_of(tab, ".remark")
+    == "The start: you've arrived. It's Day 1, 07:08, and the promise was Day 1, 07:08."
+}
+
+test "at low water he casts his way home, and then a click on the chart plans the way back" {
+  set_time_limit(2m)
+  tab = at_low_water(four_north)
+  keeps_sounding = each(false, true)
+  if keeps_sounding { tab.press("k") }
+  plan_for_start(tab)
+  expect terms(tab) == "The start: 4 lengths | Day 1, 16:22 at best | Day 1, 19:26 at the latest"
+  tab.click("Go")
+  expect sail_out(tab) == "Day 1, 16:30"
+  expect tab.attribute("Keep sounding", "aria-pressed") == "{keeps_sounding}"
+  expect saved(tab).log
+      .map(entry => "{tide.clock(entry.minute)} {entry.cell.y} {entry.corrected()}")
+    == ["16:18 115 67", "16:21 116 84", "16:24 117 89", "16:27 118 94"]
+
+  tab.reload()
+  expect text_of(tab, ".hour") == "Day 1, 16:30" and depths(tab) == "Your chart, with 4 depths"
+  tab.press("p")
+  click_on_chart(tab, 56.0, 110.0)
+  wait(1s)
+  expect text_of(tab, ".hour") == "Day 1, 16:30"
+  expect terms(tab)
+    == "Your track at (56, 114): 4 lengths | Day 1, 16:34 at best | Day 1, 16:34 at the latest"
+
+  // The track is solid between the dashes of a broken one.
+  tab.press("escape")
+  for _ in 0..2 { tab.click("Zoom in") }
+  expect color_on_chart(tab, 56.0, 114.1, scale: 7.0) == "violet"
+}
+
+const round_the_shoal = List.filled(4, Act.pole(:east)) + [:pole(:south)]
+
+// Goes as far as the wait at (60, 119).
+fn wait_at_the_shoal() -> BrowserTab {
+  tab = at_low_water(round_the_shoal)
+  plan_for_start(tab)
+  expect terms(tab) == "The start: 5 lengths | Day 1, 16:23 at best | Day 1, 19:32 at the latest"
+  tab.click("Go")
+  expect becomes_true(2s, () => not text_of(tab, ".hour").contains("16:"))
+  expect terms(tab) == "The start: Day 1, 19:32 at the latest | Waiting for the tide until 19:01"
+  expect text_of(tab, ".remark") == "16:18 · 16 in on the line − 0 of tide = 16 on the chart"
+  tab
+}
+
+test "he waits for a shoal, says until when, and doesn't strike it" {
+  set_time_limit(2m)
+  tab = wait_at_the_shoal()
+  expect sail_out(tab) == "Day 1, 19:14" and depths(tab) == "Your chart, with 5 depths"
+  expect saved(tab).groundings.is_empty()
+}
+
+test "a stranded boat can begin a passage" {
+  set_time_limit(2m)
+  tab = at_low_water(round_the_shoal[..4])
+  plan_for_start(tab)
+  expect terms(tab) == "The start: 4 lengths | Day 1, 16:22 at best | Day 1, 19:26 at the latest"
+  tab.click("Go")
+  expect sail_out(tab) == "Day 1, 19:11" and depths(tab) == "Your chart, with 4 depths"
+}
+
+type Stopper = escape | button | cast | steering | chart | dialog | planning | reload | other_tab
+
+test "each thing that ends a passage stops the clock, and leaves the boat where it is" {
+  set_time_limit(5m)
+  tab = wait_at_the_shoal()
+  match each(Stopper.all) {
+    :escape => tab.press("escape")
+    :button => tab.click("Stop")
+    :cast => tab.press("space")
+    :steering => tab.press("left")
+    :chart => click_on_chart(tab, 56.0, 110.0)
+    :dialog => tab.click("Log")
+    :planning => tab.press("p")
+    :reload => tab.reload()
+    :other_tab => save_elsewhere(tab, after(round_the_shoal + [:wait(555)]))
+  }
+
+  stopped = text_of(tab, ".hour")
+  expect saved(tab).boat == Cell { x: 60, y: 119 }
+  expect text_of(tab, ".hour") == stopped and tab.count(css(".promise")) == 0
+}
+
+test "Escape doesn't stop the pilot" {
+  tab = set_out()
+  for key in ["space", "q"] { tab.press(key) }
+  click_on_chart(tab, 54.0, 114.0)
+  tab.press("escape")
+  wait(2s)
+  expect text_of(tab, ".hour") == "Day 1, 07:10"
+}
+
+test "by keyboard alone, the old hand gets home from the sea within the promise" {
+  set_time_limit(5m)
+  tab = take_up(explore(1, 6))
+  places = text_of(tab, ".places li")
+  tab.press("p")
+  tab.press("enter")
+  for _ in 0..7 { tab.press("tab") }
+  expect tab.is_focused("Go")
+  tab.press("enter")
+  expect terms(tab).starts_with("The start: Day 4, 01:17 at the latest")
+  expect sail_out(tab, longest: 3m) <= "Day 4, 01:17"
+  trip = saved(tab)
+  expect trip.boat == trip.delta.start and trip.groundings.is_empty()
+  expect text_of(tab, ".places li") == places
+}
+
+test "finding a place ends a passage, as it stops the pilot" {
+  set_time_limit(2m)
+
+  // The boat goes round (72, 102), which is within hail of Saltpost, and then sounds it.
+  var trip = explore(1, 1, short_by: 4)
+  for way in [Direction.west, :south, :south, :east] { _ = trip.perform(:pole(way)) }
+  _ = trip.perform(:cast(Cell { x: 72, y: 102 }))
+  tab = take_up(trip)
+  tab.press("p")
+  click_on_chart(tab, 72.0, 101.0, boat: trip.boat.middle())
+  expect terms(tab).starts_with("Your track at (72, 101): 2 lengths")
+  tab.click("Go")
+  _ = sail_out(tab)
+  expect text_of(tab, ".landfall h2") == "Saltpost" and saved(tab).boat == Cell { x: 72, y: 102 }
+  expect text_of(tab, ".remark") == "You break off the passage."
 }

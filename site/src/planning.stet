@@ -33,3 +33,8 @@ pub fn choose(goal: Goal) {
 }
 
 pub fn choose_near(cell: Cell) { choose(:spot(nearest_spot(game.voyage.track, cell))) }
+
+pub fn go() {
+  game.embark(@offered else return)
+  close()
+}

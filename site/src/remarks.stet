@@ -4,7 +4,7 @@ import ./rules/chart { Sounding }
 import ./rules/compass
 import ./rules/delta { Site }
 import ./rules/grid { Cell }
-import ./rules/plan { Goal }
+import ./rules/plan { Goal, Plan }
 import ./rules/rumor { Rumor }
 import ./rules/tide
 import ./rules/voyage { Outcome, Voyage, minutes_to_shove_off }
@@ -15,6 +15,8 @@ pub const welcome =
 pub const welcome_back = "You take up the pole where you left it."
 pub const waiting = "You sit and watch the tide. Steer or cast to stop waiting."
 pub const course_shut = "You stop short. Your chart now shows too little water ahead."
+pub const on_passage = "You keep to proven water."
+pub const passage_stopped = "You break off the passage."
 
 // With a true minus sign.
 pub fn signed(inches: Int) -> Text {
@@ -53,6 +55,11 @@ pub fn goal_name(goal: Goal, voyage: Voyage) -> Text {
     :spot(cell) if cell == voyage.delta.start => "The start"
     :spot(cell) => "Your track at ({cell.x}, {cell.y})"
   }
+}
+
+pub fn on_passage_made(plan: Plan, voyage: Voyage) -> Text {
+  "{goal_name(plan.goal, voyage)}: you've arrived. It's {day_and_hour(voyage.minute)},"
+    + " and the promise was {day_and_hour(plan.at_the_latest())}."
 }
 
 pub fn day_and_hour(minute: tide.Minute) -> Text { "Day {tide.day(minute)}, {tide.clock(minute)}" }

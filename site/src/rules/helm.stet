@@ -1,7 +1,9 @@
 // The boat's smooth motion. The voyage knows only which cell it's in, and is asked at each border.
 import ./compass
 import ./grid { Cell, Direction, Point }
-import ./voyage { Outcome, Voyage }
+import ./passage { Passage, Step }
+import ./plan { Plan }
+import ./voyage { Outcome, Pause, Voyage }
 
 // In boat lengths a second, and radians a second.
 const top_speed = 2.5
@@ -18,11 +20,13 @@ pub table Control | label: Str    | push: F64 | turn: F64 {
   right           | "Turn right"  | 0.0       | 1.0
 }
 
-// `course` is the cells that the pilot has still to pass through, last first.
+// `course` is the cells that the pilot has still to pass through, last first. On a `passage`
+// they're the rest of its course, so whatever stops the pilot ends that too.
 pub type Helm {
   pub readonly position: Point,
   pub readonly heading: F64,
   pub readonly course: List<Cell> = [],
+  pub readonly passage: Passage? = none,
   speed: F64 = 0.0,
 }
 
@@ -37,6 +41,35 @@ pub fn Helm.stop(edit self) { @set_course([]) }
 pub fn Helm.set_course(edit self, take course: List<Cell>) {
   @speed = 0.0
   @course = course
+  @passage = none
+}
+
+pub fn Helm.embark(edit self, take plan: Plan) {
+  @set_course(plan.course[1..].map(waypoint => waypoint.cell).reversed())
+  @passage = Passage(plan)
+}
+
+// Goes on with the passage for a frame, which is one cast, part of a wait, or a run that ends at
+// any landfall. Returns the outcome of a cast or a wait.
+pub fn Helm.sail(edit self, edit voyage: Voyage, seconds: F64, patience: Pause) -> Outcome? {
+  if @next_step(voyage) is some(:cast(_) | :wait(_)) { return @carry_on(edit voyage, patience) }
+
+  found = voyage.arrivals.size
+  var distance = @turn_to_course(seconds)
+  while @next_step(voyage) is some(:pole(_)) and voyage.arrivals.size == found {
+    if not @run_to_border(voyage.boat, edit distance) { break }
+    _ = @carry_on(edit voyage, patience)
+    _ = @course.pop()
+  }
+
+  none
+}
+
+pub fn Helm.next_step(self, voyage: Voyage) -> Step? { (try @passage).next_step(voyage) }
+
+fn Helm.carry_on(edit self, edit voyage: Voyage, patience: Pause) -> Outcome {
+  edit under_way = @passage else panic("there's no passage")
+  under_way.carry_on(edit voyage, patience)
 }
 
 // Returns what stopped the boat, if anything did.
@@ -71,32 +104,41 @@ fn borders_crossed(cell: Cell, from: Point, to: Point) -> List<Direction> {
   })
 }
 
-// The boat runs from the middle of one border to the next, which smooths a staircase into a line.
 fn Helm.follow_course(edit self, edit voyage: Voyage, seconds: F64) -> Outcome? {
-  mark = @course[max(0, @course.size - 5)].middle()
-  turn = compass.turn(@heading, compass.bearing(@position, mark))
-  @heading += turn * min(1.0, seconds * 3.0)
-
-  // It slows for a sharp turn.
-  var distance = piloted_speed * seconds * max(0.0, turn.cos())
+  var distance = @turn_to_course(seconds)
   while @course.last() is some(next) {
-    border = voyage.boat.middle().mix(next.middle(), 0.5)
-    gap = (border - @position).length()
-    if gap > distance {
-      @position = @position.mix(border, distance / gap)
-      break
-    }
-
+    if not @run_to_border(voyage.boat, edit distance) { break }
     direction = Direction.all.first_where(way => voyage.boat.next(way) == next)
       else panic("the course has a gap")
     outcome = voyage.perform(:pole(direction))
     if outcome != :moved { return @halt(voyage, outcome) }
-    @position = border
-    distance -= gap
     _ = @course.pop()
   }
 
   none
+}
+
+// Returns how far the boat can run in this time, which is less in a sharp turn.
+fn Helm.turn_to_course(edit self, seconds: F64) -> F64 {
+  mark = @course[max(0, @course.size - 5)].middle()
+  turn = compass.turn(@heading, compass.bearing(@position, mark))
+  @heading += turn * min(1.0, seconds * 3.0)
+  piloted_speed * seconds * max(0.0, turn.cos())
+}
+
+// The boat runs from the middle of one border to the next, which smooths a staircase into a line.
+// Returns whether `distance` was enough to get there, and leaves what's over.
+fn Helm.run_to_border(edit self, boat: Cell, edit distance: F64) -> Bool {
+  border = boat.middle().mix(@course[@course.size - 1].middle(), 0.5)
+  gap = (border - @position).length()
+  if gap > distance {
+    @position = @position.mix(border, distance / gap)
+    return false
+  }
+
+  @position = border
+  distance -= gap
+  true
 }
 
 // The boat rebounds a little from the border, which leaves it room to turn away.

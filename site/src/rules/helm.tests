@@ -2,8 +2,10 @@ import math { pi }
 import ./bed { Depth }
 import ./delta { Delta }
 import ./grid { Grid }
+import ./passage { plan_for }
 import ./samples { along, voyage_down }
 import ./terrain
+import ./tide
 
 test "the boat runs down a creek, and stops at a shoal" {
   var trip = voyage_down([60, 60, 60, 0, 60])
@@ -76,4 +78,26 @@ test "on a straight run, the boat enters only cells that its line passes through
   for cell in trip.track {
     expect (cell.middle() - middle.middle()).dot(across).abs() <= furthest + 0.000001
   }
+}
+
+test "on a passage, the ebb only delays the boat, which is always drawn in its cell" (
+  frames: [u8; 5],
+) {
+  var trip = voyage_down([60, 0, 0, 0, 0, 0, 60])
+  _ = trip.perform(:wait(186))
+  for far in 0..6 { _ = trip.perform(:cast(along(far))) }
+  for _ in 0..6 { _ = trip.perform(:pole(:east)) }
+
+  // The tide falls below 36 inches at 12:13, with the boat on the bar.
+  _ = trip.perform(:wait(730 - trip.minute))
+  var helm = Helm(trip, pi / 2.0)
+  helm.embark(plan_for(trip, :spot(along(0))) else panic("there's no plan"))
+  var count = 0
+  while helm.is_moving() {
+    _ = helm.sail(edit trip, F64(Int(frames[count % 5]) + 1) / 256.0 * longest_frame, 45)
+    expect (helm.position - trip.boat.middle()).max_abs_component() <= 0.5
+    count += 1
+  }
+
+  expect trip.boat == along(0) and trip.groundings.is_empty() and tide.clock(trip.minute) == "20:27"
 }
