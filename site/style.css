@@ -148,7 +148,7 @@ button kbd { padding: 0 5px; border: 1px solid; background: none; box-shadow: no
 
 .passage { display: flex; flex-wrap: wrap; align-items: center; gap: 6px; padding: 8px 12px; border: 1px solid var(--brass); border-radius: 8px; background: var(--plank) }
 .passage strong { color: var(--brass) }
-.passage > button { min-width: 64px; min-height: 42px }
+.passage > button { min-width: 52px; min-height: 42px }
 .goals { display: flex; flex-wrap: wrap; gap: 4px; width: 100% }
 .terms { display: grid; flex: 1; align-content: center; line-height: 1.25; font-variant-numeric: lining-nums }
 
@@ -204,10 +204,13 @@ dialog.log { width: 34rem }
 .tally dt { font-style: italic }
 .tally dd { margin: 0; color: #a5321f; font-size: 1.6rem }
 
-@media (max-width: 1260px) {
+@media (max-width: 1460px) {
   .controls button { padding-inline: 7px; font-size: 0.9rem }
   .hold { width: 34px }
   .controls > *, .controls button { flex-grow: 1 }
+}
+
+@media (max-width: 1260px) {
   .key { gap: 0 9px; font-size: 0.76rem }
   .places svg { display: none }
 }
@@ -225,7 +228,11 @@ dialog.log { width: 34rem }
   .tide, .places { order: 1 }
   .places { grid-template-columns: 1fr 1fr }
   .remark, .banner p, .hour, .heading { font-size: 0.9rem }
-  .controls [role=group]:first-child { order: 1; width: 100% }
+  .controls [role=group]:first-child { order: 1; width: 65% }
+  .controls > :last-child { order: 1 }
+  .passage { padding: 6px 8px; font-size: 0.9rem }
+  .passage button { padding-inline: 7px }
+  .promise { position: sticky; top: 0; bottom: 0; z-index: 2 }
   .controls kbd { display: none }
   dialog.log { max-width: 100vw; padding-inline: 14px }
 }
@@ -263,6 +270,8 @@ dialog.log { width: 34rem }
   .key { grid-area: key; align-content: center; margin: 0; padding: 0 4px; font-size: 0.7rem; line-height: 1.2 }
   .controls { grid-area: controls; flex-wrap: nowrap; padding-block: 6px }
   .controls [role=group]:first-child { order: 0; width: auto; flex-grow: 3 }
+  .passage { grid-area: view; align-self: start; position: relative; z-index: 2; margin: 38px 4px 0; padding: 4px 8px; font-size: 0.85rem }
+  .passage button { padding-inline: 7px }
   .tide { grid-area: tide; align-self: start }
   .places { grid-area: places; align-self: start; grid-template-columns: 1fr 1fr; padding-bottom: 8px }
 

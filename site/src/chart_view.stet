@@ -55,7 +55,7 @@ fn keep_drawn(canvas: HTMLCanvasElement) {
       number: game.number,
       height: tide.height(game.foreseen else game.voyage.minute),
       helm: game.helm,
-      course: planning.offered?.course else game.helm.passage?.plan.course else [],
+      course: planning.offered?.course else game.helm.passage?.ahead() else [],
       shows_bed: @wants_bed,
     }
 
@@ -87,7 +87,7 @@ fn make_for_pointer(event: PointerEvent) {
 }
 
 pub view ChartView() {
-  <section class="chart light">
+  <section id="chart" class="chart light">
     <canvas
       role="img"
       aria-label="Your chart, with {game.voyage.chart.figures.size.with_noun("depth", "depths")}"

@@ -29,6 +29,14 @@ pub view HelpDialog(on.close) {
         "chart is wrong, you'll soon know."
       </p>
       <p>
+        <strong>"Go back safely. "</strong>
+        "A spot is proven for any tide on which its figure makes {draft} inches, or on which you've "
+        "floated there, and for any higher. Your track is solid where it's proven, and broken "
+        "elsewhere. Press Passage, and choose the start or a place, or click your track. Go takes "
+        "you there through proven water, casting and waiting where it must, and never later than "
+        "the hour it promises. Escape or Stop ends a passage, and so does steering or casting."
+      </p>
+      <p>
         <strong>"Use the tide. "</strong>
         "It rises {high_water} inches, twice a day, and the clock moves only when you do something "
         "or wait. Low water bares the banks. Two villages and the sea can be reached only near "

@@ -71,5 +71,5 @@ pub view Lookout() {
       }
     </div>
   </div>
-  <p class="remark" role="status">{game.remark}</p>
+  <p id="remark" class="remark" role="status">{game.remark}</p>
 }

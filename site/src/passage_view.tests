@@ -58,10 +58,10 @@ test "a cast drops a plan that goes back round, and the new one goes straight ac
   expect points.map(((x, y)) => color_on_chart(tab, x, y, scale: 7.0, boat: boat) == "yellow")
     == [true, false]
 
-  // The spot next to the boat is just beyond its bow.
+  // This is just beyond the bow, at (55, 118).
   view = css(".lookout canvas")
   box = tab.bounding_box(view)
-  tab.point_at(view, box.width / 2.0, box.height * 0.85)
+  tab.point_at(view, box.width / 2.0, box.height * 0.76)
   tab.pointer_down()
   tab.pointer_up()
   expect terms(tab) == no_plan
@@ -268,4 +268,40 @@ test "finding a place ends a passage, as it stops the pilot" {
   _ = sail_out(tab)
   expect text_of(tab, ".landfall h2") == "Saltpost" and saved(tab).boat == Cell { x: 72, y: 102 }
   expect text_of(tab, ".remark") == "You break off the passage."
+}
+
+// Each has to be wholly on the screen, and clear of the others.
+fn expect_together(tab: BrowserTab, selectors: [Text], width: Int, height: Int) {
+  wait(250ms)
+  boxes = selectors.flat_map(selector => tab.bounding_boxes(css(selector)))
+  expect boxes.size >= selectors.size
+  for index, box in boxes {
+    // A page scrolls by whole pixels.
+    expect box.x >= 0.0 and box.x + box.width <= F64(width)
+    expect box.y > -1.0 and box.y + box.height < F64(height + 1)
+    expect not boxes[..index].any(other => other.overlaps(box))
+  }
+}
+
+test "on a phone either way up, the hours, Go and the chart show together, and then the promise" {
+  set_time_limit(5m)
+  tab = take_up(explore(1, 6), by_touch: true)
+  for (long, short) in [(568, 320), (667, 375), (740, 360), (844, 390), (956, 440)] {
+    for (width, height) in [(long, short), (short, long)] {
+      tab.resize(width, height)
+      tab.hover(css(".places li:last-child"))
+      tab.tap("Passage")
+      tab.tap("The start")
+      expect_together(tab, [".terms p", ".planner button", ".chart"], width, height)
+      tab.tap("Go")
+      expect_together(tab, [".terms p", ".promise button", ".chart", ".remark"], width, height)
+      tab.tap("Stop")
+    }
+  }
+}
+
+test "How to play tells of passages" {
+  tab = set_out()
+  tab.click("How to play")
+  expect tab.is_visible("Go back safely.") and tab.is_visible("Plan a passage")
 }

@@ -15,6 +15,13 @@ pub fn open() {
   game.halt()
   @is_open = true
   Window.focus("goal-0")
+  show_with_chart()
+}
+
+// On a phone, they may not both be on the screen.
+fn show_with_chart() {
+  Window.scroll_into_view("chart")
+  Window.scroll_into_view("planner")
 }
 
 pub fn close() { (@is_open, @draft) = (false, none) }
@@ -30,6 +37,7 @@ pub fn choose(goal: Goal) {
   game.halt()
   plan = passage.plan_for(game.voyage, goal) else panic("there's always a way back")
   @draft = Draft { plan, version: game.version }
+  show_with_chart()
 }
 
 pub fn choose_near(cell: Cell) { choose(:spot(nearest_spot(game.voyage.track, cell))) }
@@ -37,4 +45,7 @@ pub fn choose_near(cell: Cell) { choose(:spot(nearest_spot(game.voyage.track, ce
 pub fn go() {
   game.embark(@offered else return)
   close()
+
+  // That's where the readings and the arrival are told.
+  Window.scroll_into_view("remark")
 }

@@ -11,8 +11,9 @@ import ./viewport { Viewport }
 
 // A delta at four frames a second. The boat then goes 0.625 lengths a frame. Frames are slow to
 // draw without a GPU, so the scenery is held still.
-pub fn set_out(saved: Str? = none, number: terrain.Number = 1) -> BrowserTab {
+pub fn set_out(saved: Str? = none, number: terrain.Number = 1, by_touch: Bool = false) -> BrowserTab {
   tab = open_blank_tab()
+  if by_touch { tab.add_touch_screen() }
   tab.set_frame_rate(4)
   tab.set_reduced_motion(true)
   if saved is not none { tab.store(:local, "voyages", saved) }
@@ -22,9 +23,9 @@ pub fn set_out(saved: Str? = none, number: terrain.Number = 1) -> BrowserTab {
 }
 
 // Opens the page on a voyage through delta no. 1.
-pub fn take_up(trip: Voyage, heading: F64 = 0.0) -> BrowserTab {
+pub fn take_up(trip: Voyage, heading: F64 = 0.0, by_touch: Bool = false) -> BrowserTab {
   saved = as_saved(trip, heading)
-  set_out(saved: saved)
+  set_out(saved: saved, by_touch: by_touch)
 }
 
 // Saves a voyage through delta no. 1, as another tab would.

@@ -23,7 +23,8 @@ pub fn draw(pen: Pen, frame: Frame, voyage: Voyage, helm: Helm?) -> List<Bounds>
   }
 
   if helm is some(steered) {
-    draw_course(pen, frame, steered)
+    // The dots would hide whether the track under a passage is broken.
+    if steered.passage is none { draw_course(pen, frame, steered) }
     covered += draw_boat(pen, frame, steered)
   }
 

@@ -29,6 +29,9 @@ pub fn Passage.new(take plan: Plan) -> Passage { Passage { plan } }
 
 pub fn Passage.has_arrived(self) -> Bool { @made == @plan.lengths() }
 
+// The rest of the course, from the boat's own spot.
+pub fn Passage.ahead(self) -> List<Waypoint> { @plan.course[@made..] }
+
 // What the boatman does next, by all that's proven now.
 pub fn Passage.next_step(self, voyage: Voyage) -> Step? {
   if @has_arrived() { return none }
