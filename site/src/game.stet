@@ -25,8 +25,13 @@ pub var number: terrain.Number = 1
 pub var voyage = Voyage(terrain.generate(@number))
 pub var helm = Helm(@voyage, 0.0)
 var news: Text? = remarks.welcome
-live advice =
-  if @helm.passage is none { remarks.advice(@voyage, @keeps_sounding) } else { remarks.on_passage }
+
+live advice = if @helm.passage is none {
+  remarks.advice(@voyage, @keeps_sounding)
+} else {
+  remarks.on_passage
+}
+
 pub live remark = @news else @advice
 var remarked_at = @voyage.boat
 pub var held = List<Control>()

@@ -11,7 +11,11 @@ import ./viewport { Viewport }
 
 // A delta at four frames a second. The boat then goes 0.625 lengths a frame. Frames are slow to
 // draw without a GPU, so the scenery is held still.
-pub fn set_out(saved: Str? = none, number: terrain.Number = 1, by_touch: Bool = false) -> BrowserTab {
+pub fn set_out(
+  saved: Str? = none,
+  number: terrain.Number = 1,
+  by_touch: Bool = false,
+) -> BrowserTab {
   tab = open_blank_tab()
   if by_touch { tab.add_touch_screen() }
   tab.set_frame_rate(4)

@@ -18,17 +18,19 @@ pub fn draw(pen: Pen, frame: Frame, track: [Cell], proven: Proven, height: tide.
   pen.line_width = (frame.scale * 0.16).clamp(1.3, 2.4)
   pen.line_cap = :round
   pen.begin_path()
+
+  // A long voyage passes the same way many times, so each length is drawn once, by its middle.
+  var drawn = Set<(Int, Int)>()
   for index in 1..track.size {
     (from, to) = (track[index - 1], track[index])
-    if not area.has(to.x, to.y) { continue }
+    if not area.has(to.x, to.y) or not drawn.add((from.x + to.x, from.y + to.y)) { continue }
     add_length(pen, frame, from, to, proven.has(from, height) and proven.has(to, height))
   }
 
   pen.stroke()
 }
 
-// A broken length is a dash at its middle. The pen's own dashes would fill each other's gaps
-// wherever the boat has passed twice.
+// A broken length is a dash at its middle. The pen's own dashes would shift as the track grows.
 fn add_length(pen: Pen, frame: Frame, from: Cell, to: Cell, is_solid: Bool) {
   (start, end) = (frame.pixel_of(from.middle()), frame.pixel_of(to.middle()))
   gap = if is_solid { 0.0 } else { min(0.49, 0.25 + pen.line_width / 2.0 / frame.scale) }
