@@ -52,6 +52,8 @@ pub fn Helm.embark(edit self, take plan: Plan) {
 // Goes on with the passage for a frame, which is one cast, part of a wait, or a run that ends at
 // any landfall. Returns the outcome of a cast or a wait.
 pub fn Helm.sail(edit self, edit voyage: Voyage, seconds: F64, patience: Pause) -> Outcome? {
+  claim voyage.groundings == old voyage.groundings
+
   if @next_step(voyage) is some(:cast(_) | :wait(_)) { return @carry_on(edit voyage, patience) }
 
   found = voyage.arrivals.size

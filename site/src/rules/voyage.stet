@@ -192,6 +192,7 @@ pub fn Voyage.perform(edit self, act: Act) -> Outcome {
       @proven.has(cell, height)
         == ((old @proven).has(cell, height)
           or (result is :sounded(entry) and entry.cell == cell and entry.corrected() + height >= 36)
+          or result == :moved and (cell == old @boat or cell == @boat) and height >= old @tide()
           or cell == @boat and has_floated(@delta.bed.at(cell), old @minute, @minute, height))
     }
   }
@@ -249,6 +250,7 @@ fn Voyage.pole(edit self, direction: Direction) -> Outcome {
     return :grounded
   }
 
+  @proven.note(@boat, @tide())
   @proven.note(next, @tide())
   @boat = next
   @track.push(next)
