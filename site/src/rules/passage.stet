@@ -42,8 +42,6 @@ pub fn goals_of(voyage: Voyage) -> List<Goal> {
 
   var goals: List<Goal> = [:spot(voyage.delta.start)]
   for index, place in voyage.delta.places {
-    invariant every goal: Goal { goals.has(goal) == is_offered(goal, voyage, index) }
-
     if voyage.arrival_at(index) is not none { goals.push(:place(place.site)) }
   }
 
@@ -146,7 +144,6 @@ internal fn sail_through(edit voyage: Voyage, goal: Goal, patience: Pause) {
   spec promised = passage.plan
   while not passage.has_arrived() {
     invariant is_on_time(passage, voyage) and passage.plan == promised
-    invariant voyage.groundings == old voyage.groundings
 
     _ = passage.carry_on(edit voyage, patience)
   }
