@@ -20,7 +20,7 @@ FIND_BORDERS = """(async () => {
     return [...ends(columns, height), ...ends(rows, width)]
 })()"""
 
-INK, RED = (58, 45, 32), (165, 50, 31)
+INK, RED, VIOLET = (58, 45, 32), (165, 50, 31), (129, 64, 168)
 
 with open_tab() as tab:
     tab.before_each_page(HERE / "watch_text.js")
@@ -51,3 +51,7 @@ with open_tab() as tab:
         assert is_near(symbol, x, y), f"nothing is drawn for {name}"
         assert abs(written[name][0] - x) < scale and abs(written[name][1] - y) < 2 * scale, name
         assert is_near(INK, *written[name]), f"{name} isn't inked"
+
+    for column, row in [(56, 117), (66, 100), (72, 14)]:
+        x, y = left + (column + 1) * scale, top + (row + 1) * scale
+        assert is_near(VIOLET, x, y), f"there's no track at {column}, {row}"

@@ -34,7 +34,8 @@ pub view HelpDialog(on.close) {
         "floated there, and for any higher. Your track is solid where it's proven, and broken "
         "elsewhere. Press Passage, and choose the start or a place, or click your track. Go takes "
         "you there through proven water, casting and waiting where it must, and never later than "
-        "the hour it promises. Escape or Stop ends a passage, and so does steering or casting."
+        "the hour it promises. Escape or Stop ends a passage, and so does steering or casting. "
+        "By keyboard, Tab to a goal or to Go, and press Enter."
       </p>
       <p>
         <strong>"Use the tide. "</strong>

@@ -152,6 +152,14 @@ test "at low water he casts his way home, and then a click on the chart plans th
   tab = at_low_water(four_north)
   keeps_sounding = each(false, true)
   if keeps_sounding { tab.press("k") }
+
+  // A broken track has a gap at each spot.
+  for _ in 0..2 { tab.click("Zoom in") }
+  boat = Point { x: 56.0, y: 114.0 }
+  expect color_on_chart(tab, 56.0, 117.0, scale: 7.0, boat: boat) == "paper"
+  tab.type("Look ahead", "192")
+  expect color_on_chart(tab, 56.0, 117.0, scale: 7.0, boat: boat) == "violet"
+
   plan_for_start(tab)
   expect terms(tab) == "The start: 4 lengths | Day 1, 16:22 at best | Day 1, 19:26 at the latest"
   tab.click("Go")
@@ -226,6 +234,23 @@ test "each thing that ends a passage stops the clock, and leaves the boat where 
   stopped = text_of(tab, ".hour")
   expect saved(tab).boat == Cell { x: 60, y: 119 }
   expect text_of(tab, ".hour") == stopped and tab.count(css(".promise")) == 0
+}
+
+test "one Escape is enough, with the pointer on Passage or the focus on the tide or the chart" {
+  set_time_limit(2m)
+  tab = at_low_water(round_the_shoal)
+  plan_for_start(tab)
+  tab.hover("Passage")
+  wait(500ms)
+  tab.press_in("Look ahead", "escape")
+  expect terms(tab) == ""
+
+  plan_for_start(tab)
+  tab.click("Go")
+  wait(500ms)
+  expect tab.is_visible("Stop")
+  tab.press_in(css(".chart canvas"), "escape")
+  expect terms(tab) == "" and text_of(tab, ".remark") == "You break off the passage."
 }
 
 test "Escape doesn't stop the pilot" {

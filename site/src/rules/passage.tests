@@ -134,3 +134,15 @@ test "the same acts give the same plan over another bed, if the boat floats and 
 
   expect plans[0] is not none and plans[0] == plans[1]
 }
+
+test "from the sea on twelve finished charts, he gets to each goal in turn without striking" {
+  set_time_limit(2m)
+  var trip = explore(each(1..=12), 6)
+  for goal in goals_of(trip) {
+    promised = plan_for(trip, goal) else panic("there's no plan")
+    sail_through(edit trip, goal, 45)
+    expect goal.is_reached_from(trip.boat) and trip.minute <= promised.at_the_latest()
+  }
+
+  expect trip.groundings.is_empty()
+}
