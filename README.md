@@ -42,7 +42,7 @@ A spot is *proven* for a tide, and any higher, if its figure plus that tide make
 the boat has entered it or floated in it on that tide, at any minute. A move counts at the minute it
 begins, and the wash proves nothing. Each length of the boat's track is solid if both its spots are
 proven for the tide that the chart shows, and broken if not. The download shows high water, so its
-track is all solid.
+track is all solid. The key explains both, and gives each contour's depth by its color.
 
 Passage stops the boat, and offers the start and each found place. While it's open, a click on the
 chart chooses the spot of the track that's nearest to the spot clicked, and the first visited on a
@@ -56,19 +56,15 @@ nothing meanwhile. The ebb doesn't end a passage, but these do: Escape, Stop, a 
 a click on the chart, a wait, opening a dialog or Passage, finding a new place, leaving the window,
 another tab's acts, and a reload.
 
-These must always hold:
-- A passage never runs the boat aground, and unless it's stopped, it arrives no later than it promised.
-- At any hour there's a passage to the start, to each found place and to each spot of the track.
-- A plan and the drawn track tell nothing of the bed beyond the figures and where and when the boat
-  has floated.
-
 ## Limits
 
 - Only readings make the wash and the contours, and mud that you've seen doesn't count. So the wash
   can show deep water on a bank where the lead landed dry, the pilot may steer onto it, and a contour
   can run over the reeds.
 - The keyboard has no cursor. It casts at four lengths and poles by hand. Only a pointer can cast
-  nearer or further, or give the pilot a goal.
+  nearer or further, give the pilot a goal, or choose a spot of the track for a passage.
+- While a button's tip is showing, Escape only hides that, so stopping a passage takes another press.
+- The chart keeps its zoom when a plan is made, so a long course runs off it until you zoom out.
 - On the screen, the chart's edge, or a button or label that floats over it, can cut across a figure
   until the paper is moved.
 - A browser has no lock on its storage, so if two tabs save within a few milliseconds, one's latest
@@ -94,8 +90,8 @@ the painter is handed, and rely on Stet's experimental model of a page. The pixe
 
 **No mark on the chart hides any part of a figure.** One that a name, a rumor's name, a hut, the buoy,
 a red cross or the boat would touch is left out, even the newest, until zooming or the boat's moving
-clears it. The rumor's ring and the pilot's dots run under the figures. The log, the wash and the
-contours use every reading.
+clears it. The rumor's ring, the pilot's dots, the track and a passage's course run under the figures.
+The log, the wash and the contours use every reading.
 - Proved: the figures are lettered after the marks, and none that's lettered comes within its halo's
   reach of a rectangle that a mark is said to cover.
 - Only tested: that those rectangles do cover the marks, that no figure cuts into another, and that a
@@ -134,6 +130,27 @@ hour. A rumor warns of a bar, and a village's huts face its way in.
 water in each of its cells, with no reeds, and no red cross from a tide as high. That he finds a
 course, that it's unbroken, and that he stops short as the ebb shuts it are only tested.
 
+**A passage never runs the boat aground, and unless it's stopped, it arrives no later than it promised.**
+- Proved: water that's proven for a tide does float the boat on it, and no step of a passage strikes.
+  A passage that's sailed from its plan to its end, with no other act between, is at its goal by the
+  promised hour. Each step is a move, a cast or a wait just when the rules above say.
+- Only tested: that a spot is cast at only once, that the page shows the plan's hours, and that it
+  drops the plan or ends the passage at any other act. That a plan is begun from the spot and minute
+  that it was made for is checked on every Go.
+
+**At any hour there's a passage to the start, to each found place and to each spot of the track.**
+- Proved: the search never comes back without a plan for any of those. The plan is a course through
+  proven water, and no other arrives sooner, or as soon in fewer lengths. The goals on offer are just
+  the start and the found places, and the track's spot for a click is the nearest, and the first on a tie.
+- Only tested: that the search and the passage come to an end. A plan takes about 10 ms with 3,500 figures.
+
+**A plan and the drawn track tell nothing of the bed beyond the figures and where and when the boat
+has floated.**
+- Proved: a spot is proven exactly when a figure or the boat's floating proves it. A plan depends only
+  on that, the boat's spot, the hour and the goal. The track's painter is handed only the track, the
+  proven water and the chart's tide, and calls a length solid exactly when both its spots are proven.
+- Only tested: that the track, its gaps and the course appear.
+
 **The boat is never lost for good.** It's proved that the boat moves exactly when both its own cell
 and the next have enough water, that a stranded boat floats within one tide, and that its way back to
 the start is deep enough at high water.
@@ -158,8 +175,8 @@ clock by just the minutes that are given above. Which acts a key or a click lead
 
 All the rest is only tested, including the steering and what the page shows. Page tests read back
 the log, the tide, the places, the layout on phones and sample pixels of both canvases. Scripts read
-back the text of the figures and the tags, and find the borders, the title and three places in a
-download. The sounds haven't been listened to.
+back the text of the figures and the tags, and find the borders, the title, the track and three
+places in a download. The sounds haven't been listened to.
 
 ## The code
 
@@ -178,4 +195,5 @@ gestures, and zoomable's rules and buttons. It leaves these:
   has to be redrawn at each scale to fit in more figures.
 - Shortcuts for steering, since those keys are held and not just pressed.
 - Toasts for readings, since those come twice a second, and are easier to follow in one line under the view.
+- A dialog for the plan, since the chart has to take clicks while it's open.
 - Panes, since on a phone the two sides are interleaved, and the chart has a zoom of its own.
