@@ -69,6 +69,8 @@ another tab's acts, and a reload.
   until the paper is moved.
 - A browser has no lock on its storage, so if two tabs save within a few milliseconds, one's latest
   acts can be lost. To keep that rare, a tab saves only when it's used or left.
+- If two tabs sail one delta without hearing of each other, as when storage is full, the later one's
+  acts are replayed from wherever the other left the boat. A passage's moves can then strike, as any can.
 
 ## The rules that it keeps
 
@@ -133,7 +135,7 @@ course, that it's unbroken, and that he stops short as the ebb shuts it are only
 **A passage never runs the boat aground, and unless it's stopped, it arrives no later than it promised.**
 - Proved: water that's proven for a tide does float the boat on it, and no step of a passage strikes.
   A passage that's sailed from its plan to its end, with no other act between, is at its goal by the
-  promised hour. Each step is a move, a cast or a wait just when the rules above say.
+  promised hour. The boatman chooses a move, a cast or a wait just when the rules above say.
 - Only tested: that a spot is cast at only once, that the page shows the plan's hours, and that it
   drops the plan or ends the passage at any other act. That a plan is begun from the spot and minute
   that it was made for is checked on every Go.
@@ -142,7 +144,8 @@ course, that it's unbroken, and that he stops short as the ebb shuts it are only
 - Proved: the search never comes back without a plan for any of those. The plan is a course through
   proven water, and no other arrives sooner, or as soon in fewer lengths. The goals on offer are just
   the start and the found places, and the track's spot for a click is the nearest, and the first on a tie.
-- Only tested: that the search and the passage come to an end. A plan takes about 10 ms with 3,500 figures.
+- Only tested: that the search and the passage come to an end. With 3,500 figures, a plan from the
+  sea takes about 10 ms.
 
 **A plan and the drawn track tell nothing of the bed beyond the figures and where and when the boat
 has floated.**
