@@ -24,6 +24,7 @@ Chromium.
 | Look around your chart | Drag, pinch or scroll it, or Tab to it and use the arrows, + and − |
 | See the chart at a later hour | Drag along the tide curve |
 | Wait for the tide | Use the buttons above the curve |
+| Name your chart, or find one by its name | Open Another delta |
 
 The boat needs 36 inches of water, and the tide rises 48. The clock moves only when you act or wait:
 a minute for each cell crossed, two for a cast, and fifteen for running aground. The ebb can strand
@@ -36,13 +37,30 @@ keeps every chart until you tear it up, and the bare address returns to the one 
 You can download the whole chart as a picture at any time, and when you've found everything you can
 compare it with the true bed.
 
+## Names
+
+In Another delta, Enter in "Name this chart", or Save name, names the chart and leaves the dialog
+open. Text that wasn't saved is dropped. A name is whatever is typed, without the spaces at its ends,
+up to 30 characters. Those are counted as a reader would, so a letter with its accents is one, and so
+is an emoji. A longer name is refused with the reason, and an empty one removes the name, as does
+tearing the chart up. Two charts may share a name. The dialog lists the named charts, lowest number
+first, and choosing one opens it.
+
+A chart may be named before anything is done in it, and the bare address then returns to it as to any
+other. The name last given stands in every tab, whichever tab is the last to save. The field follows
+another tab's naming until you type in it.
+
+On the chart and in the download, the name is the title, under "Delta no. 7". A long one is set
+smaller, so that it's whole and no wider than 16 boat lengths.
+
 ## Passages
 
 A spot is *proven* for a tide, and any higher, if its figure plus that tide makes 36 inches, or if
 the boat has entered it or floated in it on that tide, at any minute. A move counts at the minute it
 begins, and the wash proves nothing. Each length of the boat's track is solid if both its spots are
 proven for the tide that the chart shows, and broken if not. The download shows high water, so its
-track is all solid. The key explains both, and gives each contour's depth by its color.
+track is all solid. The key explains both, and gives each contour's depth by its color. The track is
+left out for a digit's width before each lettered figure, where it would be read as a minus sign.
 
 Passage stops the boat, and offers the start and each found place. While it's open, a click on the
 chart chooses the spot of the track that's nearest to the spot clicked, and the first visited on a
