@@ -1,6 +1,7 @@
 #!/usr/bin/env -S python3 -B
 """Saves with a hundred long voyages on the shelf, and then with every delta and no room."""
 import json
+import time
 
 from chromium import FINISHED, open_tab
 
@@ -57,4 +58,6 @@ with open_tab() as tab:
     for button in ["Another delta", "Start no. 1 again", "Tear it up"]:
         tab.click(button)
     tab.wait_for(f"!{NOTICE}")
-    assert saved(tab) == every[:998] + [{"number": 1, "heading": 0, "acts": []}]
+    left = saved(tab)
+    assert abs(left[-1].pop("named_at") / 1000 - time.time()) < 300
+    assert left == every[:998] + [{"number": 1, "heading": 0, "acts": []}]

@@ -38,7 +38,7 @@ pub fn open(number: Number) {
 }
 
 pub fn start_again(number: Number) {
-  @backlog.tear_up(store.read().journal_for(number))
+  @backlog.tear_up(store.read().journal_for(number), Clock.now().ms())
   if number == game.number { load(Journal { number }) }
   save()
 }

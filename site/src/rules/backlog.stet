@@ -23,17 +23,28 @@ pub fn Backlog.sail(edit self, journal: Journal, saved: Size) {
 
   // However long the storage stays full, a stretch of sailing is one change.
   if @changes.last() is some(:sail(earlier)) and earlier.journal.number == journal.number {
-    longer = Journal { ..journal, acts: earlier.journal.acts + journal.acts[saved..] }
+    longer = Journal {
+      ..journal,
+      acts: earlier.journal.acts + journal.acts[saved..],
+    }.with_latest_name(earlier.journal)
+
     @changes[@changes.size - 1] = :sail(Sailing { journal: longer, saved: earlier.saved })
   } else {
     @changes.push(:sail(Sailing { journal, saved }))
   }
 }
 
-// `torn` is the chart as it's saved now. Its acts that haven't been saved never will be.
-pub fn Backlog.tear_up(edit self, torn: Journal) {
+// All the journal's acts are on the shelf already, or in this backlog.
+pub fn Backlog.rename(edit self, journal: Journal, name: Text?, now: Int) {
+  @sail(journal.renamed(name, now), journal.acts.size)
+}
+
+// `torn` is the chart as it's saved now. Its acts that haven't been saved never will be. Even an
+// unnamed chart has its name removed, since another tab may have given it one that isn't saved yet.
+pub fn Backlog.tear_up(edit self, torn: Journal, now: Int) {
   @changes.retain(change => change.number() != torn.number)
   @changes.push(:tear_up(torn))
+  @rename(Journal { ..torn, heading: 0.0, acts: [] }, none, now)
 }
 
 pub fn Backlog.applied_to(self, take shelf: Shelf) -> Shelf {

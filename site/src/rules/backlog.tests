@@ -17,7 +17,7 @@ test "every act is saved once, unless its chart was torn up afterward" (steps: S
         expected[number - 1].push(act)
       }
       :tear_up(number) => {
-        backlog.tear_up(shelf.journal_for(number))
+        backlog.tear_up(shelf.journal_for(number), act)
         expected[number - 1].clear()
       }
       :sail_elsewhere(number) => {
@@ -34,7 +34,50 @@ test "every act is saved once, unless its chart was torn up afterward" (steps: S
 
 test "a tearing up that's saved late spares a new voyage that another tab has begun" {
   var backlog = Backlog()
-  backlog.tear_up(Journal { number: 1, acts: [-60, 0] })
+  backlog.tear_up(Journal { number: 1, acts: [-60, 0] }, 5)
   begun = Shelf { journals: [Journal { number: 1, acts: [-60, 3, 3] }] }
-  expect backlog.applied_to(begun) == begun
+  expect backlog.applied_to(begun).journals == [Journal { ..begun.journals[0], named_at: 5 }]
+}
+
+type Tab = Int where 0 <= it <= 2
+type Deed = sail | rename(Text?) | tear_up | save
+type Deeds = List<(Tab, Delta, Deed)> where it.size <= 40
+
+test "the name last given stands, however late each of three tabs saves" (deeds: Deeds) {
+  var shelf = Shelf {}, backlogs = List.filled(3, Backlog())
+  var expected: List<Text?> = [none, none]
+
+  // A tab sails with whichever name it last knew of.
+  var known = List.filled(3, [Journal { number: 1 }, Journal { number: 2 }])
+  for now, (tab, number, deed) in deeds + [(0, 1, :save), (1, 1, :save), (2, 1, :save)] {
+    edit backlog = backlogs[tab]
+    match deed {
+      :sail => backlog.sail(Journal { ..known[tab][number - 1], acts: [0] }, 0)
+      :rename(name) => {
+        backlog.rename(backlog.applied_to(shelf).journal_for(number), name, now + 1)
+        known[tab][number - 1] = backlog.applied_to(shelf).journal_for(number)
+        expected[number - 1] = name
+      }
+      :tear_up => {
+        backlog.tear_up(shelf.journal_for(number), now + 1)
+        expected[number - 1] = none
+      }
+      :save => {
+        shelf = backlog.applied_to(shelf)
+        backlog = Backlog()
+      }
+    }
+  }
+
+  for index, name in expected { expect shelf.journal_for(index + 1).name == name }
+}
+
+test "a chart can be renamed and torn up after the clock has been set back" {
+  var shelf = Shelf { journals: [Journal { number: 1, name: "Mud", named_at: 9000 }] }
+  var backlog = Backlog()
+  backlog.rename(shelf.journal_for(1), "Silt", 5)
+  shelf = backlog.applied_to(shelf)
+  expect shelf.journal_for(1).name == "Silt"
+  backlog.tear_up(shelf.journal_for(1), 5)
+  expect backlog.applied_to(shelf).journal_for(1).name is none
 }

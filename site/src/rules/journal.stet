@@ -11,7 +11,16 @@ import ./voyage { Act, Voyage }
 const first_cast = 4
 pub type Code = Int where -tide.period <= it < first_cast + columns * rows
 
-pub data Journal { number: terrain.Number, heading: F64 = 0.0, acts: List<Code> = [] }
+// `named_at` is when the name was last given or removed, in milliseconds since 1970. A tab may save
+// long after that, so it's what tells which of two names stands.
+pub data Journal {
+  number: terrain.Number,
+  heading: F64 = 0.0,
+  acts: List<Code> = [],
+  name: Text? = none,
+  named_at: Int? = none,
+}
+
 pub Journal is Json
 
 pub fn Journal.of(number: terrain.Number, voyage: Voyage, heading: F64) -> Journal {
@@ -26,6 +35,21 @@ pub fn Journal.replay(self) -> Voyage {
   var voyage = Voyage(terrain.generate(@number))
   for code in @acts { _ = voyage.perform(decode(code)) }
   voyage
+}
+
+// The new name counts as later than the old one, even if the device's clock has been set back.
+pub fn Journal.renamed(self, name: Text?, now: Int) -> Journal {
+  Journal { ..self, name, named_at: max(now, (@named_at else 0) + 1) }
+}
+
+fn Journal.is_named_after(self, other: Journal) -> Bool {
+  (@named_at else 0) > (other.named_at else 0)
+}
+
+// This journal, with whichever of the two names was given last.
+pub fn Journal.with_latest_name(self, other: Journal) -> Journal {
+  latest = if @is_named_after(other) { self } else { other }
+  Journal { ..self, name: latest.name, named_at: latest.named_at }
 }
 
 fn encode(act: Act) -> Code {
@@ -44,7 +68,8 @@ fn decode(code: Code) -> Act {
   :cast(Cell { x: (code - first_cast) % columns, y: (code - first_cast) / columns })
 }
 
-// The journal of each delta that has been sailed, with the one that was last opened at the end.
+// The journal of each delta that has been sailed or named, with the one that was last opened at the
+// end.
 pub data Shelf { journals: List<Journal> = [] }
 pub Shelf is Json { is_saved = true }
 
@@ -58,7 +83,7 @@ pub fn Shelf.journal_for(self, number: terrain.Number) -> Journal {
 }
 
 // The journal's first `saved` acts have been saved before. The rest go after what's on the shelf,
-// which is more than those if another tab has sailed on.
+// which is more than those if another tab has sailed on. Of the two names, the later stands.
 pub fn Shelf.put(edit self, journal: Journal, saved: Size) {
   require saved <= journal.acts.size
 
@@ -70,7 +95,7 @@ pub fn Shelf.put(edit self, journal: Journal, saved: Size) {
     journal.acts
   }
 
-  claim if expected.is_empty() {
+  claim if expected.is_empty() and journal.named_at is none {
     identical(self, old self)
   } else {
     @journals.last() is some(after) and after.number == journal.number and after.acts == expected
@@ -94,13 +119,15 @@ pub fn Shelf.put(edit self, journal: Journal, saved: Size) {
     journal.acts
   }
 
-  if acts.is_empty() { return }
+  if acts.is_empty() and journal.named_at is none { return }
+  merged = Journal { ..journal, acts }.with_latest_name(@journal_for(journal.number))
   @journals.retain(other => other.number != journal.number)
-  @journals.push(Journal { ..journal, acts })
+  @journals.push(merged)
 }
 
 // Only the acts that were torn up go, so any that another tab has saved since are kept. An empty
-// journal is left, which tells a tab that still has the chart open not to put it back.
+// journal is left, which tells a tab that still has the chart open not to put it back. The name
+// is removed as it's changed, by `put`, so that one that was given since is kept too.
 pub fn Shelf.tear_up(edit self, torn: Journal) {
   claim @journals.size == old @journals.size
   claim every index, before in old @journals {
@@ -118,7 +145,7 @@ pub fn Shelf.tear_up(edit self, torn: Journal) {
 
   for edit journal in @journals {
     if journal.number == torn.number and journal.acts.starts_with(torn.acts) {
-      journal = Journal { number: torn.number, acts: copy journal.acts[torn.acts.size..] }
+      journal = Journal { ..journal, heading: 0.0, acts: copy journal.acts[torn.acts.size..] }
     }
   }
 }

@@ -48,8 +48,11 @@ pub fn Transcript.read(text: Str, earlier: Transcript) -> Transcript {
   Transcript { text, entries, is_damaged: not is_whole }
 }
 
+// Any braces in the name are written as JSON's escapes.
 fn written_entry(journal: Journal) -> Frozen<Entry> {
-  Frozen.of(Entry { journal, text: json.encode(journal) })
+  text = json.encode(journal)
+  fields = text[1..text.size - 1].replace("\{", `\u007b`).replace("}", `\u007d`)
+  Frozen.of(Entry { journal, text: "\{{fields}}" })
 }
 
 // A field that isn't known is left out, so the text then counts as damaged.

@@ -45,3 +45,29 @@ test "damage anywhere in the text costs only the journals that it touches" {
     }
   }
 }
+
+fn expect_to_read_back(name: Str) {
+  shelf = Shelf {
+    journals: [Journal { number: 1, name, named_at: 5 }, Journal { number: 2, acts: [0] }],
+  }
+
+  text = Transcript.of(shelf, Transcript()).text
+  read = Transcript.read(text, Transcript())
+  expect read.shelf() == shelf and not read.is_damaged and json.decode<Shelf>(text) == shelf
+}
+
+test "any name reads back" (name: Text) { expect_to_read_back(name) }
+
+test "a name that looks like the text around it reads back" {
+  pieces = ["", "\{", "}", "\\", "\"", `\u007b`, `{"number":2}`, "É🦆"]
+  for first in pieces {
+    for second in pieces { expect_to_read_back("{first}{second}") }
+  }
+}
+
+test "a voyage that was saved before there were names is unnamed, and is written as it was" {
+  text = `{"journals":[{"number":1,"heading":0.5,"acts":[-60]}]}`
+  read = Transcript.read(text, Transcript())
+  expect read.shelf().journal_for(1).name is none and not read.is_damaged
+  expect Transcript.of(read.shelf(), Transcript()).text == text
+}
