@@ -200,6 +200,13 @@ dialog h2 { margin: 0; font-size: 1.6rem; font-style: italic; font-weight: 400; 
 dialog.help, dialog.ending { width: 36rem }
 dialog.log { width: 34rem }
 
+.naming { display: grid; grid-template-columns: minmax(0, 1fr) auto; gap: 0 8px; margin-top: 18px; padding-top: 14px; border-top: 1px solid #3a2d2044 }
+.naming button { align-self: end }
+.naming p { grid-column: 1 / -1; padding-block: 4px }
+.named { display: grid; gap: 4px; margin: 6px 0 0; padding: 0; list-style: none }
+.named li { margin: 0 }
+.named button { justify-content: start; width: 100%; height: auto; min-height: 42px; padding-block: 6px; text-align: start; white-space: pre-wrap; overflow-wrap: anywhere; font-variant-numeric: lining-nums }
+
 .tally { display: flex; flex-wrap: wrap; justify-content: space-between; gap: 8px 24px; margin: 0; padding: 12px 0; border-block: 1px solid #3a2d2044 }
 .tally dt { font-style: italic }
 .tally dd { margin: 0; color: #a5321f; font-size: 1.6rem }

@@ -1,13 +1,14 @@
 import widgets/dialog
 import ./game
+import ./names_view { NameForm, NamedCharts }
 import ./rules/terrain { Number, delta_count }
 import ./saving
 
 pub view DeltaDialog(on.close) {
   var chosen: Number? = saving.random_number()
 
-  fn set_out() {
-    saving.open(@chosen else return)
+  fn set_out(number: Number) {
+    saving.open(number)
     on.close()
   }
 
@@ -26,7 +27,7 @@ pub view DeltaDialog(on.close) {
   }
 
   <dialog.Dialog class="light" aria-label="Choose a delta" on.close={on.close()}>
-    <form on.submit={set_out()}>
+    <form on.submit={set_out(@chosen else return)}>
       <h2>"Choose a delta"</h2>
       <label>
         "Delta number"
@@ -44,5 +45,9 @@ pub view DeltaDialog(on.close) {
         <button class="primary" disabled={@chosen is none}>"Set out"</button>
       </footer>
     </form>
+    <NameForm/>
+
+    // The list comes last, so that however long it is, nothing else has to be looked for beyond it.
+    <NamedCharts on.choose={set_out(value)}/>
   </dialog.Dialog>
 }

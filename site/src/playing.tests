@@ -63,6 +63,14 @@ pub fn tear_up(tab: BrowserTab) {
   tab.click("Tear it up")
 }
 
+// Names the open chart, and closes the dialog.
+pub fn name_chart(tab: BrowserTab, name: Str) {
+  tab.click("Another delta")
+  tab.type("Name this chart", name)
+  tab.click("Save name")
+  tab.click("Stay here")
+}
+
 // The browser encodes the picture in real time, and any wait on the page's clock may be over
 // sooner. So it's the test's own time limit that ends this, if no picture comes.
 pub fn download_chart(tab: BrowserTab) -> TestFile {

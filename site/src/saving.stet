@@ -4,6 +4,7 @@ import storage
 import ./game
 import ./rules/backlog { Backlog }
 import ./rules/journal { Journal, Shelf }
+import ./rules/naming { NamedChart }
 import ./rules/terrain { Number }
 import ./store
 
@@ -14,6 +15,10 @@ var backlog = Backlog()
 // The voyage as this tab last loaded it, or added it to the backlog.
 var kept = Journal { number: 1 }
 live has_new_acts = game.voyage.has_begun() and game.voyage.acts.size != @kept.acts.size
+
+// The open chart's name, and all the charts that have one.
+pub live name = @kept.name
+pub var named_charts = List<NamedChart>()
 
 pub fn random_number() -> Number { 1 + Random.below(terrain.delta_count) }
 
@@ -28,18 +33,27 @@ task start {
 // Takes up the voyage in a delta, where it was left.
 pub fn open(number: Number) {
   note_new_acts()
-  journal = shelf().journal_for(number)
+  latest = shelf()
+  journal = latest.journal_for(number)
   load(journal)
+  @named_charts = naming.named_charts(latest)
   router.replace("?delta={number}")
 
   // This adds no acts, but makes the chart the one that the bare address returns to.
-  if game.voyage.has_begun() { @backlog.sail(journal, journal.acts.size) }
+  if game.voyage.has_begun() or journal.name is not none { @backlog.sail(journal, journal.acts.size) }
   save()
 }
 
 pub fn start_again(number: Number) {
   @backlog.tear_up(store.read().journal_for(number), Clock.now().ms())
   if number == game.number { load(Journal { number }) }
+  save()
+}
+
+// A voyage that's missing from the shelf is put back with its name, or it would seem torn up.
+pub fn rename(name: Text?) {
+  note_new_acts()
+  @backlog.rename(shelf().find(game.number) else @kept, name, Clock.now().ms())
   save()
 }
 
@@ -50,7 +64,7 @@ fn load(journal: Journal) {
 
 fn note_new_acts() {
   if not @has_new_acts { return }
-  journal = Journal.of(game.number, game.voyage, game.helm.heading)
+  journal = Journal.of(game.number, game.voyage, game.helm.heading).with_latest_name(@kept)
   @backlog.sail(journal, @kept.acts.size)
   @kept = journal
 }
@@ -69,10 +83,12 @@ fn hear_other_tab() {
 }
 
 // If another tab has sailed on in this delta, or started it again, this one joins it. A voyage that
-// is just missing from the shelf goes on, and its next save puts it back.
+// is just missing from the shelf goes on, and its next save puts it back. A new name alone doesn't
+// stop the boat.
 fn catch_up(latest: Shelf) {
+  @named_charts = naming.named_charts(latest)
   journal = latest.find(game.number) else return
-  if journal.acts != @kept.acts { load(journal) }
+  if journal.acts != @kept.acts { load(journal) } else { @kept = journal }
 }
 
 task save_often {

@@ -1,0 +1,158 @@
+import json
+import test_tabs { BrowserTab, css, wait }
+import ./playing { after, move_to, name_chart, set_out, take_up, tear_up, text_of }
+import ./rules/grid { Cell }
+import ./rules/journal { Journal, Shelf }
+
+with test_tabs
+
+const field = "Name this chart"
+
+// What Another delta has in its field, and in its list.
+fn names(tab: BrowserTab) -> (Text, List<Text>) {
+  tab.click("Another delta")
+  shown = (tab.value(field), tab.texts(css(".named li")))
+  tab.click("Stay here")
+  shown
+}
+
+fn voyage_in(tab: BrowserTab) -> Text {
+  "{tab.address()} {text_of(tab, ".hour")}. {tab.name_of(css(".chart canvas"))}"
+}
+
+const one_cast = "/?delta=1 Day 1, 07:02. Your chart, with 1 depth"
+
+// Q casts at (54, 114).
+fn at_heron_reach() -> BrowserTab {
+  tab = set_out()
+  tab.press("q")
+  name_chart(tab, "Heron Reach")
+  tab
+}
+
+test "Enter saves a name without its spaces, and leaves the dialog open and the voyage alone" {
+  set_time_limit(2m)
+  tab = set_out()
+  tab.press("q")
+  expect tab.has_text(css(".remark"), "87") and names(tab) == ("", [])
+  tab.click("Another delta")
+  tab.type(field, "  Heron Reach ")
+  tab.press("enter")
+  expect tab.value(field) == "Heron Reach" and tab.is_visible("No. 1: Heron Reach")
+  tab.click("Stay here")
+  expect voyage_in(tab) == one_cast
+  tab.reload()
+  expect voyage_in(tab) == one_cast and names(tab) == ("Heron Reach", ["No. 1: Heron Reach"])
+}
+
+fn with_three_names() -> BrowserTab {
+  tab = at_heron_reach()
+  for (number, name) in [(12, "Égret's Way"), (3, "Heron Reach")] {
+    move_to(tab, number)
+    name_chart(tab, name)
+  }
+
+  tab.reload()
+  tab
+}
+
+fn press_by_keyboard(tab: BrowserTab, target: Str) {
+  for _ in 0..30 {
+    if tab.is_focused(target) { return tab.press("enter") }
+    tab.press("tab")
+  }
+
+  panic("Tab never reached {target}")
+}
+
+test "charts are listed by number, sailed or not, and the keyboard opens one" {
+  set_time_limit(2m)
+  tab = with_three_names()
+  expect names(tab).1 == ["No. 1: Heron Reach", "No. 3: Heron Reach", "No. 12: Égret's Way"]
+  press_by_keyboard(tab, "Another delta")
+  press_by_keyboard(tab, "No. 1: Heron Reach")
+  expect voyage_in(tab) == one_cast and tab.count(css("dialog")) == 0
+}
+
+test "the bare address returns to a named chart where nothing has been done" {
+  set_time_limit(2m)
+  tab = with_three_names()
+  move_to(tab, 12)
+  tab.visit("/")
+  expect voyage_in(tab) == "/?delta=12 Day 1, 07:00. Your chart, with 0 depths"
+}
+
+test "a long name is refused, unsaved text is dropped, and a blank removes the name" {
+  set_time_limit(2m)
+  (tab, thirty) = (set_out(), "W".repeat(30))
+  name_chart(tab, thirty)
+  tab.click("Another delta")
+  tab.type(field, "{thirty}W")
+  tab.click("Save name")
+  expect text_of(tab, "#refusal") == "A name can have up to 30 characters, and that has 31."
+  expect tab.value(field) == "{thirty}W" and tab.is_visible("No. 1: {thirty}")
+  tab.type(field, "Mud")
+  expect text_of(tab, "#refusal") == ""
+  if each(true, false) { tab.press("escape") } else { tab.click("Stay here") }
+  expect names(tab) == (thirty, ["No. 1: {thirty}"])
+  name_chart(tab, "   ")
+  expect names(tab) == ("", [])
+  tab.reload()
+  expect names(tab) == ("", [])
+}
+
+test "the keys that work the boat only type in the field" {
+  tab = set_out()
+  tab.click("Another delta")
+  tab.focus(field)
+  for key in ["w", "a", "s", "d", "space", "q", "e", "k", "p", "enter"] { tab.press(key) }
+  wait(1s)
+  expect tab.is_visible("No. 1: wasd qekp") and text_of(tab, ".hour") == "Day 1, 07:00"
+}
+
+test "tearing a chart up removes its name, and no other" {
+  set_time_limit(2m)
+  tab = with_three_names()
+  move_to(tab, 1)
+  tear_up(tab)
+  for _ in 0..2 {
+    expect voyage_in(tab) == "/?delta=1 Day 1, 07:00. Your chart, with 0 depths"
+    expect names(tab) == ("", ["No. 3: Heron Reach", "No. 12: Égret's Way"])
+    tab.reload()
+  }
+}
+
+test "a name that's full of punctuation comes back, with its voyage" {
+  (tab, name) = (take_up(after([:cast(Cell { x: 54, y: 114 })])), `}{"a":<b>\u007b</b> {🦆}`)
+  name_chart(tab, name)
+  tab.reload()
+  expect voyage_in(tab) == one_cast and names(tab) == (name, ["No. 1: {name}"])
+  expect tab.stored(:local, "voyages.unread") is none
+}
+
+test "on a phone either way up, everything can be reached with forty names" {
+  set_time_limit(2m)
+  (width, height) = each((390, 844), (844, 390))
+  journals = List.filled_by(40, i => Journal { number: 40 - i, name: "W".repeat(30), named_at: 1 })
+  saved = json.encode(Shelf { journals })
+  tab = set_out(saved: saved, by_touch: true)
+  tab.resize(width, height)
+  tab.tap("Another delta")
+  tab.type(field, "W".repeat(31))
+  tab.press("enter")
+  wait(250ms)
+  (reason, dialog) = (tab.bounding_box(css("#refusal")), tab.bounding_box(css("dialog")))
+  expect reason.height > 20.0 and reason.y + reason.height < dialog.y + dialog.height + 1.0
+
+  last = "No. 40: {"W".repeat(30)}"
+  for target in [field, "Save name", "Set out", last[..]] {
+    tab.hover(target)
+    box = tab.bounding_box(target)
+    expect box.x >= 0.0 and box.x + box.width <= F64(width)
+    expect box.y >= 0.0 and box.y + box.height <= F64(height)
+  }
+
+  expect not tab.overflows_horizontally(css("dialog"))
+  tab.tap(last)
+  expect tab.address() == "/?delta=40"
+}
