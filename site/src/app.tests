@@ -1,7 +1,7 @@
 import json
 import test_tabs { BrowserTab, css, wait }
 import ./playing {
-  after, color_on_chart, download_chart, hold_key, move_to, set_out, take_up, text_of,
+  after, color_on_chart, download_chart, hold_key, move_to, name_chart, set_out, take_up, text_of,
 }
 import ./rules/compass
 import ./rules/journal { Journal, Shelf }
@@ -118,9 +118,10 @@ test "a delta, finished or not, opens as it would after a reload, whatever was d
   expect shown == tab.screen()
 }
 
-test "the chart downloads as a picture" {
+test "the chart downloads as a picture, whose file has the delta's number, named or not" {
   set_time_limit(2m)
   tab = set_out()
+  if each(false, true) { name_chart(tab, "Heron Reach") }
   file = download_chart(tab)
   expect tab.downloads().size == 1
   expect file.name == "delta-1.png" and file.body[1..].starts_with("PNG")

@@ -12,6 +12,7 @@ import ./rules/contours { Level }
 import ./rules/grid { Cell, Point }
 import ./rules/tide
 import ./rules/tracing { Tracing }
+import ./saving
 import ./viewport { Viewport }
 
 pub const first_scale = 2.2
@@ -53,6 +54,7 @@ fn keep_drawn(canvas: HTMLCanvasElement) {
     page = Sheet {
       frame,
       number: game.number,
+      name: saving.name,
       height: tide.height(game.foreseen else game.voyage.minute),
       helm: game.helm,
       course: planning.offered?.course else game.helm.passage?.ahead() else [],

@@ -4,6 +4,7 @@ import ./paper/sheet { Sheet }
 import ./rules/grid { Point }
 import ./rules/tide
 import ./rules/tracing { Tracing }
+import ./saving
 import ./viewport { Viewport }
 
 const size = Point { x: 1170.0, y: 1330.0 }
@@ -23,6 +24,7 @@ pub action download_chart() {
   page = Sheet {
     frame: Viewport(1.0).frame(size, game.helm.position),
     number: game.number,
+    name: saving.name,
     height: tide.high_water,
   }
 

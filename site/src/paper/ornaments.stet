@@ -4,11 +4,14 @@ import math { tau }
 import ../paint/color { hex }
 import ../paint/pen { Pen, add_line, fill_polygon, glow, serif }
 import ../paint/scatter { scatter }
-import ../rules/grid { columns, rows }
+import ../rules/grid { Point, columns, rows }
+import ./bounds { Bounds }
 import ./frame { Frame }
 import ./inks
 
-pub fn draw(pen: Pen, frame: Frame, number: Int) {
+const widest_title = 16.0
+
+pub fn draw(pen: Pen, frame: Frame, number: Int, name: Text?) {
   pen.save()
   pen.transform(frame.scale, 0, 0, frame.scale, frame.origin.x, frame.origin.y)
   for stain in 0..26 {
@@ -17,7 +20,7 @@ pub fn draw(pen: Pen, frame: Frame, number: Int) {
   }
 
   draw_rulings(pen)
-  draw_title(pen, number)
+  draw_title(pen, number, name)
   draw_rose(pen)
   pen.restore()
 }
@@ -42,19 +45,26 @@ fn draw_rulings(pen: Pen) {
 }
 
 // Browsers lay out very small type badly, so this is set ten times too large and scaled down.
-fn draw_title(pen: Pen, number: Int) {
+fn draw_title(pen: Pen, number: Int, name: Text?) {
+  delta = "Delta no. {number}"
   pen.save()
   pen.transform(0.1, 0, 0, 0.1, 37.5, 121)
   pen.fill_style = inks.ink
-  for (size, y, words) in [
-    (13, -26, "A chart of"),
-    (22, 0, "Delta no. {number}"),
-    (11, 24, "Inches below low water"),
-  ] {
-    pen.font = "italic {size}px {serif}"
-    pen.fill_text(words, 0, y)
-  }
+  write_line(pen, 13, -26, if name is none { "A chart of" } else { delta })
+  write_line(pen, 22, 0, name else delta)
+  write_line(pen, 11, 24, "Inches below low water")
+  pen.restore()
+}
 
+// A line that's too wide is set smaller. Italics lean out of their width, so the ink counts too.
+fn write_line(pen: Pen, size: Int, y: Int, words: Str) {
+  pen.font = "italic {size}px {serif}"
+  ink = Bounds.of_text(pen, words, Point { x: 0.0, y: 0.0 })
+  width = max(pen.measure_text(words).width, 2.0 * max(-ink.left, ink.right)) / 10.0
+  shrink = widest_title / max(width, widest_title)
+  pen.save()
+  pen.transform(shrink, 0, 0, shrink, 0, y)
+  pen.fill_text(words, 0, 0)
   pen.restore()
 }
 

@@ -16,11 +16,12 @@ import ./penwork
 import ./track
 import ./washes
 
-// `number` is the delta's, and `height` is the tide at which to show the channels and the track.
-// The boat is marked only if there's a `helm`, and `course` is a passage's.
+// `number` and `name` make the title, and `height` is the tide at which to show the channels and the
+// track. The boat is marked only if there's a `helm`, and `course` is a passage's.
 pub data Sheet {
   frame: Frame,
   number: Int,
+  name: Text?,
   height: tide.Height,
   helm: Helm? = none,
   course: List<Waypoint> = [],
@@ -61,7 +62,7 @@ pub fn Sheet.draw(self, pen: Pen, voyage: Voyage, edit tracing: Tracing) {
     washes.draw_marsh(pen, @frame, cell => sight.sketched_depth(voyage, cell))
   }
 
-  ornaments.draw(pen, @frame, @number)
+  ornaments.draw(pen, @frame, @number, @name)
   track.draw_course(pen, @frame, @course)
   penwork.draw_contours(pen, @frame, tracing.strokes)
   track.draw(pen, @frame, voyage.track, voyage.proven, @height)
