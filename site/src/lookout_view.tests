@@ -3,12 +3,24 @@ import ./playing { after, save_elsewhere, set_out, take_up }
 
 with test_tabs
 
-// The color that's `above` pixels over a point on the water, as it's seen from the start.
-fn color_over(tab: BrowserTab, x: F64, y: F64, above: F64 = 0.0) -> TestColor {
-  wait(250ms)
+// Where a point on the water is, as it's seen from the start.
+fn pixel_in_view(tab: BrowserTab, x: F64, y: F64) -> Point {
   box = tab.bounding_box(css(".lookout canvas"))
   eye = Camera(Point { x: 56.0, y: 118.0 + setback }, 0.0, Point { x: box.width, y: box.height })
-  at = eye.project(Point { x, y })
+  eye.project(Point { x, y })
+}
+
+pub fn click_on_water(tab: BrowserTab, x: F64, y: F64) {
+  at = pixel_in_view(tab, x, y)
+  tab.point_at(css(".lookout canvas"), at.x, at.y)
+  tab.pointer_down()
+  tab.pointer_up()
+}
+
+// The color that's `above` pixels over a point on the water.
+fn color_over(tab: BrowserTab, x: F64, y: F64, above: F64 = 0.0) -> TestColor {
+  wait(250ms)
+  at = pixel_in_view(tab, x, y)
   tab.color_at(css(".lookout canvas"), at.x, at.y - above)
 }
 

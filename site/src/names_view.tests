@@ -1,5 +1,6 @@
 import json
 import test_tabs { BrowserTab, css, wait }
+import ./lookout_view { click_on_water }
 import ./playing { after, move_to, name_chart, set_out, take_up, tear_up, text_of }
 import ./rules/grid { Cell }
 import ./rules/journal { Journal, Shelf }
@@ -155,4 +156,98 @@ test "on a phone either way up, everything can be reached with forty names" {
   expect not tab.overflows_horizontally(css("dialog"))
   tab.tap(last)
   expect tab.address() == "/?delta=40"
+}
+
+test "a name that's given in one tab stands in the other, which sails on" {
+  set_time_limit(2m)
+  (first, second) = (at_heron_reach(), set_out())
+  name_chart(second, "Slack Water")
+  wait(250ms)
+  expect names(first) == ("Slack Water", ["No. 1: Slack Water"])
+  click_on_water(first, 56.0, 115.0)
+  expect first.has_text(css(".remark"), "67")
+  for tab in [first, second] { tab.reload() }
+  for tab in [first, second] {
+    expect voyage_in(tab) == "/?delta=1 Day 1, 07:04. Your chart, with 2 depths"
+    expect names(tab) == ("Slack Water", ["No. 1: Slack Water"])
+  }
+}
+
+test "the field follows another tab's naming, until something is typed in it" {
+  set_time_limit(2m)
+  (first, second) = (set_out(), set_out())
+  first.click("Another delta")
+  name_chart(second, "Slack Water")
+  wait(250ms)
+  expect first.value(field) == "Slack Water"
+  first.type(field, "Mud")
+  name_chart(second, "Silt")
+  wait(250ms)
+  expect first.value(field) == "Mud" and first.is_visible("No. 1: Silt")
+}
+
+test "naming in another tab doesn't stop a wait" {
+  set_time_limit(2m)
+  (first, second) = (set_out(), set_out())
+  second.click("Another delta")
+  second.type(field, "Slack Water")
+  first.click("Wait for low water at 16:18")
+  wait(500ms)
+  second.click("Save name")
+  wait(15s)
+  expect text_of(first, ".hour") == "Day 1, 16:18" and names(first).0 == "Slack Water"
+}
+
+test "a tab that slept through a renaming doesn't bring the old name back" {
+  set_time_limit(2m)
+  tab = at_heron_reach()
+  var shelf = json.decode<Shelf>(tab.stored(:local, "voyages") else "")
+  shelf.journals[0] = shelf.journals[0].renamed("Slack Water", 0)
+  saved = json.encode(shelf)
+  tab.store(:local, "voyages", saved, is_heard: false)
+  tab.press("space")
+  wait(1500ms)
+  expect names(tab).0 == "Slack Water" and text_of(tab, ".hour") == "Day 1, 07:04"
+}
+
+type Meanwhile = sail | rename | tear_up
+
+test "a name that couldn't be saved is saved later, unless another tab has since changed it" {
+  set_time_limit(3m)
+  (first, second) = (take_up(after([:wait(60)])), set_out())
+  first.set_storage_full(true)
+  name_chart(first, "Mud")
+  expect first.screen().contains("Your changes couldn't be saved") and names(first).0 == "Mud"
+  first.set_storage_full(false)
+  wait(250ms)
+  expected = match each(Meanwhile.sail, :rename, :tear_up) {
+    :sail => {
+      second.press("space")
+      "Mud"
+    }
+    :rename => {
+      name_chart(second, "Silt")
+      "Silt"
+    }
+    :tear_up => {
+      tear_up(second)
+      ""
+    }
+  }
+
+  wait(1500ms)
+  first.reload()
+  expect [first, second].map(tab => names(tab).0) == [expected, expected]
+}
+
+test "a chart that has gone missing from the shelf is put back whole, by naming or by an act" {
+  set_time_limit(2m)
+  tab = at_heron_reach()
+  tab.store(:local, "voyages", `{"journals":[]}`)
+  name_chart(tab, "Mud")
+  expect voyage_in(tab) == one_cast
+  tab.store(:local, "voyages", `{"journals":[]}`)
+  tab.press("space")
+  tab.reload()
+  expect names(tab).0 == "Mud" and text_of(tab, ".hour") == "Day 1, 07:04"
 }
