@@ -40,7 +40,10 @@ pub fn open(number: Number) {
   router.replace("?delta={number}")
 
   // This adds no acts, but makes the chart the one that the bare address returns to.
-  if game.voyage.has_begun() or journal.name is not none { @backlog.sail(journal, journal.acts.size) }
+  if game.voyage.has_begun() or journal.name is not none {
+    @backlog.sail(journal, journal.acts.size)
+  }
+
   save()
 }
 

@@ -54,6 +54,26 @@ pub fn Bounds.touches(self, other: Bounds) -> Bool {
   @left <= other.right and other.left <= @right and @top <= other.bottom and other.top <= @bottom
 }
 
+// Rectangles that cover all of this one that's outside the holes.
+pub fn Bounds.without(self, holes: [Bounds]) -> List<Bounds> {
+  var parts: List<Bounds> = [self]
+  for hole in holes {
+    if @touches(hole) { parts = parts.flat_map(part => part.beside(hole)) }
+  }
+
+  parts
+}
+
+fn Bounds.beside(self, hole: Bounds) -> List<Bounds> {
+  if not @touches(hole) { return [self] }
+  var parts = List<Bounds>()
+  if @left < hole.left { parts.push(Bounds { ..self, right: hole.left }) }
+  if hole.right < @right { parts.push(Bounds { ..self, left: hole.right }) }
+  if @top < hole.top { parts.push(Bounds { ..self, bottom: hole.top }) }
+  if hole.bottom < @bottom { parts.push(Bounds { ..self, top: hole.bottom }) }
+  parts
+}
+
 spec fn holds(bounds: Bounds, x: F64, y: F64) -> Bool {
   bounds.left <= x <= bounds.right and bounds.top <= y <= bounds.bottom
 }

@@ -31,6 +31,16 @@ pub fn draw(pen: Pen, frame: Frame, voyage: Voyage, helm: Helm?) -> List<Bounds>
   covered
 }
 
+// What `draw` would cover. Nothing shows through an empty clip.
+pub fn measure(pen: Pen, frame: Frame, voyage: Voyage, helm: Helm?) -> List<Bounds> {
+  pen.save()
+  pen.begin_path()
+  pen.clip()
+  covered = draw(pen, frame, voyage, helm)
+  pen.restore()
+  covered
+}
+
 // Puts the pen's origin at a point. Symbols grow more slowly than the chart does. `paint` returns
 // what it covers in the symbol's own measure, and this returns that in pixels.
 fn with_symbol_at(

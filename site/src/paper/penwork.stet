@@ -37,39 +37,87 @@ pub fn draw_contours(pen: Pen, frame: Frame, strokes: [Stroke]) {
   }
 }
 
-// A figure is lettered whole or not at all, so one that would touch any of the `marks` is left out.
-pub fn draw_figures(pen: Pen, frame: Frame, figures: [Figure], marks: [Bounds]) {
-  // What's lettered at a cell is that cell's figure, in whole inches and with its sign.
-  claim before letter(_, _, cell, text) {
-    any figure in figures { figure.cell == cell and text == spelled(figure.depth) }
-  }
+// A figure that there's room for among the others.
+pub type Lettering { cell: Cell, text: Text, ink: Bounds }
 
-  claim before letter(_, _, cell, text) {
-    last ink_of(_, _, cell, text) returned ink
-      and not marks.any(mark => mark.touches(ink.grown(clearance)))
-  }
+fn Lettering.is_clear_of(self, marks: [Bounds]) -> Bool {
+  reach = @ink.grown(clearance)
+  not marks.any(mark => mark.touches(reach))
+}
 
+// Returns the size of the type.
+fn set_font(pen: Pen, frame: Frame) -> F64 {
   size = (frame.scale * 0.9).clamp(10.5, 16.0)
   pen.font = "italic {size}px {serif}"
-  pen.fill_style = inks.ink
+  size
+}
 
-  // A halo keeps a contour from being read as a minus sign.
-  pen.stroke_style = "rgb(244 234 208 / 60%)"
-  pen.line_width = 2.0 * halo
-  pen.line_join = :round
+// This takes no notice of the marks. So a figure that one displaces keeps its room, and the others
+// don't reshuffle as the boat passes.
+pub fn lay_out(pen: Pen, frame: Frame, figures: [Figure]) -> List<Lettering> {
+  // What's to be lettered at a cell is that cell's figure, in whole inches and with its sign.
+  claim every placed in result {
+    any figure in figures {
+      figure.cell == placed.cell and placed.text == spelled(figure.depth)
+    }
+  }
+
+  claim every placed in result {
+    any ink_of(_, _, cell, text) returned ink {
+      cell == placed.cell and text == placed.text and identical(ink, placed.ink)
+    }
+  }
+
+  size = set_font(pen, frame)
   area = frame.area()
-  var taken = List<Bounds>()
+  var layout = List<Lettering>()
   for figure in spaced_out(figures, u8((size * 2.0 / frame.scale).to_int_clamped(0, 20))) {
     if not area.has(figure.cell.x, figure.cell.y) { continue }
     text = signed(figure.depth)
     ink = ink_of(pen, frame, figure.cell, text)
     reach = ink.grown(clearance)
 
-    // Long figures can meet though their spots are spaced out. One that a mark has displaced keeps
-    // its room, so that the others don't reshuffle as the boat passes.
-    if taken.any(other => other.touches(reach)) { continue }
-    taken.push(ink)
-    if not marks.any(mark => mark.touches(reach)) { letter(pen, frame, figure.cell, text) }
+    // Long figures can meet though their spots are spaced out.
+    if layout.any(other => other.ink.touches(reach)) { continue }
+    layout.push(Lettering { cell: figure.cell, text, ink })
+  }
+
+  layout
+}
+
+// Where a line would be read as a minus sign: for a digit's width before each figure that will be
+// lettered, and in the open side of its first digit. There's a pixel to spare for blurred edges.
+pub fn sign_spaces(pen: Pen, frame: Frame, layout: [Lettering], marks: [Bounds]) -> List<Bounds> {
+  _ = set_font(pen, frame)
+  digit = pen.measure_text("0").width
+  layout.filter(placed => placed.is_clear_of(marks)).map(placed => {
+    Bounds {
+      ..placed.ink,
+      left: placed.ink.left - digit,
+      right: placed.ink.left + digit / 2.0,
+    }.grown(1.0)
+  })
+}
+
+// A figure is lettered whole or not at all, so one that would touch any of the `marks` is left out.
+pub fn draw_figures(pen: Pen, frame: Frame, layout: [Lettering], marks: [Bounds]) {
+  claim before letter(_, _, cell, text) {
+    any placed in layout {
+      placed.cell == cell
+        and placed.text == text
+        and not marks.any(mark => mark.touches(placed.ink.grown(clearance)))
+    }
+  }
+
+  _ = set_font(pen, frame)
+  pen.fill_style = inks.ink
+
+  // A halo keeps a contour from being read as a minus sign.
+  pen.stroke_style = "rgb(244 234 208 / 60%)"
+  pen.line_width = 2.0 * halo
+  pen.line_join = :round
+  for placed in layout {
+    if placed.is_clear_of(marks) { letter(pen, frame, placed.cell, placed.text) }
   }
 }
 

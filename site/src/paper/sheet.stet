@@ -16,8 +16,8 @@ import ./penwork
 import ./track
 import ./washes
 
-// `number` and `name` make the title, and `height` is the tide at which to show the channels and the
-// track. The boat is marked only if there's a `helm`, and `course` is a passage's.
+// `number` and `name` make the title, and `height` is the tide at which to show the channels and
+// the track. The boat is marked only if there's a `helm`, and `course` is a passage's.
 pub data Sheet {
   frame: Frame,
   number: Int,
@@ -30,7 +30,10 @@ pub data Sheet {
 
 pub fn Sheet.draw(self, pen: Pen, voyage: Voyage, edit tracing: Tracing) {
   claim before sight.true_bed(_) { @shows_bed }
-  claim before penwork.draw_figures(_, _, figures, _) { figures == voyage.chart.figures }
+  claim before penwork.lay_out(_, _, figures) { figures == voyage.chart.figures }
+  claim before penwork.draw_figures(_, _, lettered, _) {
+    last penwork.lay_out(_, _, _) returned laid_out and identical(lettered, laid_out[..])
+  }
 
   // The figures keep clear of all the marks, and no mark is drawn after them.
   claim before penwork.draw_figures(_, _, _, avoided) {
@@ -42,11 +45,11 @@ pub fn Sheet.draw(self, pen: Pen, voyage: Voyage, edit tracing: Tracing) {
     are_supported(strokes, voyage.chart.figures) and are_unbroken(strokes, voyage.chart.figures)
   }
 
-  claim before track.draw(_, _, cells, proven, height) {
+  claim before track.draw(_, _, cells, proven, height, _) {
     cells == voyage.track and identical(proven, voyage.proven) and height == @height
   }
 
-  claim before track.draw(_, _, _, _, _) { not penwork.draw_figures called }
+  claim before track.draw(_, _, _, _, _, _) { not penwork.draw_figures called }
 
   tracing.follow(voyage.chart)
   pen.text_align = :center
@@ -65,7 +68,11 @@ pub fn Sheet.draw(self, pen: Pen, voyage: Voyage, edit tracing: Tracing) {
   ornaments.draw(pen, @frame, @number, @name)
   track.draw_course(pen, @frame, @course)
   penwork.draw_contours(pen, @frame, tracing.strokes)
-  track.draw(pen, @frame, voyage.track, voyage.proven, @height)
+
+  // The track goes under the marks, but it's they that decide which figures it has to stop for.
+  layout = penwork.lay_out(pen, @frame, voyage.chart.figures)
+  gaps = penwork.sign_spaces(pen, @frame, layout, marks.measure(pen, @frame, voyage, @helm))
+  track.draw(pen, @frame, voyage.track, voyage.proven, @height, gaps)
   covered = marks.draw(pen, @frame, voyage, @helm)
-  penwork.draw_figures(pen, @frame, voyage.chart.figures, covered)
+  penwork.draw_figures(pen, @frame, layout, covered)
 }
