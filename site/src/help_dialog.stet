@@ -2,6 +2,7 @@ import widgets/dialog
 import widgets/shortcuts
 import ./controls { commands }
 import ./rules/bed { draft }
+import ./rules/naming
 import ./rules/tide { high_water }
 
 pub view HelpDialog(on.close) {
@@ -42,6 +43,12 @@ pub view HelpDialog(on.close) {
         "It rises {high_water} inches, twice a day, and the clock moves only when you do something "
         "or wait. Low water bares the banks. Two villages and the sea can be reached only near "
         "high water. Look for smoke over the reeds, and keep clear of wading egrets."
+      </p>
+      <p>
+        <strong>"Name your chart. "</strong>
+        "In Another delta, type a name of up to {naming.longest} characters, and press Enter or Save "
+        "name. It becomes the chart's title, and is listed there, so that you can choose it to "
+        "come back. An empty name removes it."
       </p>
       <shortcuts.Sheet commands={commands}/>
     </div>

@@ -251,3 +251,9 @@ test "a chart that has gone missing from the shelf is put back whole, by naming 
   tab.reload()
   expect names(tab).0 == "Mud" and text_of(tab, ".hour") == "Day 1, 07:04"
 }
+
+test "How to play tells of names" {
+  tab = set_out()
+  tab.click("How to play")
+  expect tab.is_visible("Name your chart.") and tab.has_text(css("dialog"), "up to 30 characters")
+}
