@@ -56,8 +56,17 @@ pub fn Bounds.touches(self, other: Bounds) -> Bool {
 
 // Rectangles that cover all of this one that's outside the holes.
 pub fn Bounds.without(self, holes: [Bounds]) -> List<Bounds> {
+  claim every part in result {
+    every hole in holes { stops_at(part, hole) }
+  }
+
   var parts: List<Bounds> = [self]
-  for hole in holes {
+  for done, hole in holes {
+    invariant every part in parts { is_inside(part, self) }
+    invariant every part in parts {
+      every earlier in holes[..done] { stops_at(part, earlier) }
+    }
+
     if @touches(hole) { parts = parts.flat_map(part => part.beside(hole)) }
   }
 
@@ -65,6 +74,8 @@ pub fn Bounds.without(self, holes: [Bounds]) -> List<Bounds> {
 }
 
 fn Bounds.beside(self, hole: Bounds) -> List<Bounds> {
+  claim every part in result { is_inside(part, self) and stops_at(part, hole) }
+
   if not @touches(hole) { return [self] }
   var parts = List<Bounds>()
   if @left < hole.left { parts.push(Bounds { ..self, right: hole.left }) }
@@ -76,4 +87,19 @@ fn Bounds.beside(self, hole: Bounds) -> List<Bounds> {
 
 spec fn holds(bounds: Bounds, x: F64, y: F64) -> Bool {
   bounds.left <= x <= bounds.right and bounds.top <= y <= bounds.bottom
+}
+
+// It may meet the hole's edge, but goes no further.
+spec fn stops_at(part: Bounds, hole: Bounds) -> Bool {
+  not (part.left < hole.right
+    and hole.left < part.right
+    and part.top < hole.bottom
+    and hole.top < part.bottom)
+}
+
+spec fn is_inside(part: Bounds, whole: Bounds) -> Bool {
+  (identical(part.left, whole.left) or whole.left <= part.left)
+    and (identical(part.top, whole.top) or whole.top <= part.top)
+    and (identical(part.right, whole.right) or part.right <= whole.right)
+    and (identical(part.bottom, whole.bottom) or part.bottom <= whole.bottom)
 }

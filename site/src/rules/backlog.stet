@@ -1,6 +1,6 @@
 // What one tab has done that isn't saved yet. It's kept as changes, and not as a shelf, so that it
 // can be added to whatever other tabs have saved by the time that there's room.
-import ./journal { Journal, Shelf }
+import ./journal { Journal, Shelf, naming_of }
 import ./terrain { Number }
 
 data Sailing { journal: Journal, saved: Size } where saved <= journal.acts.size
@@ -20,6 +20,17 @@ pub fn Backlog.is_empty(self) -> Bool { @changes.is_empty() }
 // The journal's first `saved` acts are on the shelf already, or in this backlog.
 pub fn Backlog.sail(edit self, journal: Journal, saved: Size) {
   require saved <= journal.acts.size
+
+  // A name that's waiting to be saved gives way only to a later one.
+  claim every number: Number {
+    every earlier in old @changes {
+      if naming_in(earlier, number) is some(waiting) {
+        any change in @changes {
+          naming_in(change, number) is some(now) and (now == waiting or now.1 > waiting.1)
+        }
+      }
+    }
+  }
 
   // However long the storage stays full, a stretch of sailing is one change.
   if @changes.last() is some(:sail(earlier)) and earlier.journal.number == journal.number {
@@ -50,6 +61,12 @@ pub fn Backlog.tear_up(edit self, torn: Journal, now: Int) {
 pub fn Backlog.applied_to(self, take shelf: Shelf) -> Shelf {
   // A chart that this tab hasn't torn up keeps every act, whoever saved it.
   claim every number: Number { is_spared(number, @changes, old shelf, result) }
+  claim every number: Number { has_last_name(number, @changes, old shelf, result) }
+  claim if @changes.all(change => has_no_new_acts(change, old shelf)) {
+    every number: Number {
+      result.journal_for(number).acts == old shelf.journal_for(number).acts
+    }
+  }
 
   for change in @changes {
     match change {
@@ -64,4 +81,59 @@ pub fn Backlog.applied_to(self, take shelf: Shelf) -> Shelf {
 spec fn is_spared(number: Number, changes: [Change], before: Shelf, after: Shelf) -> Bool {
   changes.any(change => change is :tear_up(torn) and torn.number == number)
     or after.journal_for(number).acts.starts_with(before.journal_for(number).acts)
+}
+
+spec fn has_no_new_acts(change: Change, shelf: Shelf) -> Bool {
+  change is :sail(sailing)
+    and sailing.saved == sailing.journal.acts.size
+    and sailing.journal.acts == shelf.journal_for(sailing.journal.number).acts
+}
+
+// Of the name that was on the shelf and those that were waiting, the chart has the one given last.
+spec fn has_last_name(number: Number, changes: [Change], before: Shelf, after: Shelf) -> Bool {
+  (was, now) = (naming_of(before.journal_for(number)), naming_of(after.journal_for(number)))
+  is_one_of_them = now == was or changes.any(change => naming_in(change, number) == now)
+  is_one_of_them
+    and (now == was or now.1 > was.1)
+    and changes.all(change => if naming_in(change, number) is some((_, at)) {
+      at <= now.1
+    } else {
+      true
+    })
+}
+
+spec fn naming_in(change: Change, number: Number) -> (Text?, Int)? {
+  if change is :sail(sailing) and sailing.journal.number == number {
+    naming_of(sailing.journal)
+  } else {
+    none
+  }
+}
+
+pub proof fn naming_changes_only_the_name(shelf: Shelf, number: Number, name: Text?, now: Int) {
+  spec after = saved_after_naming(shelf, number, name, now)
+  claim every other: Number {
+    after.journal_for(other).acts == shelf.journal_for(other).acts
+  }
+
+  claim every other: Number {
+    after.journal_for(other).name
+      == if other == number { name } else { shelf.journal_for(other).name }
+  }
+}
+
+fn saved_after_naming(shelf: Shelf, number: Number, name: Text?, now: Int) -> Shelf {
+  var backlog = Backlog()
+  backlog.rename(shelf.journal_for(number), name, now)
+  backlog.applied_to(shelf)
+}
+
+pub proof fn tearing_up_removes_the_name(shelf: Shelf, number: Number, now: Int) {
+  claim saved_after_tearing_up(shelf, number, now).journal_for(number).name is none
+}
+
+fn saved_after_tearing_up(shelf: Shelf, number: Number, now: Int) -> Shelf {
+  var backlog = Backlog()
+  backlog.tear_up(shelf.journal_for(number), now)
+  backlog.applied_to(shelf)
 }

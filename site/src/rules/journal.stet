@@ -11,14 +11,17 @@ import ./voyage { Act, Voyage }
 const first_cast = 4
 pub type Code = Int where -tide.period <= it < first_cast + columns * rows
 
-// `named_at` is when the name was last given or removed, in milliseconds since 1970. A tab may save
-// long after that, so it's what tells which of two names stands.
+// Milliseconds since 1970.
+type Stamp = Int where it > 0
+
+// `named_at` is when the name was last given or removed. A tab may save long after that, so it's
+// what tells which of two names stands.
 pub data Journal {
   number: terrain.Number,
   heading: F64 = 0.0,
   acts: List<Code> = [],
   name: Text? = none,
-  named_at: Int? = none,
+  named_at: Stamp? = none,
 }
 
 pub Journal is Json
@@ -39,6 +42,9 @@ pub fn Journal.replay(self) -> Voyage {
 
 // The new name counts as later than the old one, even if the device's clock has been set back.
 pub fn Journal.renamed(self, name: Text?, now: Int) -> Journal {
+  claim identical(result, Journal { ..self, name, named_at: result.named_at })
+  claim naming_of(result).1 >= now and naming_of(result).1 > naming_of(self).1
+
   Journal { ..self, name, named_at: max(now, (@named_at else 0) + 1) }
 }
 
@@ -51,6 +57,9 @@ pub fn Journal.with_latest_name(self, other: Journal) -> Journal {
   latest = if @is_named_after(other) { self } else { other }
   Journal { ..self, name: latest.name, named_at: latest.named_at }
 }
+
+// A name, and when it was given.
+pub spec fn naming_of(journal: Journal) -> (Text?, Int) { (journal.name, journal.named_at else 0) }
 
 fn encode(act: Act) -> Code {
   claim decode(result) == act
@@ -113,6 +122,13 @@ pub fn Shelf.put(edit self, journal: Journal, saved: Size) {
       == if number == journal.number { expected } else { old @journal_for(number).acts }
   }
 
+  // A name is only ever replaced by one that was given to the same chart, and later.
+  claim every number: terrain.Number {
+    before = naming_of(old @journal_for(number))
+    is_later = number == journal.number and naming_of(journal).1 > before.1
+    naming_of(@journal_for(number)) == if is_later { naming_of(journal) } else { before }
+  }
+
   acts = if @find(journal.number) is some(before) {
     before.acts + journal.acts[saved..]
   } else {
@@ -141,6 +157,10 @@ pub fn Shelf.tear_up(edit self, torn: Journal) {
 
   claim every number: terrain.Number {
     if number != torn.number { @journal_for(number).acts == old @journal_for(number).acts }
+  }
+
+  claim every number: terrain.Number {
+    naming_of(@journal_for(number)) == naming_of(old @journal_for(number))
   }
 
   for edit journal in @journals {
