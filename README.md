@@ -86,9 +86,11 @@ another tab's acts, and a reload.
 - On the screen, the chart's edge, or a button or label that floats over it, can cut across a figure
   until the paper is moved.
 - A browser has no lock on its storage, so if two tabs save within a few milliseconds, one's latest
-  acts can be lost. To keep that rare, a tab saves only when it's used or left.
+  acts or name can be lost. To keep that rare, a tab saves only when it's used or left.
 - If two tabs sail one delta without hearing of each other, as when storage is full, the later one's
   acts are replayed from wherever the other left the boat. A passage's moves can then strike, as any can.
+- A tab that has been open since before there were names doesn't know them. Until it's reloaded, it
+  takes them for damage, and saves the voyages without them. The text is kept under "voyages.unread".
 
 ## The rules that it keeps
 
@@ -169,8 +171,11 @@ course, that it's unbroken, and that he stops short as the ebb shuts it are only
 has floated.**
 - Proved: a spot is proven exactly when a figure or the boat's floating proves it. A plan depends only
   on that, the boat's spot, the hour and the goal. The track's painter is handed only the track, the
-  proven water and the chart's tide, and calls a length solid exactly when both its spots are proven.
-- Only tested: that the track, its gaps and the course appear.
+  proven water, the chart's tide and the gaps to leave before figures, and calls a length solid exactly
+  when both its spots are proven. What's left of a length that's cut for those gaps enters none of them.
+- Only tested: that the track, its breaks and the course appear, that no more of it is cut than that,
+  and that the gaps are before just the lettered figures. A script checks the pixels before each
+  figure at many scales, and in the download.
 
 **The boat is never lost for good.** It's proved that the boat moves exactly when both its own cell
 and the next have enough water, that a stranded boat floats within one tide, and that its way back to
@@ -194,10 +199,24 @@ clock by just the minutes that are given above. Which acts a key or a click lead
 - A voyage that can't be read starts afresh, with a notice, and the others open as they were. Before
   that text is saved over, all of it is added to what's kept under "voyages.unread".
 
+**A chart's name comes back just as it was given, until it's changed or the chart is torn up.**
+- Proved: a name is refused exactly when it has over 30 characters without the spaces at its ends, and
+  is otherwise just that text. Of the name that's on the shelf and any that a tab has still to save, a
+  save leaves each chart the one with the latest time. A new name gets a later time than the one that
+  it replaces, even if the clock has been set back. A tearing up that's saved at once leaves no name.
+  The list has just the named charts, in order of number.
+- Only tested: turning a name into text and back, that the page hands over the right chart and time,
+  that tabs follow each other, and what the field, the list and the title show.
+
+**Naming takes no time, and changes nothing in the voyage.** It's proved that saving just a name leaves
+the acts of every chart as they were, and those are all that the clock and the chart come from. That the
+page does nothing else, and doesn't stop the boat in another tab, is only tested.
+
 All the rest is only tested, including the steering and what the page shows. Page tests read back
 the log, the tide, the places, the layout on phones and sample pixels of both canvases. Scripts read
 back the text of the figures and the tags, and find the borders, the title, the track and three
-places in a download. The sounds haven't been listened to.
+places in a download. One reads back a named chart's title, measures it, and lists 999 names. The
+sounds haven't been listened to.
 
 ## The code
 
@@ -208,7 +227,8 @@ files beside them are the page.
 A voyage is saved as the list of what was done, and is restored by replaying it. So a change to the
 generator, the tide or the time that an act takes also changes voyages that people have saved, and a
 test keeps a checksum of all the deltas. Two tabs in one delta share a voyage, and if one acts before
-it has heard of the other's acts, its own are replayed after those.
+it has heard of the other's acts, its own are replayed after those. A name is saved with its voyage,
+along with the time that it was given or removed.
 
 Of Stet's parts, it uses the look, icons, dialogs, toasts, tooltips, shortcuts, the data table,
 gestures, and zoomable's rules and buttons. It leaves these:
@@ -217,4 +237,6 @@ gestures, and zoomable's rules and buttons. It leaves these:
 - Shortcuts for steering, since those keys are held and not just pressed.
 - Toasts for readings, since those come twice a second, and are easier to follow in one line under the view.
 - A dialog for the plan, since the chart has to take clicks while it's open.
+- The combobox and list keys for the named charts, since those are plain buttons that Tab reaches, with
+  the whole list on show, and the number's field is already a short way to any of them.
 - Panes, since on a phone the two sides are interleaved, and the chart has a zoom of its own.
