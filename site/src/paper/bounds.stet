@@ -76,12 +76,22 @@ pub fn Bounds.without(self, holes: [Bounds]) -> List<Bounds> {
 fn Bounds.beside(self, hole: Bounds) -> List<Bounds> {
   claim every part in result { is_inside(part, self) and stops_at(part, hole) }
 
-  if not @touches(hole) { return [self] }
-  var parts = List<Bounds>()
-  if @left < hole.left { parts.push(Bounds { ..self, right: hole.left }) }
-  if hole.right < @right { parts.push(Bounds { ..self, left: hole.right }) }
-  if @top < hole.top { parts.push(Bounds { ..self, bottom: hole.top }) }
-  if hole.bottom < @bottom { parts.push(Bounds { ..self, top: hole.bottom }) }
+  // No part overlaps another, and one that only meets the hole is left whole, or they'd multiply.
+  is_cut = @left < hole.right and hole.left < @right and @top < hole.bottom and hole.top < @bottom
+  if not is_cut { return [self] }
+  var parts = List<Bounds>(), rest = self
+  if @left < hole.left {
+    parts.push(Bounds { ..rest, right: hole.left })
+    rest.left = hole.left
+  }
+
+  if hole.right < @right {
+    parts.push(Bounds { ..rest, left: hole.right })
+    rest.right = hole.right
+  }
+
+  if @top < hole.top { parts.push(Bounds { ..rest, bottom: hole.top }) }
+  if hole.bottom < @bottom { parts.push(Bounds { ..rest, top: hole.bottom }) }
   parts
 }
 

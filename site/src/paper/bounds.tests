@@ -18,3 +18,8 @@ test "what's left is just what no hole covers" (corners: Corners, cuts: List<Cor
     }
   }
 }
+
+test "cutting the same hole again makes no more parts" {
+  (whole, hole) = (between((4, 0, 6, 6)), between((5, 0, 6, 0)).grown(0.25))
+  expect whole.without(List.filled(155, hole)) == whole.without([hole])
+}
