@@ -90,12 +90,20 @@ another tab's acts, and a reload.
 - If two tabs sail one delta without hearing of each other, as when storage is full, the later one's
   acts are replayed from wherever the other left the boat. A passage's moves can then strike, as any can.
 - A tab that has been open since before there were names doesn't know them. Until it's reloaded, it
-  takes them for damage, and saves the voyages without them. The text is kept under "voyages.unread".
+  takes them for damage, and its next save removes every chart's name. The old text is kept under
+  "voyages.unread", but the page can't restore it.
 
 ## The rules that it keeps
 
-The rules are in site/src/rules. A proof covers calls that return. Those about painting stop at what
-the painter is handed, and rely on Stet's experimental model of a page. The pixels are only tested.
+The rules are in site/src/rules. The proofs share three gaps:
+- They cover code that runs to its end. That it doesn't crash or hang is only tested.
+- They start from an *act*, which is a move, a cast at a given spot, or a wait. Which act a key or a
+  click leads to is only tested.
+- They stop at what's handed over to be painted, and rely on Stet's experimental model of a page. What
+  appears on the screen or in the download is only tested.
+
+There are two known bugs, which REVIEWS.md describes: a cast near the paper's edge, and a tearing up
+that's saved late.
 
 **Each charted depth is the reading minus the tide at that moment, in whole inches.**
 - Proved: every reading in the log has just that figure on the chart, and the chart has no other
@@ -103,29 +111,27 @@ the painter is handed, and rely on Stet's experimental model of a page. The pixe
   reading exactly when it lands in water within seven boat lengths, and it's of the spot that was
   cast at. The tide follows the rule of twelfths at every minute, to the nearest inch.
 - Proved: the text that's lettered at a cell is that cell's figure, with its sign. Between the
-  figures, the charted depth is a weighted mean of those nearby. The depth at which each color of the
-  wash is told to begin is the one that its key says.
-- Only tested: that the figures do appear, on their spots, and that the canvas is given that very
-  text. Figures that would crowd each other aren't all lettered, but the log lists every one.
-- Proved: each tag in the view is handed a sounding's charted depth plus the tide as it is now. That
-  it stands on that sounding's spot, and is written as it's handed, is only tested.
+  figures, the charted depth is a weighted mean of those nearby. Each color of the wash stands for
+  the depths that the key says.
+- Proved: each tag in the view gives a sounding's charted depth plus the tide as it is now.
+- Only tested: that the figures and the tags stand on their spots, and that the wash follows the
+  chart and the tide. Figures that would crowd each other aren't all lettered, but the log lists every one.
 
 **No mark on the chart hides any part of a figure.** One that a name, a rumor's name, a hut, the buoy,
 a red cross or the boat would touch is left out, even the newest, until zooming or the boat's moving
 clears it. The rumor's ring, the pilot's dots, the track and a passage's course run under the figures.
 The log, the wash and the contours use every reading.
-- Proved: the figures are lettered after the marks, and none that's lettered comes within its halo's
-  reach of a rectangle that a mark is said to cover.
-- Only tested: that those rectangles do cover the marks, that no figure cuts into another, and that a
-  figure comes back. A script checks the pixels at many scales, and in the download.
+- Proved: the figures are lettered after the marks, and the box round a lettered figure never touches
+  the box round a mark.
+- Only tested: that those boxes hold all the ink, that no figure cuts into another, and that a figure
+  comes back. A script checks the pixels at many scales, and in the download.
 
 **Contours are drawn only where nearby readings support them.** Here that means three different
 spots sounded within four boat lengths. With one or two, the wash is pale, and with none it's blank.
 - Proved: each end of each stroke belongs to two neighboring cells that both have that support, and
   whose charted depths are on either side of the contour's. Sounding a spot again adds no support.
 - Proved: wherever four cells in a square have that support, a contour that passes between two of them
-  has a stroke across the square. Both proofs hold of the strokes that are handed to the painter, so
-  none is left over from another voyage.
+  has a stroke across the square. No stroke is left over from another voyage.
 - Only tested: just where between the cells a contour passes, that it's inked, and the wash's paleness.
 
 **Villages are placed only on channels that connect to the start at high tide.**
@@ -154,11 +160,11 @@ course, that it's unbroken, and that he stops short as the ebb shuts it are only
 
 **A passage never runs the boat aground, and unless it's stopped, it arrives no later than it promised.**
 - Proved: water that's proven for a tide does float the boat on it, and no step of a passage strikes.
-  A passage that's sailed from its plan to its end, with no other act between, is at its goal by the
-  promised hour. The boatman chooses a move, a cast or a wait just when the rules above say.
-- Only tested: that a spot is cast at only once, that the page shows the plan's hours, and that it
-  drops the plan or ends the passage at any other act. That a plan is begun from the spot and minute
-  that it was made for is checked on every Go.
+  The boatman chooses a move, a cast or a wait just when the rules above say. If he takes those steps
+  to the end, with no other act between, he's at the goal by the promised hour.
+- Only tested: that a spot is cast at only once, and that the page takes just those steps, shows the
+  plan's hours, and drops the plan or ends the passage at any other act.
+- Checked on every Go: that the plan was made for the boat's present spot and minute.
 
 **At any hour there's a passage to the start, to each found place and to each spot of the track.**
 - Proved: the search never comes back without a plan for any of those. The plan is a course through
@@ -170,12 +176,12 @@ course, that it's unbroken, and that he stops short as the ebb shuts it are only
 **A plan and the drawn track tell nothing of the bed beyond the figures and where and when the boat
 has floated.**
 - Proved: a spot is proven exactly when a figure or the boat's floating proves it. A plan depends only
-  on that, the boat's spot, the hour and the goal. The track's painter is handed only the track, the
-  proven water, the chart's tide and the gaps to leave before figures, and calls a length solid exactly
-  when both its spots are proven. What's left of a length that's cut for those gaps enters none of them.
-- Only tested: that the track, its breaks and the course appear, that no more of it is cut than that,
-  and that the gaps are before just the lettered figures. A script checks the pixels before each
-  figure at many scales, and in the download.
+  on that, the boat's spot, the hour and the goal. A length of the track is solid exactly when both its
+  spots are proven for the chart's tide.
+
+**The track stops a digit's width before each lettered figure.** It's proved only that cutting a gap
+out of a length leaves nothing in that gap. That the track is cut at all, before the right figures and
+by no more than that, is only tested. A script checks the pixels at many scales, and in the download.
 
 **The boat is never lost for good.** It's proved that the boat moves exactly when both its own cell
 and the next have enough water, that a stranded boat floats within one tide, and that its way back to
@@ -183,34 +189,34 @@ the start is deep enough at high water.
 
 **Each place is found once, and each act takes its time.** It's proved that a place is found exactly
 when the boat first comes within three lengths of a village, or level with the sea's buoy, and keeps
-that hour. So is that the voyage is finished at the last of those hours, and that each act moves the
-clock by just the minutes that are given above. Which acts a key or a click leads to is only tested.
+that hour. It's also proved that the voyage is finished at the last of those hours, and that each act
+moves the clock by just the minutes that are given above.
 
 **A saved chart that can be read is lost only when it's torn up, and each act is saved once.**
-- Proved: a journal has every act of its voyage, and a replay does each in order. A save adds the acts
-  that it's told are new to the voyage that's on the shelf, and leaves every other chart as it was.
-  What a tab has still to save takes no act from any chart but one that it tore up. The page tears
-  one up only after a yes to a question that names it.
-- Only tested: when the page saves, which acts it counts as new, and turning the shelf into text and
-  back. So are two tabs, storage that's full, damaged text, and the time that a save takes.
+- Proved: a voyage's record has every act, and reopening does each in order. Adding acts to a saved
+  chart puts them at its end, once, and leaves every other chart as it was. A tab's save takes no act
+  from any chart but one that it tore up. The page tears one up only after a yes to a question that
+  names it.
+- Only tested: that each new act reaches a save, just once, and that the charts come back from the
+  saved text. So are two tabs, storage that's full, damaged text, and the time that a save takes.
 - If a save fails, the page shows a notice and drops nothing. The tab holds on to what it couldn't
   save, and once there's room, its next act or leaving the page adds that to whatever other tabs have
-  saved meanwhile. A tearing up that's saved late spares any acts that they've added since.
+  saved meanwhile. A tearing up that's saved late should spare any acts that they've added since. That
+  isn't proved, and it fails if one of them has started the chart again with the same first acts.
 - A voyage that can't be read starts afresh, with a notice, and the others open as they were. Before
   that text is saved over, all of it is added to what's kept under "voyages.unread".
 
 **A chart's name comes back just as it was given, until it's changed or the chart is torn up.**
 - Proved: a name is refused exactly when it has over 30 characters without the spaces at its ends, and
-  is otherwise just that text. Of the name that's on the shelf and any that a tab has still to save, a
-  save leaves each chart the one with the latest time. A new name gets a later time than the one that
-  it replaces, even if the clock has been set back. A tearing up that's saved at once leaves no name.
-  The list has just the named charts, in order of number.
-- Only tested: turning a name into text and back, that the page hands over the right chart and time,
-  that tabs follow each other, and what the field, the list and the title show.
+  is otherwise just that text. A name that's saved at once stands, even if the clock has been set back,
+  and a tearing up that's saved at once leaves no name. A save never puts an older name over a newer
+  one. The list has just the named charts, in order of number.
+- Only tested: that a name is kept when it can't be saved at once, that it comes back from the saved
+  text, that the page names the right chart, and that tabs follow each other.
 
-**Naming takes no time, and changes nothing in the voyage.** It's proved that saving just a name leaves
-the acts of every chart as they were, and those are all that the clock and the chart come from. That the
-page does nothing else, and doesn't stop the boat in another tab, is only tested.
+**Naming takes no time, and changes nothing in the voyage.** The clock and the chart come from the acts
+alone, and it's proved that saving just a name leaves every chart's acts as they were. That the page
+does nothing else, and doesn't stop the boat in another tab, is only tested.
 
 All the rest is only tested, including the steering and what the page shows. Page tests read back
 the log, the tide, the places, the layout on phones and sample pixels of both canvases. Scripts read
