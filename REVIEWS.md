@@ -55,3 +55,50 @@ README.md gives all but the last two as limits. I saw each of them happen.
 - **A contour can look like a minus sign,** as the track did. In the download of test/finished.json, a
   small loop runs up from the west to the 5 at (47, 91), and another to the 10 at (30, 82).
 - **Thirty Ws in the title can't be read on a phone** at the first zoom, though they fit as asked.
+
+## 2027-01-08, at ba0172b, a second look
+
+The code is as it was for the review above, so its two bugs still stand. I looked where it didn't,
+mostly at pointers, touch, held keys and the log, on the built page in Chromium. There's one new bug.
+
+These showed nothing wrong:
+- 5,800 random keys, clicks, taps, pinches and scrolls, in 83 sessions on five sizes of screen. None
+  logged an error or left a control held, and each had the same hour, places and count of figures
+  after a reload.
+- Holding Enter on buttons, letting go of a key after the focused button has gone, letting go of a drag
+  outside the chart, and pressing a zoom button that can go no further.
+- Sorting a log of 462 readings, the last landfall and its dialog, and going Back to a page that the
+  browser had kept alive while the voyage went on.
+- Names typed by an input method, and with tabs, backslashes and invisible characters, across reloads.
+- Fourteen screens from 320 by 200 to 2560 by 1440. No button is covered, with Passage open or shut.
+- About 700 clicks for the pilot on the ebb, in water sounded at every spot, most of them with frames
+  a quarter of a second apart. He never struck.
+- Each of the 999 deltas has just one way over the coast's bar at high water.
+
+### Bugs
+
+**1. A double click on Go, Stop or Cancel sends the boat off somewhere else, and can run it aground.**
+- Input: start afresh in delta 1, in a window of 1280 by 800. Press Space, Q and E, and pole two lengths
+  north, to 07:08. Press Passage, and choose The start, which is promised for 07:10. Double-click Go,
+  without moving the pointer.
+- Right: the boat is at the start at 07:10, as after one click. The player asked only for a passage,
+  which README.md says never runs the boat aground and arrives by its promise unless it's stopped. After
+  Stop or Cancel, the boat should lie still. The view from the boat ignores such a second click.
+- Seen: the passage ends at once, and the pilot takes the boat north, away from the start, as if the
+  chart had been clicked. It strikes, and at 07:26 the page says "Aground!". Nothing can undo that.
+- A double click on Stop or Cancel ends the same way, and so does a double tap on a phone of 390 by 844.
+  On Go, I tried 80, 200 and 350 ms between the two. A phone that's held sideways isn't affected.
+- At nine points along test/finished.json, a double click on Go lost the passage every time, and struck
+  once. A double click on Close in How to play also sets the pilot going.
+
+### For the owner to decide
+
+README.md gives neither as a limit. I saw both happen.
+
+- **Damage to a large store stops all saving, and tearing up can't make room.** With 999 finished charts,
+  which take 3.9 million characters, I spoiled one character of no. 500. There's no room to copy the text
+  to "voyages.unread", so a cast in delta 1 wasn't saved, and nor was tearing that chart up. The page
+  does say that it couldn't save, but offers no way out.
+- **On some keyboards, a key in the American place does something else,** though README.md says that
+  those work on any. The letter wins: on Colemak, the key in K's place casts to the right, and on Bépo,
+  the one in E's place opens Passage. I sent those keys' events, and had no such keyboard.
