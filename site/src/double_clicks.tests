@@ -1,0 +1,107 @@
+import json
+import test_tabs { BrowserTab, css, wait }
+import ./playing { after, click_on_chart, set_out, take_up, text_of }
+import ./rules/grid { Cell, Point }
+import ./rules/journal { Shelf }
+import ./rules/voyage { Act }
+
+with test_tabs
+
+type Hand = mouse | finger
+
+// Space, Q and E, and two lengths north, which end at (56, 116) at 07:08.
+const opening: List<Act> = [
+  :cast(Cell { x: 56, y: 114 }),
+  :cast(Cell { x: 54, y: 114 }),
+  :cast(Cell { x: 58, y: 114 }),
+  :pole(:north),
+  :pole(:north),
+]
+
+// A mouse has a desktop's window, and a finger has an upright phone.
+fn two_north(hand: Hand) -> BrowserTab {
+  tab = take_up(after(opening), by_touch: hand == :finger)
+  if hand == :finger { tab.resize(390, 844) } else { tab.resize(1280, 800) }
+  tab
+}
+
+fn plan_for_start(tab: BrowserTab) {
+  tab.click("Passage")
+  tab.click("The start")
+  expect tab.is_visible("Day 1, 07:10 at the latest")
+}
+
+// A place in the window.
+fn middle_of(tab: BrowserTab, target: Str) -> Point {
+  box = tab.bounding_box(target)
+  Point { x: box.x + box.width / 2.0, y: box.y + box.height / 2.0 }
+}
+
+// Presses whatever is at a place in the window.
+fn press_at(tab: BrowserTab, hand: Hand, at: Point) {
+  page = tab.bounding_box(css("html"))
+  match hand {
+    :mouse => {
+      tab.point_at(css("html"), at.x - page.x, at.y - page.y)
+      tab.pointer_down()
+      tab.pointer_up()
+    }
+    :finger => {
+      tab.finger_down(css("html"), at.x - page.x, at.y - page.y)
+      tab.finger_up()
+    }
+  }
+}
+
+fn press_twice(tab: BrowserTab, hand: Hand, target: Str, gap: Duration = 200ms) {
+  at = middle_of(tab, target)
+  press_at(tab, hand, at)
+  wait(gap)
+  press_at(tab, hand, at)
+}
+
+// Where the boat comes to rest, and when.
+fn resting(tab: BrowserTab) -> Text {
+  wait(4s)
+  boat = json.decode<Shelf>(tab.stored(:local, "voyages") else "").journal_for(1).replay().boat
+  "({boat.x}, {boat.y}) {text_of(tab, ".hour")}"
+}
+
+test "a double click or tap on Go makes the passage, and nothing more" {
+  set_time_limit(2m)
+  hand = each(Hand.all)
+  tab = two_north(hand)
+  plan_for_start(tab)
+  press_twice(tab, hand, "Go", gap: each(80ms, 200ms, 350ms))
+  expect resting(tab) == "(56, 118) Day 1, 07:10"
+}
+
+test "a double click on Cancel or Close leaves the boat, and a click a second later steers it" {
+  set_time_limit(2m)
+  tab = two_north(:mouse)
+  plan_for_start(tab)
+  press_twice(tab, :mouse, "Cancel")
+  expect resting(tab) == "(56, 116) Day 1, 07:08"
+  tab.click("How to play")
+  press_twice(tab, :mouse, "Close")
+  wait(1s)
+  expect text_of(tab, ".hour") == "Day 1, 07:08"
+  click_on_chart(tab, 56.0, 115.0, boat: Point { x: 56.0, y: 116.0 })
+  expect resting(tab) == "(56, 115) Day 1, 07:09"
+}
+
+test "a double click on Stop leaves the boat where one click does" {
+  set_time_limit(2m)
+  tab = two_north(:mouse)
+  plan_for_start(tab)
+  tab.click("Go")
+  if each(false, true) { press_twice(tab, :mouse, "Stop") } else { tab.click("Stop") }
+  expect resting(tab) == "(56, 116) Day 1, 07:08"
+}
+
+test "a double click on Cast ahead casts twice" {
+  tab = set_out()
+  press_twice(tab, :mouse, "Cast ahead")
+  expect text_of(tab, ".hour") == "Day 1, 07:04"
+  expect tab.name_of(css(".chart canvas")) == "Your chart, with 1 depth"
+}
