@@ -2,7 +2,7 @@ import json
 import test_tabs { BrowserTab, css, wait }
 import ./playing { after, click_on_chart, set_out, take_up, text_of }
 import ./rules/grid { Cell, Point }
-import ./rules/journal { Shelf }
+import ./rules/journal { Journal, Shelf }
 import ./rules/voyage { Act }
 
 with test_tabs
@@ -37,17 +37,18 @@ fn middle_of(tab: BrowserTab, target: Str) -> Point {
   Point { x: box.x + box.width / 2.0, y: box.y + box.height / 2.0 }
 }
 
-// Presses whatever is at a place in the window.
+// Presses whatever is at a place in the window. A dialog covers it all, and a question covers that.
 fn press_at(tab: BrowserTab, hand: Hand, at: Point) {
-  page = tab.bounding_box(css("html"))
+  layer = css(["html", "dialog", "dialog:not(.light)"][tab.count(css("dialog"))])
+  page = tab.bounding_box(layer)
   match hand {
     :mouse => {
-      tab.point_at(css("html"), at.x - page.x, at.y - page.y)
+      tab.point_at(layer, at.x - page.x, at.y - page.y)
       tab.pointer_down()
       tab.pointer_up()
     }
     :finger => {
-      tab.finger_down(css("html"), at.x - page.x, at.y - page.y)
+      tab.finger_down(layer, at.x - page.x, at.y - page.y)
       tab.finger_up()
     }
   }
@@ -104,4 +105,83 @@ test "a double click on Cast ahead casts twice" {
   press_twice(tab, :mouse, "Cast ahead")
   expect text_of(tab, ".hour") == "Day 1, 07:04"
   expect tab.name_of(css(".chart canvas")) == "Your chart, with 1 depth"
+}
+
+// Each thing that goes when it's pressed, after the buttons that bring it up.
+const closers: List<List<Text>> = [
+  ["Passage", "The start", "Go"],
+  ["Passage", "Cancel"],
+  ["Passage", "The start", "Go", "Stop"],
+  ["How to play", "Close"],
+  ["Log", "Close"],
+  ["Another delta", "Stay here"],
+  ["Another delta", "No. 2: Mud"],
+  ["Another delta", "Start no. 1 again", "Cancel"],
+  ["Another delta", "Start no. 1 again", "Tear it up"],
+  ["Back to now"],
+  ["Wait until 08:08, at 37 in"],
+  ["Dismiss"],
+]
+
+// What the page shows after a control has been pressed so many times.
+fn shown_after(hand: Hand, buttons: [Text], presses: Int) -> Text {
+  // Delta no. 2 has a name, and a damaged chart brings up a notice.
+  saved = `{"journals":[{"number":2,"name":"Mud","named_at":1},`
+    + "mud,{json.encode(Journal.of(1, after(opening), 0.0))}]}"
+  tab = set_out(saved: saved, by_touch: hand == :finger)
+  if hand == :finger { tab.resize(390, 844) } else { tab.resize(1280, 800) }
+  last = buttons[buttons.size - 1]
+  if last != "Dismiss" { tab.click("Dismiss") }
+  tab.type("Look ahead", "60")
+  for button in buttons[..buttons.size - 1] {
+    wait(if button == "Go" { 0s } else { 1s })
+    tab.click(button)
+  }
+
+  tab.hover(last)
+  at = middle_of(tab, last)
+  for press in 0..2 {
+    if press < presses { press_at(tab, hand, at) }
+    wait(200ms)
+  }
+
+  wait(2s)
+  shown =
+    "{tab.address()} {tab.count(css("dialog"))} {text_of(tab, ".hour, .remark, .passage, .tide")}"
+  tab.close()
+  shown
+}
+
+test "whatever a click or tap takes away, a double one does just what a single one does" {
+  set_time_limit(2m)
+  (hand, buttons) = (each(Hand.all), closers[each(0..closers.size)])
+  expect shown_after(hand, buttons, 2) == shown_after(hand, buttons, 1)
+}
+
+test "a double click or tap beside a dialog closes it, and does nothing to what's there" {
+  set_time_limit(2m)
+  hand = each(Hand.all)
+  tab = two_north(hand)
+  if hand == :finger { tab.resize(1280, 800) }
+  before = tab.screen()
+  for (opener, target) in [
+    ("Another delta", css(".lookout canvas")),
+    ("Another delta", "Turn left"),
+    ("Another delta", "Look ahead"),
+    ("Another delta", "Download chart"),
+    ("Log", css(".chart canvas")),
+    ("Log", "Passage"),
+  ] {
+    box = tab.bounding_box(target)
+    tab.click(opener)
+    for _ in 0..2 {
+      press_at(tab, hand, Point { x: box.x + box.width * 0.3, y: box.y + box.height * 0.8 })
+      wait(200ms)
+    }
+
+    wait(1s)
+    expect (target, tab.screen()) == (target, before)
+  }
+
+  expect tab.downloads().is_empty()
 }
