@@ -32,6 +32,10 @@ you until the next flood. Since Space casts, it's Enter that presses a button ou
 On any keyboard, the keys work that are where an American one has these letters. A phone can be held
 either way up. Sideways, the chart is beside the view, and the tide and the places are further down.
 
+When a click or tap closes a panel, a dialog or a notice, or takes its own button away, any press
+within three quarters of a second and 40 pixels of it is the rest of a double click, and does nothing.
+Every other click counts, so a button that stays, such as Cast ahead, takes both.
+
 There are 999 deltas, and the address names yours, so a friend can try the same one. The browser
 keeps every chart until you tear it up, and the bare address returns to the one that you last opened.
 You can download the whole chart as a picture at any time, and when you've found everything you can

@@ -5,6 +5,7 @@ import widgets/tooltips { Tooltips }
 import ./chart_view { ChartView }
 import ./controls { Controls }
 import ./delta_dialog { DeltaDialog }
+import ./double_clicks
 import ./ending_dialog { EndingDialog }
 import ./exporting
 import ./game
@@ -49,6 +50,7 @@ view Page() {
     id="game"
     tabindex="-1"
     class="dark"
+    on.mount={double_clicks.listen()}
     on.keydown={controls.press(event)}
     on.keyup={controls.lift(event)}
   >

@@ -100,6 +100,24 @@ test "a double click on Stop leaves the boat where one click does" {
   expect resting(tab) == "(56, 116) Day 1, 07:08"
 }
 
+test "a press where Cancel was counts after a second, and one further off counts at once" {
+  set_time_limit(2m)
+  (gap, slip, counts) = each((1s, 0.0, true), (80ms, 50.0, true), (200ms, 30.0, false))
+  tab = two_north(:mouse)
+  plan_for_start(tab)
+  at = middle_of(tab, "Cancel")
+  press_at(tab, :mouse, at)
+  wait(gap)
+  press_at(tab, :mouse, at + Point { x: -slip, y: 0.0 })
+  expect tab.has_text(css(".remark"), "Steering") == counts
+}
+
+test "a double click on Mute, whose icon changes, turns the sound off and on again" {
+  tab = set_out()
+  press_twice(tab, :mouse, "Mute")
+  expect tab.is_visible("Mute")
+}
+
 test "a double click on Cast ahead casts twice" {
   tab = set_out()
   press_twice(tab, :mouse, "Cast ahead")
@@ -179,6 +197,8 @@ test "a double click or tap beside a dialog closes it, and does nothing to what'
       wait(200ms)
     }
 
+    // The pointer moves off, so that no tip shows.
+    tab.hover(css("h1"))
     wait(1s)
     expect (target, tab.screen()) == (target, before)
   }
