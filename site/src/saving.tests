@@ -431,3 +431,47 @@ test "a chart that's torn up in one tab is torn up in the other" {
   wait(1500ms)
   for tab in [first, second] { expect text_of(tab, ".hour") == "Day 1, 07:02" }
 }
+
+fn cast_and_save(tab: BrowserTab, keys: [Str]) {
+  for key in keys { tab.press(key) }
+  wait(1500ms)
+}
+
+fn hour_and_figures(tab: BrowserTab) -> (Text, List<Text>) {
+  tab.click("Log")
+  figures = tab.texts(css(".log td strong")).reversed()
+  tab.click("Close")
+  (text_of(tab, ".hour"), figures)
+}
+
+// Both tabs had a chart with 41 on it, and the first's tearing up couldn't be saved. There's room
+// again now.
+fn with_a_late_tearing_up() -> (BrowserTab, BrowserTab) {
+  first = set_out()
+  cast_and_save(first, ["space"])
+  second = set_out()
+  first.set_storage_full(true)
+  tear_up(first)
+  expect shows(first, failure)
+  first.set_storage_full(false)
+  (first, second)
+}
+
+test "a tearing up that's saved late takes nothing from a voyage that was started again since" {
+  set_time_limit(2m)
+  (first, second) = with_a_late_tearing_up()
+  tear_up(second)
+  cast_and_save(second, ["space", "q"])
+  first.visit("/?delta=2")
+  second.reload()
+  expect hour_and_figures(second) == ("Day 1, 07:04", ["41", "87"])
+}
+
+test "a tearing up that's saved late takes its own acts from a voyage that has only sailed on" {
+  set_time_limit(2m)
+  (first, second) = with_a_late_tearing_up()
+  cast_and_save(second, ["q"])
+  first.visit("/?delta=2")
+  second.reload()
+  expect hour_and_figures(second) == ("Day 1, 07:02", ["87"])
+}
