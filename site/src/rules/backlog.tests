@@ -81,3 +81,40 @@ test "a chart can be renamed and torn up after the clock has been set back" {
   backlog.tear_up(shelf.journal_for(1), 5)
   expect backlog.applied_to(shelf).journal_for(1).name is none
 }
+
+type Move = sail | tear_up | save | sail_and_save | tear_up_and_save
+type Moves = List<(Tab, Move)> where it.size <= 40
+
+// What a tab hasn't saved. `torn` is which voyage it tore up, and how many saved acts that had.
+data Unsaved { torn: (Int, Int)? = none, acts: Int = 0 }
+
+// Every act is the same here, and the clock may stand still or run back, so neither tells one
+// voyage from another.
+test "a saved act is lost only when its own voyage is torn up" (moves: Moves) {
+  pace = each(1, 0, -1)
+  var shelf = Shelf {}, backlogs = List.filled(3, Backlog())
+  var voyage = 0, saved = 0, unsaved = List.filled(3, Unsaved {})
+  for step, (tab, move) in moves + [(0, :save), (1, :save), (2, :save)] {
+    if move is :sail | :sail_and_save {
+      known = backlogs[tab].applied_to(shelf).journal_for(1)
+      backlogs[tab].sail(Journal { ..known, acts: known.acts + [0] }, known.acts.size)
+      unsaved[tab].acts += 1
+    }
+
+    if move is :tear_up | :tear_up_and_save {
+      backlogs[tab].tear_up(shelf.journal_for(1), 1000 + pace * step)
+      unsaved[tab] = Unsaved { torn: (voyage, saved) }
+    }
+
+    if move is :sail | :tear_up { continue }
+    (shelf, backlogs[tab]) = (backlogs[tab].applied_to(shelf), Backlog())
+
+    // Tearing up a blank chart ends no voyage.
+    if unsaved[tab].torn is some((torn, acts)) and torn == voyage and acts > 0 {
+      (voyage, saved) = (voyage + 1, saved - acts)
+    }
+
+    saved += replace(edit unsaved[tab], Unsaved {}).acts
+    expect shelf.journal_for(1).acts.size == saved
+  }
+}
