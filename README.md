@@ -106,8 +106,7 @@ The rules are in site/src/rules. The proofs share three gaps:
 - They stop at what's handed over to be painted, and rely on Stet's experimental model of a page. What
   appears on the screen or in the download is only tested.
 
-There are two known bugs, which REVIEWS.md describes: a cast near the paper's edge, and a tearing up
-that's saved late.
+There's one known bug, which REVIEWS.md describes: a cast near the paper's edge.
 
 **Each charted depth is the reading minus the tide at that moment, in whole inches.**
 - Proved: every reading in the log has just that figure on the chart, and the chart has no other
@@ -198,15 +197,16 @@ moves the clock by just the minutes that are given above.
 
 **A saved chart that can be read is lost only when it's torn up, and each act is saved once.**
 - Proved: a voyage's record has every act, and reopening does each in order. Adding acts to a saved
-  chart puts them at its end, once, and leaves every other chart as it was. A tab's save takes no act
-  from any chart but one that it tore up. The page tears one up only after a yes to a question that
-  names it.
-- Only tested: that each new act reaches a save, just once, and that the charts come back from the
-  saved text. So are two tabs, storage that's full, damaged text, and the time that a save takes.
+  chart puts them at its end, once, and leaves every other chart as it was. Each voyage has a serial
+  number, and a tab's save takes no act from one unless it tore up that very number, or the voyage
+  is so old that it has none. A tearing up that takes acts changes the number. The page tears a chart
+  up only after a yes to a question that names it.
+- Only tested: that each new act reaches a save, just once, that a new voyage gets a new number, and
+  that the charts come back from the saved text. So are two tabs, storage that's full, damaged text, and the time that a save takes.
 - If a save fails, the page shows a notice and drops nothing. The tab holds on to what it couldn't
   save, and once there's room, its next act or leaving the page adds that to whatever other tabs have
-  saved meanwhile. A tearing up that's saved late should spare any acts that they've added since. That
-  isn't proved, and it fails if one of them has started the chart again with the same first acts.
+  saved meanwhile. A tearing up that's saved late takes just the acts that were saved when it was
+  done, and nothing from a voyage that has been started again since, however alike the two begin.
 - A voyage that can't be read starts afresh, with a notice, and the others open as they were. Before
   that text is saved over, all of it is added to what's kept under "voyages.unread".
 

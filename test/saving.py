@@ -60,4 +60,4 @@ with open_tab() as tab:
     tab.wait_for(f"!{NOTICE}")
     left = saved(tab)
     assert abs(left[-1].pop("named_at") / 1000 - time.time()) < 300
-    assert left == every[:998] + [{"number": 1, "heading": 0, "acts": []}]
+    assert left == every[:998] + [{"number": 1, "heading": 0, "acts": [], "serial": 1}]

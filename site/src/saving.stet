@@ -34,7 +34,7 @@ task start {
 pub fn open(number: Number) {
   note_new_acts()
   latest = shelf()
-  journal = latest.journal_for(number)
+  journal = latest.find(number) else Journal { number, serial: Clock.now().ms() }
   load(journal)
   @named_charts = naming.named_charts(latest)
   router.replace("?delta={number}")
@@ -67,7 +67,8 @@ fn load(journal: Journal) {
 
 fn note_new_acts() {
   if not @has_new_acts { return }
-  journal = Journal.of(game.number, game.voyage, game.helm.heading).with_latest_name(@kept)
+  sailed = Journal.of(game.number, game.voyage, game.helm.heading)
+  journal = Journal { ..@kept, heading: sailed.heading, acts: sailed.acts }
   @backlog.sail(journal, @kept.acts.size)
   @kept = journal
 }

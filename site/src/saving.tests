@@ -460,7 +460,11 @@ fn with_a_late_tearing_up() -> (BrowserTab, BrowserTab) {
 test "a tearing up that's saved late takes nothing from a voyage that was started again since" {
   set_time_limit(2m)
   (first, second) = with_a_late_tearing_up()
-  tear_up(second)
+
+  // Room may have been made by clearing the storage, which starts a voyage afresh too.
+  (is_cleared, is_torn_up) = each((false, true), (true, true), (true, false))
+  if is_cleared { second.store(:local, "voyages", none) }
+  if is_torn_up { tear_up(second) } else { second.reload() }
   cast_and_save(second, ["space", "q"])
   first.visit("/?delta=2")
   second.reload()

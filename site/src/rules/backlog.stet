@@ -1,6 +1,6 @@
 // What one tab has done that isn't saved yet. It's kept as changes, and not as a shelf, so that it
 // can be added to whatever other tabs have saved by the time that there's room.
-import ./journal { Journal, Shelf, naming_of }
+import ./journal { Journal, Shelf, is_another_voyage, naming_of }
 import ./terrain { Number }
 
 data Sailing { journal: Journal, saved: Size } where saved <= journal.acts.size
@@ -55,11 +55,12 @@ pub fn Backlog.rename(edit self, journal: Journal, name: Text?, now: Int) {
 pub fn Backlog.tear_up(edit self, torn: Journal, now: Int) {
   @changes.retain(change => change.number() != torn.number)
   @changes.push(:tear_up(torn))
-  @rename(Journal { ..torn, heading: 0.0, acts: [] }, none, now)
+  @rename(Journal { ..torn, heading: 0.0, acts: [], serial: now }, none, now)
 }
 
 pub fn Backlog.applied_to(self, take shelf: Shelf) -> Shelf {
-  // A chart that this tab hasn't torn up keeps every act, whoever saved it.
+  // A voyage that this tab hasn't torn up keeps every act, whoever saved it, and even if the tab
+  // tore up an earlier one in the same delta.
   claim every number: Number { is_spared(number, @changes, old shelf, result) }
   claim every number: Number { has_last_name(number, @changes, old shelf, result) }
   claim if @changes.all(change => has_no_new_acts(change, old shelf)) {
@@ -79,8 +80,12 @@ pub fn Backlog.applied_to(self, take shelf: Shelf) -> Shelf {
 }
 
 spec fn is_spared(number: Number, changes: [Change], before: Shelf, after: Shelf) -> Bool {
-  changes.any(change => change is :tear_up(torn) and torn.number == number)
-    or after.journal_for(number).acts.starts_with(before.journal_for(number).acts)
+  (was, now) = (before.journal_for(number), after.journal_for(number))
+  is_torn = changes.any(change => {
+    change is :tear_up(torn) and torn.number == number and not is_another_voyage(was, torn)
+  })
+
+  is_torn or (now.acts.starts_with(was.acts) and (was.serial is none or now.serial == was.serial))
 }
 
 spec fn has_no_new_acts(change: Change, shelf: Shelf) -> Bool {

@@ -16,12 +16,16 @@ type Stamp = Int where it > 0
 
 // `named_at` is when the name was last given or removed. A tab may save long after that, so it's
 // what tells which of two names stands.
+//
+// `serial` tells a voyage from any other that its delta has had. It starts from the clock, and goes
+// up by one at each tearing up. A voyage that an older version of the page saved has none.
 pub data Journal {
   number: terrain.Number,
   heading: F64 = 0.0,
   acts: List<Code> = [],
   name: Text? = none,
   named_at: Stamp? = none,
+  serial: Int? = none,
 }
 
 pub Journal is Json
@@ -129,16 +133,29 @@ pub fn Shelf.put(edit self, journal: Journal, saved: Size) {
     naming_of(@journal_for(number)) == if is_later { naming_of(journal) } else { before }
   }
 
-  acts = if @find(journal.number) is some(before) {
-    before.acts + journal.acts[saved..]
+  // Adding to a voyage never makes it another.
+  claim every number: terrain.Number {
+    if old @find(number) is some(before) { @journal_for(number).serial == before.serial }
+  }
+
+  (acts, serial) = if @find(journal.number) is some(before) {
+    (before.acts + journal.acts[saved..], before.serial)
   } else {
-    journal.acts
+    (journal.acts, journal.serial)
   }
 
   if acts.is_empty() and journal.named_at is none { return }
-  merged = Journal { ..journal, acts }.with_latest_name(@journal_for(journal.number))
+  merged = Journal { ..journal, acts, serial }.with_latest_name(@journal_for(journal.number))
   @journals.retain(other => other.number != journal.number)
   @journals.push(merged)
+}
+
+// Whether this is the voyage that was torn up, or has only been sailed on from it. If it has no
+// serial, only its acts can tell.
+fn Journal.continues(self, torn: Journal) -> Bool {
+  @number == torn.number
+    and (@serial is none or @serial == torn.serial)
+    and @acts.starts_with(torn.acts)
 }
 
 // Only the acts that were torn up go, so any that another tab has saved since are kept. An empty
@@ -148,24 +165,38 @@ pub fn Shelf.tear_up(edit self, torn: Journal) {
   claim @journals.size == old @journals.size
   claim every index, before in old @journals {
     after = @journals[index]
-    if before.number == torn.number and before.acts.starts_with(torn.acts) {
-      after.number == before.number and after.acts == before.acts[torn.acts.size..]
+    is_torn = before.number == torn.number and not is_another_voyage(before, torn)
+    if is_torn and not torn.acts.is_empty() and before.acts.starts_with(torn.acts) {
+      after.number == before.number
+        and after.acts == before.acts[torn.acts.size..]
+        and is_another_voyage(after, torn)
     } else {
       identical(after, before)
     }
   }
 
   claim every number: terrain.Number {
-    if number != torn.number { @journal_for(number).acts == old @journal_for(number).acts }
+    if number != torn.number or is_another_voyage(old @journal_for(number), torn) {
+      @journal_for(number).acts == old @journal_for(number).acts
+        and @journal_for(number).serial == old @journal_for(number).serial
+    }
   }
 
   claim every number: terrain.Number {
     naming_of(@journal_for(number)) == naming_of(old @journal_for(number))
   }
 
+  // Tearing up a blank chart ends no voyage.
+  if torn.acts.is_empty() { return }
+  serial = (torn.serial else 0) + 1
   for edit journal in @journals {
-    if journal.number == torn.number and journal.acts.starts_with(torn.acts) {
-      journal = Journal { ..journal, heading: 0.0, acts: copy journal.acts[torn.acts.size..] }
+    if journal.continues(torn) {
+      acts = copy journal.acts[torn.acts.size..]
+      journal = Journal { ..journal, heading: 0.0, acts, serial }
     }
   }
+}
+
+pub spec fn is_another_voyage(journal: Journal, torn: Journal) -> Bool {
+  journal.serial is some(serial) and torn.serial != serial
 }
