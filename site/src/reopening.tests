@@ -1,6 +1,9 @@
 // A voyage reopens as it was left.
 import test_tabs { BrowserTab, css, wait }
-import ./playing { hold_key, move_to, set_out, text_of }
+import ./playing {
+  after, click_on_chart, hold_key, move_to, name_chart, set_out, take_up, tear_up, text_of,
+}
+import ./rules/grid { Cell }
 
 with test_tabs
 
@@ -22,4 +25,92 @@ test "a turn on the spot is kept by a reload, and by a visit to another delta" {
   move_to(tab, 2)
   move_to(tab, 1)
   expect lie_of(tab) == "Heading south at Day 1, 07:02"
+}
+
+fn with_one_cast() -> BrowserTab {
+  take_up(after([:cast(Cell { x: 56, y: 114 })]), heading: 3.14)
+}
+
+type Deed = turning | poling | piloting | casting | naming | tearing_up
+
+fn carry_out(tab: BrowserTab, deed: Deed) {
+  match deed {
+    :turning => turn(tab)
+    :poling => hold_key(tab, "up", 500ms)
+    // The pilot is stopped as he brings the boat round, before it has left its spot.
+    :piloting => {
+      click_on_chart(tab, 56.0, 114.0)
+      wait(250ms)
+      tab.press("left")
+    }
+    :casting => tab.press("space")
+    :naming => name_chart(tab, "Mud")
+    :tearing_up => tear_up(tab)
+  }
+}
+
+type Leaving = reload | visit | reload_once_there_is_room
+
+test "whatever was done last, and however the voyage is left, it reopens as it was" {
+  set_time_limit(5m)
+  leaving = each(Leaving.all)
+  tab = with_one_cast()
+  for deed in [Deed.piloting, :turning, :poling, :casting, :naming, :tearing_up] {
+    if leaving == :reload_once_there_is_room { tab.set_storage_full(true) }
+    if deed != :piloting { turn(tab) }
+    carry_out(tab, deed)
+    left = (deed, lie_of(tab), text_of(tab, ".places"))
+    if leaving == :reload_once_there_is_room {
+      wait(1250ms)
+      tab.set_storage_full(false)
+    }
+
+    if leaving == :visit {
+      move_to(tab, 2)
+      move_to(tab, 1)
+    } else {
+      tab.reload()
+    }
+
+    expect (deed, lie_of(tab), text_of(tab, ".places")) == left
+  }
+}
+
+test "what a tab saves late doesn't turn a boat that another tab has turned since" {
+  set_time_limit(2m)
+  (first, second) = (with_one_cast(), set_out())
+  first.set_storage_full(true)
+  carry_out(first, each(Deed.turning, :casting, :naming, :tearing_up))
+  wait(1250ms)
+  first.set_storage_full(false)
+  hold_key(second, "left", 1s)
+  wait(1250ms)
+  first.visit("/?delta=2")
+  second.reload()
+  expect text_of(second, ".heading") == "Heading east"
+}
+
+test "a tab that's only named or left doesn't undo another's turn" {
+  set_time_limit(2m)
+  (first, second) = (with_one_cast(), set_out())
+  turn(first)
+  wait(1250ms)
+  name_chart(second, "Mud")
+  wait(1250ms)
+  second.visit("/?delta=2")
+  first.reload()
+  expect lie_of(first) == "Heading west at Day 1, 07:02"
+}
+
+test "a turn that's saved doesn't stop or turn the boat in another tab" {
+  set_time_limit(2m)
+  (first, second) = (with_one_cast(), set_out())
+  first.key_down("right")
+  wait(750ms)
+  first.key_up("right")
+
+  // The turn is saved in the first second of this wait.
+  second.click("Wait for low water at 16:18")
+  wait(6s)
+  expect lie_of(second) == "Heading south at Day 1, 16:18"
 }
