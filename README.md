@@ -41,6 +41,10 @@ keeps every chart until you tear it up, and the bare address returns to the one 
 You can download the whole chart as a picture at any time, and when you've found everything you can
 compare it with the true bed.
 
+Once any time has passed in a voyage, it reopens facing as you left it. Turning takes no time, and
+neither stops nor turns the boat in another tab. The heading that's kept is that of the tab that last
+turned or acted, whichever tab is the last to save.
+
 ## Names
 
 In Another delta, Enter in "Name this chart", or Save name, names the chart and leaves the dialog
@@ -95,7 +99,8 @@ another tab's acts, and a reload.
   acts are replayed from wherever the other left the boat. A passage's moves can then strike, as any can.
 - A tab that has been open since before there were names doesn't know them. Until it's reloaded, it
   takes them for damage, and its next save removes every chart's name. The old text is kept under
-  "voyages.unread", but the page can't restore it.
+  "voyages.unread", but the page can't restore it. One from before voyages had serial numbers gives
+  the same false notice, and saves them without those, but keeps every act and name.
 
 ## The rules that it keeps
 
@@ -210,6 +215,9 @@ moves the clock by just the minutes that are given above.
 - A voyage that can't be read starts afresh, with a notice, and the others open as they were. Before
   that text is saved over, all of it is added to what's kept under "voyages.unread".
 
+**A voyage reopens facing as it was left.** It's proved only that adding to a saved chart keeps the later
+of the two headings. That each turn reaches a save, and comes back from it, is only tested.
+
 **A chart's name comes back just as it was given, until it's changed or the chart is torn up.**
 - Proved: a name is refused exactly when it has over 30 characters without the spaces at its ends, and
   is otherwise just that text. A name that's saved at once stands, even if the clock has been set back,
@@ -237,8 +245,8 @@ files beside them are the page.
 A voyage is saved as the list of what was done, and is restored by replaying it. So a change to the
 generator, the tide or the time that an act takes also changes voyages that people have saved, and a
 test keeps a checksum of all the deltas. Two tabs in one delta share a voyage, and if one acts before
-it has heard of the other's acts, its own are replayed after those. A name is saved with its voyage,
-along with the time that it was given or removed.
+it has heard of the other's acts, its own are replayed after those. A name and a heading are saved
+with their voyage, each with the time that it was last set.
 
 Of Stet's parts, it uses the look, icons, dialogs, toasts, tooltips, shortcuts, the data table,
 gestures, and zoomable's rules and buttons. It leaves these:

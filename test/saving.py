@@ -59,5 +59,6 @@ with open_tab() as tab:
         tab.click(button)
     tab.wait_for(f"!{NOTICE}")
     left = saved(tab)
-    assert abs(left[-1].pop("named_at") / 1000 - time.time()) < 300
+    for stamp in ["named_at", "steered_at"]:
+        assert abs(left[-1].pop(stamp) / 1000 - time.time()) < 300
     assert left == every[:998] + [{"number": 1, "heading": 0, "acts": [], "serial": 1}]

@@ -15,6 +15,7 @@ var backlog = Backlog()
 // The voyage as this tab last loaded it, or added it to the backlog.
 var kept = Journal { number: 1 }
 live has_new_acts = game.voyage.has_begun() and game.voyage.acts.size != @kept.acts.size
+live has_changed = @has_new_acts or game.voyage.has_begun() and game.helm.heading != @kept.heading
 
 // The open chart's name, and all the charts that have one.
 pub live name = @kept.name
@@ -32,7 +33,7 @@ task start {
 
 // Takes up the voyage in a delta, where it was left.
 pub fn open(number: Number) {
-  note_new_acts()
+  note_changes()
   latest = shelf()
   journal = latest.find(number) else Journal { number, serial: Clock.now().ms() }
   load(journal)
@@ -55,7 +56,7 @@ pub fn start_again(number: Number) {
 
 // A voyage that's missing from the shelf is put back with its name, or it would seem torn up.
 pub fn rename(name: Text?) {
-  note_new_acts()
+  note_changes()
   @backlog.rename(shelf().find(game.number) else @kept, name, Clock.now().ms())
   save()
 }
@@ -65,16 +66,16 @@ fn load(journal: Journal) {
   game.resume(journal)
 }
 
-fn note_new_acts() {
-  if not @has_new_acts { return }
+fn note_changes() {
+  if not @has_changed { return }
   sailed = Journal.of(game.number, game.voyage, game.helm.heading)
-  journal = Journal { ..@kept, heading: sailed.heading, acts: sailed.acts }
+  journal = Journal { ..@kept, acts: sailed.acts }.steered(sailed.heading, Clock.now().ms())
   @backlog.sail(journal, @kept.acts.size)
   @kept = journal
 }
 
 fn save() {
-  note_new_acts()
+  note_changes()
   if @backlog.is_empty() { return }
   latest = shelf()
   if store.write(latest) { @backlog = Backlog() }
@@ -87,16 +88,17 @@ fn hear_other_tab() {
 }
 
 // If another tab has sailed on in this delta, or started it again, this one joins it. A voyage that
-// is just missing from the shelf goes on, and its next save puts it back. A new name alone doesn't
-// stop the boat.
+// is just missing from the shelf goes on, and its next save puts it back. A new name or heading
+// alone doesn't stop the boat, or turn it.
 fn catch_up(latest: Shelf) {
   @named_charts = naming.named_charts(latest)
   journal = latest.find(game.number) else return
-  if journal.acts != @kept.acts { load(journal) } else { @kept = journal }
+  if journal.acts != @kept.acts { return load(journal) }
+  @kept = Journal { ..journal, heading: @kept.heading }
 }
 
 task save_often {
-  run while @has_new_acts
+  run while @has_changed
 
   loop {
     await sleep(1s)

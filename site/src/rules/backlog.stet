@@ -55,7 +55,7 @@ pub fn Backlog.rename(edit self, journal: Journal, name: Text?, now: Int) {
 pub fn Backlog.tear_up(edit self, torn: Journal, now: Int) {
   @changes.retain(change => change.number() != torn.number)
   @changes.push(:tear_up(torn))
-  @rename(Journal { ..torn, heading: 0.0, acts: [], serial: now }, none, now)
+  @rename(Journal { ..torn, acts: [], serial: now }.steered(0.0, now), none, now)
 }
 
 pub fn Backlog.applied_to(self, take shelf: Shelf) -> Shelf {

@@ -36,7 +36,8 @@ test "a tearing up that's saved late spares a new voyage that another tab has be
   var backlog = Backlog()
   backlog.tear_up(Journal { number: 1, acts: [-60, 0] }, 5)
   begun = Shelf { journals: [Journal { number: 1, acts: [-60, 3, 3] }] }
-  expect backlog.applied_to(begun).journals == [Journal { ..begun.journals[0], named_at: 5 }]
+  expect backlog.applied_to(begun).journals
+    == [Journal { ..begun.journals[0], named_at: 5, steered_at: 5 }]
 }
 
 type Tab = Int where 0 <= it <= 2

@@ -15,7 +15,7 @@ pub type Code = Int where -tide.period <= it < first_cast + columns * rows
 type Stamp = Int where it > 0
 
 // `named_at` is when the name was last given or removed. A tab may save long after that, so it's
-// what tells which of two names stands.
+// what tells which of two names stands. `steered_at` does the same for the heading.
 //
 // `serial` tells a voyage from any other that its delta has had. It starts from the clock, and goes
 // up by one at each tearing up. A voyage that an older version of the page saved has none.
@@ -26,6 +26,7 @@ pub data Journal {
   name: Text? = none,
   named_at: Stamp? = none,
   serial: Int? = none,
+  steered_at: Stamp? = none,
 }
 
 pub Journal is Json
@@ -65,6 +66,22 @@ pub fn Journal.with_latest_name(self, other: Journal) -> Journal {
 // A name, and when it was given.
 pub spec fn naming_of(journal: Journal) -> (Text?, Int) { (journal.name, journal.named_at else 0) }
 
+// As with a name, the new heading counts as later than the old one.
+pub fn Journal.steered(self, heading: F64, now: Int) -> Journal {
+  claim identical(result, Journal { ..self, heading, steered_at: result.steered_at })
+  claim steering_time(result) >= now and steering_time(result) > steering_time(self)
+
+  Journal { ..self, heading, steered_at: max(now, (@steered_at else 0) + 1) }
+}
+
+// This journal, with the other's heading if that was set later.
+fn Journal.with_latest_heading(self, other: Journal) -> Journal {
+  latest = if (other.steered_at else 0) > (@steered_at else 0) { other } else { self }
+  Journal { ..self, heading: latest.heading, steered_at: latest.steered_at }
+}
+
+pub spec fn steering_time(journal: Journal) -> Int { journal.steered_at else 0 }
+
 fn encode(act: Act) -> Code {
   claim decode(result) == act
 
@@ -96,7 +113,8 @@ pub fn Shelf.journal_for(self, number: terrain.Number) -> Journal {
 }
 
 // The journal's first `saved` acts have been saved before. The rest go after what's on the shelf,
-// which is more than those if another tab has sailed on. Of the two names, the later stands.
+// which is more than those if another tab has sailed on. Of the two names, the later stands,
+// and so does the later heading.
 pub fn Shelf.put(edit self, journal: Journal, saved: Size) {
   require saved <= journal.acts.size
 
@@ -133,6 +151,14 @@ pub fn Shelf.put(edit self, journal: Journal, saved: Size) {
     naming_of(@journal_for(number)) == if is_later { naming_of(journal) } else { before }
   }
 
+  // The heading is this journal's, unless one that was set later is saved already.
+  claim if not expected.is_empty() {
+    before = old @journal_for(journal.number)
+    latest = if steering_time(before) > steering_time(journal) { before } else { journal }
+    after = @journal_for(journal.number)
+    identical(after.heading, latest.heading) and after.steered_at == latest.steered_at
+  }
+
   // Adding to a voyage never makes it another.
   claim every number: terrain.Number {
     if old @find(number) is some(before) { @journal_for(number).serial == before.serial }
@@ -145,7 +171,8 @@ pub fn Shelf.put(edit self, journal: Journal, saved: Size) {
   }
 
   if acts.is_empty() and journal.named_at is none { return }
-  merged = Journal { ..journal, acts, serial }.with_latest_name(@journal_for(journal.number))
+  known = @journal_for(journal.number)
+  merged = Journal { ..journal, acts, serial }.with_latest_name(known).with_latest_heading(known)
   @journals.retain(other => other.number != journal.number)
   @journals.push(merged)
 }
@@ -160,7 +187,7 @@ fn Journal.continues(self, torn: Journal) -> Bool {
 
 // Only the acts that were torn up go, so any that another tab has saved since are kept. An empty
 // journal is left, which tells a tab that still has the chart open not to put it back. The name
-// is removed as it's changed, by `put`, so that one that was given since is kept too.
+// and the heading are reset as they're changed, by `put`, so that any later ones are kept too.
 pub fn Shelf.tear_up(edit self, torn: Journal) {
   claim @journals.size == old @journals.size
   claim every index, before in old @journals {
@@ -191,8 +218,7 @@ pub fn Shelf.tear_up(edit self, torn: Journal) {
   serial = (torn.serial else 0) + 1
   for edit journal in @journals {
     if journal.continues(torn) {
-      acts = copy journal.acts[torn.acts.size..]
-      journal = Journal { ..journal, heading: 0.0, acts, serial }
+      journal = Journal { ..journal, acts: copy journal.acts[torn.acts.size..], serial }
     }
   }
 }
