@@ -9,6 +9,8 @@ limits site
   only site/src/game, site/src/rules/ may use site/src/rules/voyage.Voyage.perform
   only site/src/game may use site/src/rules/helm.Helm.steer, site/src/rules/helm.Helm.sail, site/src/rules/journal.Journal.replay
   only site/src/rules/ may use site/src/rules/finishing.finish
+  // This moves a point onto the paper, which would make the line land where it wasn't thrown.
+  only site/src/chart_view, site/src/lookout/camera, site/src/paint/region, site/src/rules/terrain may use site/src/rules/grid.Cell.nearest
   // Every change to a saved chart goes through the backlog, and is saved in one place.
   only site/src/rules/ may use site/src/rules/journal.Shelf.put, site/src/rules/journal.Shelf.tear_up
   only site/src/saving may use site/src/store.write

@@ -3,15 +3,17 @@ import ./playing { after, save_elsewhere, set_out, take_up }
 
 with test_tabs
 
-// Where a point on the water is, as it's seen from the start.
-fn pixel_in_view(tab: BrowserTab, x: F64, y: F64) -> Point {
+const start = Point { x: 56.0, y: 118.0 }
+
+// Where a point on the water is, as it's seen from a boat that faces north.
+fn pixel_in_view(tab: BrowserTab, x: F64, y: F64, boat: Point = start) -> Point {
   box = tab.bounding_box(css(".lookout canvas"))
-  eye = Camera(Point { x: 56.0, y: 118.0 + setback }, 0.0, Point { x: box.width, y: box.height })
+  eye = Camera(Point { ..boat, y: boat.y + setback }, 0.0, Point { x: box.width, y: box.height })
   eye.project(Point { x, y })
 }
 
-pub fn click_on_water(tab: BrowserTab, x: F64, y: F64) {
-  at = pixel_in_view(tab, x, y)
+pub fn click_on_water(tab: BrowserTab, x: F64, y: F64, boat: Point = start) {
+  at = pixel_in_view(tab, x, y, boat: boat)
   tab.point_at(css(".lookout canvas"), at.x, at.y)
   tab.pointer_down()
   tab.pointer_up()

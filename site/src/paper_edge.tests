@@ -1,7 +1,10 @@
 // Casts from near the edge of the paper.
+import json
 import test_tabs { BrowserTab, css, wait }
+import ./lookout_view { click_on_water }
 import ./playing { hold_key, take_up, text_of }
 import ./rules/grid { Cell }
+import ./rules/journal { Shelf }
 import ./rules/old_hand { explore }
 
 with test_tabs
@@ -50,4 +53,35 @@ test "Space sounds the last row of the paper, and no key sounds beyond it" {
     tab.press(key)
     expect (key, text_of(tab, ".remark"), hour_and_depths(tab)) == (key, off_paper, before)
   }
+}
+
+test "by any edge, a click sounds the very spot, or is refused for the right reason" {
+  set_time_limit(3m)
+  boat = each(Cell { x: 1, y: 4 }, Cell { x: 110, y: 6 }, Cell { x: 73, y: 0 })
+  var trip = explore(1, 6)
+  while trip.boat.x != boat.x {
+    expect trip.perform(:pole(if trip.boat.x < boat.x { :east } else { :west })) == :moved
+  }
+
+  while trip.boat != boat { expect trip.perform(:pole(:north)) == :moved }
+  tab = take_up(trip)
+  var sounded = List<Cell>()
+  for ahead in [4, 5, 6, 7, 8, 30] {
+    for across in [-4, -2, 0, 1, 4] {
+      (x, y) = (boat.x + across, boat.y - ahead)
+      click_on_water(tab, F64(x), F64(y), boat: boat.middle())
+      if ahead * ahead + across * across > 49 {
+        expect (x, y, text_of(tab, ".remark")) == (x, y, too_far)
+      } else if Cell.at(x, y) is some(cell) {
+        sounded.push(cell)
+      } else {
+        expect (x, y, text_of(tab, ".remark")) == (x, y, off_paper)
+      }
+    }
+  }
+
+  tab.reload()
+  saved = json.decode<Shelf>(tab.stored(:local, "voyages") else "").journal_for(1).replay()
+  expect saved.log[trip.log.size..].map(entry => entry.cell) == sounded
+  expect saved.minute == trip.minute + 2 * sounded.size
 }
