@@ -28,7 +28,10 @@ Chromium.
 
 The boat needs 36 inches of water, and the tide rises 48. The clock moves only when you act or wait:
 a minute for each cell crossed, two for a cast, and fifteen for running aground. The ebb can strand
-you until the next flood. Since Space casts, it's Enter that presses a button outside a dialog.
+you until the next flood. A cast is refused, and takes no time, if its spot is over seven lengths off
+or is beyond the edge of the paper. Keep sounding passes over such aims without a word.
+
+Since Space casts, it's Enter that presses a button outside a dialog.
 On any keyboard, the keys work that are where an American one has these letters. A phone can be held
 either way up. Sideways, the chart is beside the view, and the tide and the places are further down.
 
@@ -111,13 +114,14 @@ The rules are in site/src/rules. The proofs share three gaps:
 - They stop at what's handed over to be painted, and rely on Stet's experimental model of a page. What
   appears on the screen or in the download is only tested.
 
-There's one known bug, which REVIEWS.md describes: a cast near the paper's edge.
-
 **Each charted depth is the reading minus the tide at that moment, in whole inches.**
 - Proved: every reading in the log has just that figure on the chart, and the chart has no other
   figures. Each is the true depth of the bed, whatever the hour it was taken at. A cast gives a
   reading exactly when it lands in water within seven boat lengths, and it's of the spot that was
   cast at. The tide follows the rule of twelfths at every minute, to the nearest inch.
+- Proved: a throw at any column and row, on the paper or off it, is out of reach exactly when that's
+  over seven lengths away. Otherwise it lands on that very spot, or is refused if the paper has none.
+  Which column and row a click or a key aims at is only tested.
 - Proved: the text that's lettered at a cell is that cell's figure, with its sign. Between the
   figures, the charted depth is a weighted mean of those nearby. Each color of the wash stands for
   the depths that the key says.

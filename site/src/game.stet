@@ -1,7 +1,7 @@
 // The voyage that's under way, and all that the person can do to it.
 import ./remarks
 import ./rules/delta { Site }
-import ./rules/grid { Cell }
+import ./rules/grid { Cell, Point }
 import ./rules/helm { Control, Helm, longest_frame }
 import ./rules/journal { Journal }
 import ./rules/leadsman { Aim }
@@ -221,7 +221,7 @@ fn advance(seconds: F64) {
   } else if was_piloted and @helm.course.is_empty() {
     @news = none
   } else if @keeps_sounding and (@helm.position - @thrown_from).length() >= sounding_interval {
-    if leadsman.next_target(@voyage, @helm) is some(cell) { cast_at(cell) }
+    if leadsman.next_target(@voyage, @helm) is some(cell) { sound(cell) }
   }
 
   note_landfall(found)
@@ -239,16 +239,23 @@ pub fn note_ending_shown() { @is_ending_due = false }
 
 pub fn cast(aim: Aim) { cast_at(aim.target(@helm)) }
 
-pub fn cast_at(cell: Cell) {
+pub fn cast_at(target: Point) {
   stop_waiting()
   end_passage()
+  match leadsman.landing(@voyage.boat, target) {
+    :on(cell) => sound(cell)
+    :too_far => report(:too_far)
+    :off_paper => say(remarks.off_paper)
+  }
+}
+
+fn sound(cell: Cell) {
   outcome = @voyage.perform(:cast(cell))
   report_cast(cell, outcome)
 }
 
 fn report_cast(cell: Cell, outcome: Outcome) {
   report(outcome)
-  if outcome == :too_far { return }
   @last_throw = Throw { number: (@last_throw?.number else 0) + 1, cell }
   @thrown_from = @helm.position
 }

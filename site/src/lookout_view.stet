@@ -8,7 +8,7 @@ import ./lookout/scene
 import ./paint/pen { fit }
 import ./remarks
 import ./rules/compass
-import ./rules/grid { Cell, Point }
+import ./rules/grid { Point }
 
 // The eye is this far behind the boat's position, so that the bow is drawn over the water it's in.
 const setback = 2.2
@@ -47,7 +47,7 @@ fn animate(canvas: HTMLCanvasElement) {
 fn cast_at_pointer(event: PointerEvent) {
   eye = camera_for(Point { x: event.width, y: event.height })
   point = eye.water_at(Point { x: event.x, y: event.y }) else return
-  game.cast_at(Cell.nearest(point))
+  game.cast_at(point)
 }
 
 pub view Lookout() {

@@ -1,5 +1,6 @@
 import test_tabs { BrowserTab, TestColor, css, wait }
 import ./playing { after, save_elsewhere, set_out, take_up }
+import ./rules/grid { Cell }
 
 with test_tabs
 

@@ -16,6 +16,7 @@ pub const welcome_back = "You take up the pole where you left it."
 pub const waiting = "You sit and watch the tide. Steer or cast to stop waiting."
 pub const course_shut = "You stop short. Your chart now shows too little water ahead."
 pub const on_passage = "You keep to proven water."
+pub const off_paper = "That's beyond the edge of your chart."
 pub const passage_stopped = "You break off the passage."
 
 // With a true minus sign.

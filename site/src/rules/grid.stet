@@ -20,6 +20,11 @@ pub table Direction | dx: Int | dy: Int {
 
 pub fn Cell.at(x: Int, y: Int) -> Cell? { Cell { x: try Column.of(x), y: try Row.of(y) } }
 
+// A point that's off the grid has none.
+pub fn Cell.under(point: Point) -> Cell? {
+  Cell.at(try point.x.round().to_int(), try point.y.round().to_int())
+}
+
 // A point that's off the grid gets a cell on its edge.
 pub fn Cell.nearest(point: Point) -> Cell {
   Cell {
