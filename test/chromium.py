@@ -78,11 +78,19 @@ class Tab:
 
     def open(self, journals):
         """Opens delta no. 1, with just these voyages saved."""
+        self.store(shelf_text(journals))
+        self.visit(1)
+
+    def store(self, text):
+        """Leaves the page, and puts just this text in the storage."""
         self.send("Page.navigate", url=f"{self.address}/missing")
         self.wait_for("location.pathname == '/missing'")
-        self.run(f"localStorage.clear(); localStorage.voyages = {json.dumps(shelf_text(journals))}; 0")
-        self.send("Page.navigate", url=f"{self.address}/?delta=1")
-        self.wait_for("document.querySelector('.chart canvas')")
+        self.run(f"localStorage.clear(); localStorage.voyages = {json.dumps(text)}; 0")
+
+    def visit(self, number):
+        self.run("window.is_left = true")
+        self.send("Page.navigate", url=f"{self.address}/?delta={number}")
+        self.wait_for("!window.is_left && document.querySelector('.chart canvas')")
         self.draw()
 
     def click(self, label):

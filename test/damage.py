@@ -1,0 +1,59 @@
+#!/usr/bin/env -S python3 -B
+"""Goes on saving beside a damaged chart, within the browser's real quota."""
+import json
+
+from chromium import FINISHED, open_tab, shelf_text
+
+ONE_CAST = {"number": 1, "acts": [4 + 114 * 112 + 56]}
+DAMAGE = "A saved chart couldn't be read"
+FAILURE = "Your changes couldn't be saved"
+
+
+def spoil(journals, number):
+    """Changes the first digit of one chart's acts. Gives the shelf's text, and that chart's."""
+    whole = json.dumps(next(it for it in journals if it["number"] == number), separators=(",", ":"))
+    digit = next(at for at in range(whole.index("["), len(whole)) if whole[at].isdigit())
+    spoiled = whole[:digit] + "x" + whole[digit + 1:]
+    return shelf_text(journals).replace(whole, spoiled), spoiled
+
+
+def shows(tab, text):
+    return text in tab.run("document.body.innerText")
+
+
+def reopened(tab, number):
+    tab.visit(number)
+    return tab.run("""document.querySelector('.hour').innerText + '. '
+        + document.querySelector('.chart canvas').ariaLabel""")
+
+
+def start_again(tab):
+    for button in ["Another delta", "Start no. 1 again", "Tear it up"]:
+        tab.click(button)
+
+
+def others_saved(tab):
+    return [it for it in json.loads(tab.run("localStorage.voyages"))["journals"] if it["number"] != 1]
+
+
+def kept_aside(tab):
+    return tab.run("localStorage['voyages.unread'] ?? ''")
+
+
+def one_chart_of_999_is_damaged(tab):
+    others = [{**FINISHED, "number": n} for n in range(2, 1000)]
+    text, spoiled = spoil([ONE_CAST] + others, 500)
+    tab.store(text)
+    tab.visit(1)
+    assert shows(tab, DAMAGE)
+    tab.click("Cast left")
+    assert (seen := reopened(tab, 1)) == "Day 1, 07:04. Your chart, with 2 depths", seen
+    start_again(tab)
+    for number in [1, 500]:
+        assert (seen := reopened(tab, number)) == "Day 1, 07:00. Your chart, with 0 depths", seen
+    assert spoiled in kept_aside(tab)
+    assert others_saved(tab) == [it for it in others if it["number"] != 500]
+
+
+with open_tab() as tab:
+    one_chart_of_999_is_damaged(tab)
