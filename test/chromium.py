@@ -85,7 +85,20 @@ class Tab:
         """Leaves the page, and puts just this text in the storage."""
         self.send("Page.navigate", url=f"{self.address}/missing")
         self.wait_for("location.pathname == '/missing'")
-        self.run(f"localStorage.clear(); localStorage.voyages = {json.dumps(text)}; 0")
+
+        # Stet's own key stays, or it would take some of the room that a script leaves.
+        self.run(f"""for (const key of Object.keys(localStorage)) {{
+                if (!key.startsWith('stet:')) localStorage.removeItem(key)
+            }}
+            localStorage.voyages = {json.dumps(text)}; 0""")
+
+    def fill_storage(self, room=0):
+        """Leaves room for just so many more characters."""
+        self.run(f"""localStorage.filler = 'x'.repeat({room})
+            for (let size = 1 << 22; size >= 1; size >>= 1) {{
+                try {{ localStorage.filler += 'x'.repeat(size) }} catch {{}}
+            }}
+            localStorage.filler = localStorage.filler.slice({room}); 0""")
 
     def visit(self, number):
         self.run("window.is_left = true")

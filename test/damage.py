@@ -55,5 +55,42 @@ def one_chart_of_999_is_damaged(tab):
     assert others_saved(tab) == [it for it in others if it["number"] != 500]
 
 
+def acts_saved(tab):
+    return len(json.loads(tab.run("localStorage.voyages"))["journals"][-1]["acts"])
+
+
+def damage_never_takes_the_room_that_a_save_needs(tab, text, spoiled, others, room):
+    """A cast needs under 200 characters, and tearing up a finished chart needs none."""
+    tab.store(text)
+    tab.fill_storage(room)
+    tab.visit(1)
+    assert shows(tab, DAMAGE)
+    for casts in [1, 2]:
+        tab.click("Cast left")
+        tab.run("dispatchEvent(new Event('blur'))")
+        tab.draw()
+        assert shows(tab, FAILURE) == (room < 200), (room, casts)
+        if room < 200:
+            assert tab.run("localStorage.voyages") == text
+        else:
+            assert acts_saved(tab) == len(FINISHED["acts"]) + casts, (room, casts)
+
+        # Whatever room a copy of the whole text has left may run out later.
+        if room > 2 * len(text):
+            assert casts == 2 or kept_aside(tab) == text
+            tab.run("localStorage.removeItem('filler')")
+            tab.fill_storage()
+
+    start_again(tab)
+    assert not shows(tab, FAILURE) and acts_saved(tab) == 0, room
+    assert kept_aside(tab).count(spoiled) == 1 and others_saved(tab) == others, room
+
+
 with open_tab() as tab:
     one_chart_of_999_is_damaged(tab)
+    readable = [{**FINISHED, "number": n} for n in [3, 4, 1]]
+    for acts in [[0], FINISHED["acts"] * 10]:
+        text, spoiled = spoil([{"number": 2, "acts": acts}] + readable, 2)
+        copy = len("voyages.unread") + len(text)
+        for room in [0, 200, len(spoiled) + 200, copy - 1, copy, 3 * copy]:
+            damage_never_takes_the_room_that_a_save_needs(tab, text, spoiled, readable[:2], room)

@@ -47,9 +47,7 @@ with open_tab() as tab:
 
     every = [{**FINISHED, "number": n} for n in range(999, 0, -1)]
     tab.open(every)
-    tab.run("""for (let size = 1 << 21; size >= 1; size >>= 1) {
-        try { localStorage.filler = (localStorage.filler ?? '') + 'x'.repeat(size) } catch {}
-    }""")
+    tab.fill_storage()
     tab.click("Cast ahead")
     tab.wait_for(NOTICE)
     assert saved(tab) == every
