@@ -217,7 +217,9 @@ moves the clock by just the minutes that are given above.
   saved meanwhile. A tearing up that's saved late takes just the acts that were saved when it was
   done, and nothing from a voyage that has been started again since, however alike the two begin.
 - A voyage that can't be read starts afresh, with a notice, and the others open as they were. Before
-  that text is saved over, all of it is added to what's kept under "voyages.unread".
+  that text is saved over, all of it is added to what's kept under "voyages.unread". When a save
+  has no room, then or later, what's kept there is cut down to just what isn't among the saved charts.
+  If even that won't fit, the save fails, and the damaged text stays where it is.
 
 **A voyage reopens facing as it was left.** It's proved only that adding to a saved chart keeps the later
 of the two headings. That each turn reaches a save, and comes back from it, is only tested.

@@ -37,26 +37,46 @@ fn look() {
   }
 }
 
-// Returns whether the shelf was saved.
+// Returns whether the shelf was saved. A damaged text is set aside, after any that were before. If
+// there's no room for those whole, they lose the journals that are on the shelf anyway.
 pub fn write(shelf: Shelf) -> Bool {
   look()
-  if not set_damage_aside() { return false }
   next = Transcript.of(shelf, @seen)
-  if next.text == @seen.text and not @voyages.has_failed { return true }
-  @voyages.set(next.text)
-  if @voyages.has_failed { return false }
-  @seen = next
-  true
+  earlier = Storage.get(:local, unread_key) else ""
+  damaged = if @seen.is_damaged { @seen.text[..] } else { "" }
+  is_saved = keep_aside(joined(earlier, damaged)) and keep(next.text)
+    or squeeze_in(next.text, joined(@seen.remainder_of(earlier), @seen.remainder_of(damaged)))
+  if is_saved { @seen = next }
+  is_saved
 }
 
-// A damaged text goes after any that were set aside before. Returns false if there's no room.
-fn set_damage_aside() -> Bool {
-  if not @seen.is_damaged and not @set_aside.has_failed { return true }
-  var texts = Storage.get(:local, unread_key) else ""
-  if @seen.is_damaged and not texts.contains(@seen.text) {
-    texts.add(if texts.is_empty() { @seen.text } else { "\n{@seen.text}" })
+fn joined(earlier: Str, text: Str) -> Text {
+  if earlier.contains(text) {
+    earlier
+  } else if earlier.is_empty() {
+    text
+  } else {
+    "{earlier}\n{text}"
   }
+}
 
-  @set_aside.set(texts)
+// Either write may make the room that the other needs. If what's unread still doesn't fit, the text
+// that it came from is put back.
+fn squeeze_in(text: Str, unread: Str) -> Bool {
+  _ = keep_aside(unread)
+  if not keep(text) { return false }
+  if keep_aside(unread) { return true }
+  @voyages.set(@seen.text)
+  false
+}
+
+fn keep(text: Str) -> Bool {
+  if text != @seen.text or @voyages.has_failed { @voyages.set(text) }
+  not @voyages.has_failed
+}
+
+fn keep_aside(texts: Str) -> Bool {
+  is_new = texts != (Storage.get(:local, unread_key) else "")
+  if is_new or @set_aside.has_failed { @set_aside.set(texts) }
   not @set_aside.has_failed
 }

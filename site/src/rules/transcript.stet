@@ -48,6 +48,22 @@ pub fn Transcript.read(text: Str, earlier: Transcript) -> Transcript {
   Transcript { text, entries, is_damaged: not is_whole }
 }
 
+// What's left of a text without the journals that this transcript has, letter for letter.
+pub fn Transcript.remainder_of(self, text: Str) -> Text {
+  known = Set.of(@entries.map((_, entry) => copy entry.text))
+  (before, _) = text.cut('{')
+  var remainder: Text = before
+  for part in text.split('{').list()[1..] {
+    if part.cut('}') is (fields, some(after)) and known.has("\{{fields}}") {
+      remainder.add(after.strip_prefix(",") else after)
+    } else {
+      remainder.add("\{{part}")
+    }
+  }
+
+  remainder
+}
+
 // Any braces in the name are written as JSON's escapes.
 fn written_entry(journal: Journal) -> Frozen<Entry> {
   text = json.encode(journal)

@@ -41,6 +41,16 @@ test "damage anywhere in the text costs only the journals that it touches" {
         }
 
         if json.try_decode<Shelf>(damaged) is none { expect read.is_damaged }
+
+        // Each piece of the text is either on the shelf or in the remainder, and not in both.
+        remainder = read.remainder_of(damaged)
+        kept = read.shelf().journals.map(journal => json.encode(journal))
+        expect not kept.any(written => remainder.contains(written))
+        for part in damaged.split('{') {
+          (fields, _) = part.cut('}')
+          expect remainder.contains(fields)
+            or read.entries.any((_, entry) => entry.text == "\{{fields}}")
+        }
       }
     }
   }
@@ -70,4 +80,12 @@ test "a voyage that was saved before there were names is unnamed, and is written
   read = Transcript.read(text, Transcript())
   expect read.shelf().journal_for(1).name is none and not read.is_damaged
   expect Transcript.of(read.shelf(), Transcript()).text == text
+}
+
+test "the remainder has a spoiled journal, a second one for a delta, and one with a strange field" {
+  unread = `{"number":2,"acts":[x]},{"number":1,"acts":[3]},{"number":4,"acts":[0],"mud":1}`
+  text = `{"journals":[{"number":1,"acts":[0]},{"number":3,"acts":[1]},` + unread + "]}"
+  read = Transcript.read(text, Transcript())
+  expect read.remainder_of(text) == `{"journals":[` + unread + "]}"
+  expect read.remainder_of("") == "" and read.remainder_of("mud") == "mud"
 }
