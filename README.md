@@ -31,13 +31,14 @@ a minute for each cell crossed, two for a cast, and fifteen for running aground.
 you until the next flood. A cast is refused, and takes no time, if its spot is over seven lengths off
 or is beyond the edge of the paper. Keep sounding passes over such aims without a word.
 
-Since Space casts, it's Enter that presses a button outside a dialog.
-On any keyboard, the keys work that are where an American one has these letters. A phone can be held
-either way up. Sideways, the chart is beside the view, and the tide and the places are further down.
+Since Space casts, it's Enter that presses a button outside a dialog. On any keyboard, the keys steer
+that are where an American one has W, A, S and D. Q, E, K and P go by their letter first, and then by
+their American place. A phone can be held either way up. Sideways, the chart is beside the view, and
+the tide and the places are further down.
 
 When a click or tap closes a panel, a dialog or a notice, or takes its own button away, any press
 within three quarters of a second and 40 pixels of it is the rest of a double click, and does nothing.
-Every other click counts, so a button that stays, such as Cast ahead, takes both.
+A click a second later always counts, and a button that stays, such as Cast ahead, takes both clicks.
 
 There are 999 deltas, and the address names yours, so a friend can try the same one. The browser
 keeps every chart until you tear it up, and the bare address returns to the one that you last opened.
@@ -92,10 +93,14 @@ another tab's acts, and a reload.
   can run over the reeds.
 - The keyboard has no cursor. It casts at four lengths and poles by hand. Only a pointer can cast
   nearer or further, give the pilot a goal, or choose a spot of the track for a passage.
+- On some keyboards, a key's letter wins over its American place. On Colemak, the key in K's place is
+  an E, and so it casts to the right.
 - While a button's tip is showing, Escape only hides that, so stopping a passage takes another press.
 - The chart keeps its zoom when a plan is made, so a long course runs off it until you zoom out.
 - On the screen, the chart's edge, or a button or label that floats over it, can cut across a figure
   until the paper is moved.
+- A contour beside a figure can look like a minus sign.
+- A very wide name is set so small that on a phone it needs zooming to be read.
 - A browser has no lock on its storage, so if two tabs save within a few milliseconds, one's latest
   acts or name can be lost. To keep that rare, a tab saves only when it's used or left.
 - If two tabs sail one delta without hearing of each other, as when storage is full, the later one's
@@ -211,7 +216,8 @@ moves the clock by just the minutes that are given above.
   is so old that it has none. A tearing up that takes acts changes the number. The page tears a chart
   up only after a yes to a question that names it.
 - Only tested: that each new act reaches a save, just once, that a new voyage gets a new number, and
-  that the charts come back from the saved text. So are two tabs, storage that's full, damaged text, and the time that a save takes.
+  that the charts come back from the saved text. So are two tabs, storage that's full, damaged text,
+  and the time that a save takes.
 - If a save fails, the page shows a notice and drops nothing. The tab holds on to what it couldn't
   save, and once there's room, its next act or leaving the page adds that to whatever other tabs have
   saved meanwhile. A tearing up that's saved late takes just the acts that were saved when it was
@@ -236,11 +242,12 @@ of the two headings. That each turn reaches a save, and comes back from it, is o
 alone, and it's proved that saving just a name leaves every chart's acts as they were. That the page
 does nothing else, and doesn't stop the boat in another tab, is only tested.
 
-All the rest is only tested, including the steering and what the page shows. Page tests read back
-the log, the tide, the places, the layout on phones and sample pixels of both canvases. Scripts read
-back the text of the figures and the tags, and find the borders, the title, the track and three
-places in a download. One reads back a named chart's title, measures it, and lists 999 names. The
-sounds haven't been listened to.
+All the rest is only tested, including the steering, double clicks and what the page shows. Page
+tests read back the log, the tide, the places, the layout on phones and sample pixels of both
+canvases. Scripts read back the text of the figures and the tags, and find the borders, the title, the
+track and three places in a download. One reads back a named chart's title, measures it, and lists 999
+names. Another saves beside a damaged chart, with the browser's real storage nearly full. The sounds
+haven't been listened to.
 
 ## The code
 
@@ -263,4 +270,6 @@ gestures, and zoomable's rules and buttons. It leaves these:
 - A dialog for the plan, since the chart has to take clicks while it's open.
 - The combobox and list keys for the named charts, since those are plain buttons that Tab reaches, with
   the whole list on show, and the number's field is already a short way to any of them.
+- The page's own dropping of a double press isn't enough alone, since it stops only the click, and the
+  chart, the arrow buttons and the tide curve act on the press. double_clicks.stet drops that too.
 - Panes, since on a phone the two sides are interleaved, and the chart has a zoom of its own.

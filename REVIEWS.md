@@ -1,5 +1,7 @@
 # Reviews
 
+Each review describes the code at its own commit. README.md says what holds today.
+
 ## 2027-01-08, at 304e4ea, after names
 
 I read the rules, the saving and the chart's painting, and drove the built page in Chromium with real
