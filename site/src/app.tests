@@ -1,12 +1,12 @@
-import json
 import test_tabs { BrowserTab, css, wait }
+import ./rules/compass
+import ./rules/journal { Journal }
+import ./rules/old_hand { explore }
+import ./rules/voyage { Act }
 import ./playing {
   after, color_on_chart, download_chart, hold_key, move_to, name_chart, set_out, take_up, text_of,
 }
-import ./rules/compass
-import ./rules/journal { Journal, Shelf }
-import ./rules/old_hand { explore }
-import ./rules/voyage { Act }
+import ./stored { shelf_text }
 
 with test_tabs
 
@@ -107,7 +107,7 @@ test "the ending waits until a question about tearing up the chart has been answ
 test "a delta, finished or not, opens as it would after a reload, whatever was done in the last" {
   set_time_limit(2m)
   journals = [Journal.of(1, explore(1, 6), 0.0), Journal.of(2, explore(2, each(1, 6)), 0.0)]
-  saved = json.encode(Shelf { journals })
+  saved = shelf_text(journals)
   tab = set_out(saved: saved)
   tab.press("space")
   tab.type("Look ahead", "60")

@@ -1,14 +1,14 @@
 import test_tabs { BrowserTab, css, wait }
-import ./playing {
-  after, click_on_chart, color_on_chart, hold_key, pixel_on_chart, save_elsewhere, set_out, take_up,
-  text_of,
-}
 import ./rules/contours
 import ./rules/grid { Cell }
 import ./rules/network
 import ./rules/old_hand { explore }
 import ./rules/terrain
 import ./rules/voyage { Act, Voyage }
+import ./playing {
+  after, click_on_chart, color_on_chart, hold_key, pixel_on_chart, set_out, take_up, text_of,
+}
+import ./stored { save_elsewhere }
 
 with test_tabs
 

@@ -1,9 +1,10 @@
 import json
 import test_tabs { BrowserTab, css, wait }
-import ./playing { after, click_on_chart, set_out, take_up, text_of }
 import ./rules/grid { Cell, Point }
-import ./rules/journal { Journal, Shelf }
+import ./rules/journal { Journal }
 import ./rules/voyage { Act }
+import ./playing { after, click_on_chart, set_out, take_up, text_of }
+import ./stored { stored_voyage }
 
 with test_tabs
 
@@ -64,7 +65,7 @@ fn press_twice(tab: BrowserTab, hand: Hand, target: Str, gap: Duration = 200ms) 
 // Where the boat comes to rest, and when.
 fn resting(tab: BrowserTab) -> Text {
   wait(4s)
-  boat = json.decode<Shelf>(tab.stored(:local, "voyages") else "").journal_for(1).replay().boat
+  boat = stored_voyage(tab).boat
   "({boat.x}, {boat.y}) {text_of(tab, ".hour")}"
 }
 

@@ -1,5 +1,5 @@
-import test_tabs { css, wait }
-import ./playing { set_out }
+import test_tabs { css }
+import ./playing { set_out, wait_for_high_water }
 
 with test_tabs
 
@@ -9,8 +9,7 @@ test "the log has each reading, its hour, the tide then, and the difference" {
   expect tab.is_visible("Nothing yet. Cast the line to begin.")
   tab.click("Close")
   tab.press("space")
-  tab.click("Wait for high water at 10:06")
-  wait(1500ms)
+  wait_for_high_water(tab)
   tab.press("space")
   tab.press("e")
   tab.click("Log")

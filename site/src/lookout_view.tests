@@ -1,6 +1,7 @@
 import test_tabs { BrowserTab, TestColor, css, wait }
-import ./playing { after, save_elsewhere, set_out, take_up }
 import ./rules/grid { Cell }
+import ./playing { after, set_out, take_up, wait_for_high_water }
+import ./stored { save_elsewhere }
 
 with test_tabs
 
@@ -29,8 +30,7 @@ fn color_over(tab: BrowserTab, x: F64, y: F64, above: F64 = 0.0) -> TestColor {
 
 test "a tag is green over enough water, and red over too little" {
   tab = set_out()
-  tab.click("Wait for high water at 10:06")
-  wait(1500ms)
+  wait_for_high_water(tab)
   tab.press("q")
   tab.press("e")
   expect color_over(tab, 54.0, 114.0, above: 29.0) == TestColor { r: 31, g: 90, b: 96, a: 255 }
@@ -43,8 +43,7 @@ fn is_mud(color: TestColor) -> Bool { color.r - color.b < 56 }
 test "the flood covers a mud bank" {
   tab = set_out()
   expect is_mud(color_over(tab, 59.5, 114.2)) and not is_mud(color_over(tab, 54.0, 114.2))
-  tab.click("Wait for high water at 10:06")
-  wait(1500ms)
+  wait_for_high_water(tab)
   expect not is_mud(color_over(tab, 59.5, 114.2))
 }
 

@@ -1,9 +1,9 @@
-import json
 import test_tabs { BrowserTab, css, wait }
 import ./lookout_view { click_on_water }
-import ./playing { after, move_to, name_chart, set_out, take_up, tear_up, text_of }
 import ./rules/grid { Cell }
-import ./rules/journal { Journal, Shelf }
+import ./rules/journal { Journal }
+import ./playing { after, move_to, name_chart, set_out, shows, take_up, tear_up, text_of }
+import ./stored { failure_notice, shelf_text, store_text, stored_shelf, unread_text, wait_for_save }
 
 with test_tabs
 
@@ -128,14 +128,14 @@ test "a name that's full of punctuation comes back, with its voyage" {
   name_chart(tab, name)
   tab.reload()
   expect voyage_in(tab) == one_cast and names(tab) == (name, ["No. 1: {name}"])
-  expect tab.stored(:local, "voyages.unread") is none
+  expect unread_text(tab) is none
 }
 
 test "on a phone either way up, everything can be reached with forty names" {
   set_time_limit(2m)
   (width, height) = each((390, 844), (844, 390))
   journals = List.filled_by(40, i => Journal { number: 40 - i, name: "W".repeat(30), named_at: 1 })
-  saved = json.encode(Shelf { journals })
+  saved = shelf_text(journals)
   tab = set_out(saved: saved, by_touch: true)
   tab.resize(width, height)
   tab.tap("Another delta")
@@ -201,12 +201,11 @@ test "naming in another tab doesn't stop a wait" {
 test "a tab that slept through a renaming doesn't bring the old name back" {
   set_time_limit(2m)
   tab = at_heron_reach()
-  var shelf = json.decode<Shelf>(tab.stored(:local, "voyages") else "")
+  var shelf = stored_shelf(tab)
   shelf.journals[0] = shelf.journals[0].renamed("Slack Water", 0)
-  saved = json.encode(shelf)
-  tab.store(:local, "voyages", saved, is_heard: false)
+  store_text(tab, shelf_text(shelf.journals), is_heard: false)
   tab.press("space")
-  wait(1500ms)
+  wait_for_save()
   expect names(tab).0 == "Slack Water" and text_of(tab, ".hour") == "Day 1, 07:04"
 }
 
@@ -217,7 +216,7 @@ test "a name that couldn't be saved is saved later, unless another tab has since
   (first, second) = (take_up(after([:wait(60)])), set_out())
   first.set_storage_full(true)
   name_chart(first, "Mud")
-  expect first.screen().contains("Your changes couldn't be saved") and names(first).0 == "Mud"
+  expect shows(first, failure_notice) and names(first).0 == "Mud"
   first.set_storage_full(false)
   wait(250ms)
   expected = match each(Meanwhile.sail, :rename, :tear_up) {
@@ -235,7 +234,7 @@ test "a name that couldn't be saved is saved later, unless another tab has since
     }
   }
 
-  wait(1500ms)
+  wait_for_save()
   first.reload()
   expect [first, second].map(tab => names(tab).0) == [expected, expected]
 }
@@ -243,10 +242,10 @@ test "a name that couldn't be saved is saved later, unless another tab has since
 test "a chart that has gone missing from the shelf is put back whole, by naming or by an act" {
   set_time_limit(2m)
   tab = at_heron_reach()
-  tab.store(:local, "voyages", `{"journals":[]}`)
+  store_text(tab, `{"journals":[]}`)
   name_chart(tab, "Mud")
   expect voyage_in(tab) == one_cast
-  tab.store(:local, "voyages", `{"journals":[]}`)
+  store_text(tab, `{"journals":[]}`)
   tab.press("space")
   tab.reload()
   expect names(tab).0 == "Mud" and text_of(tab, ".hour") == "Day 1, 07:04"

@@ -1,11 +1,10 @@
 // Casts from near the edge of the paper.
-import json
 import test_tabs { BrowserTab, css, wait }
 import ./lookout_view { click_on_water }
-import ./playing { hold_key, take_up, text_of }
 import ./rules/grid { Cell }
-import ./rules/journal { Shelf }
 import ./rules/old_hand { explore }
+import ./playing { hold_key, take_up, text_of }
+import ./stored { stored_voyage }
 
 with test_tabs
 
@@ -81,7 +80,7 @@ test "by any edge, a click sounds the very spot, or is refused for the right rea
   }
 
   tab.reload()
-  saved = json.decode<Shelf>(tab.stored(:local, "voyages") else "").journal_for(1).replay()
+  saved = stored_voyage(tab)
   expect saved.log[trip.log.size..].map(entry => entry.cell) == sounded
   expect saved.minute == trip.minute + 2 * sounded.size
 }

@@ -1,13 +1,11 @@
-import json
 import test_tabs { BrowserTab, becomes_true, css, wait }
-import ./playing {
-  after, click_on_chart, color_on_chart, hold_key, move_to, save_elsewhere, set_out, take_up,
-  text_of,
-}
 import ./rules/grid { Cell, Direction, Point }
-import ./rules/journal { Shelf }
 import ./rules/old_hand { explore }
 import ./rules/voyage { Act, Voyage }
+import ./playing {
+  after, click_on_chart, color_on_chart, hold_key, move_to, set_out, take_up, text_of,
+}
+import ./stored { save_elsewhere, stored_voyage, wait_for_save }
 
 with test_tabs
 
@@ -124,10 +122,10 @@ fn sail_out(tab: BrowserTab, longest: Duration = 10s) -> Text {
   text_of(tab, ".hour")
 }
 
-// The voyage, as it's saved.
+// The voyage, once it has been saved.
 fn saved(tab: BrowserTab) -> Voyage {
-  wait(1250ms)
-  json.decode<Shelf>(tab.stored(:local, "voyages") else "").journal_for(1).replay()
+  wait_for_save()
+  stored_voyage(tab)
 }
 
 fn depths(tab: BrowserTab) -> Text { tab.name_of(css(".chart canvas")) }

@@ -1,13 +1,13 @@
 // Steps and questions that the page's tests share.
-import json
 import test_tabs { BrowserTab, TestFile, css, open_blank_tab, wait }
 import ./chart_view
 import ./rules/grid { Point }
-import ./rules/journal { Journal, Shelf }
+import ./rules/journal { Journal }
 import ./rules/network
 import ./rules/terrain
 import ./rules/voyage { Act, Voyage }
 import ./viewport { Viewport }
+import ./stored { shelf_text, store_text }
 
 // A delta at four frames a second. The boat then goes 0.625 lengths a frame. Frames are slow to
 // draw without a GPU, so the scenery is held still.
@@ -20,7 +20,7 @@ pub fn set_out(
   if by_touch { tab.add_touch_screen() }
   tab.set_frame_rate(4)
   tab.set_reduced_motion(true)
-  if saved is not none { tab.store(:local, "voyages", saved) }
+  if saved is some(text) { store_text(tab, text) }
   tab.visit("/?delta={number}")
   wait(500ms)
   tab
@@ -28,19 +28,8 @@ pub fn set_out(
 
 // Opens the page on a voyage through delta no. 1.
 pub fn take_up(trip: Voyage, heading: F64 = 0.0, by_touch: Bool = false) -> BrowserTab {
-  saved = as_saved(trip, heading)
+  saved = shelf_text([Journal.of(1, trip, heading)])
   set_out(saved: saved, by_touch: by_touch)
-}
-
-// Saves a voyage through delta no. 1, as another tab would.
-pub fn save_elsewhere(tab: BrowserTab, trip: Voyage, is_heard: Bool = true) {
-  saved = as_saved(trip, 0.0)
-  tab.store(:local, "voyages", saved, is_heard: is_heard)
-  wait(250ms)
-}
-
-fn as_saved(trip: Voyage, heading: F64) -> Text {
-  json.encode(Shelf { journals: [Journal.of(1, trip, heading)] })
 }
 
 // A voyage through delta no. 1.
@@ -81,6 +70,14 @@ pub fn download_chart(tab: BrowserTab) -> TestFile {
 }
 
 pub fn text_of(tab: BrowserTab, selector: Str) -> Text { tab.texts(css(selector)).join(" | ") }
+
+pub fn shows(tab: BrowserTab, notice: Str) -> Bool { tab.screen().contains(notice) }
+
+// The first high water is three hours after the start, and a wait passes that much in a second.
+pub fn wait_for_high_water(tab: BrowserTab) {
+  tab.click("Wait for high water at 10:06")
+  wait(1500ms)
+}
 
 pub fn hold_key(tab: BrowserTab, key: Str, time: Duration) {
   tab.key_down(key)

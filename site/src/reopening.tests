@@ -1,9 +1,10 @@
 // A voyage reopens as it was left.
 import test_tabs { BrowserTab, css, wait }
+import ./rules/grid { Cell }
 import ./playing {
   after, click_on_chart, hold_key, move_to, name_chart, set_out, take_up, tear_up, text_of,
 }
-import ./rules/grid { Cell }
+import ./stored { wait_for_save }
 
 with test_tabs
 
@@ -16,7 +17,7 @@ test "a turn on the spot is kept by a reload, and by a visit to another delta" {
   set_time_limit(2m)
   tab = set_out()
   tab.press("space")
-  wait(2s)
+  wait_for_save()
   turn(tab)
   tab.reload()
   expect lie_of(tab) == "Heading east at Day 1, 07:02"
@@ -61,7 +62,7 @@ test "whatever was done last, and however the voyage is left, it reopens as it w
     carry_out(tab, deed)
     left = (deed, lie_of(tab), text_of(tab, ".places"))
     if leaving == :reload_once_there_is_room {
-      wait(1250ms)
+      wait_for_save()
       tab.set_storage_full(false)
     }
 
@@ -81,10 +82,10 @@ test "what a tab saves late doesn't turn a boat that another tab has turned sinc
   (first, second) = (with_one_cast(), set_out())
   first.set_storage_full(true)
   carry_out(first, each(Deed.turning, :casting, :naming, :tearing_up))
-  wait(1250ms)
+  wait_for_save()
   first.set_storage_full(false)
   hold_key(second, "left", 1s)
-  wait(1250ms)
+  wait_for_save()
   first.visit("/?delta=2")
   second.reload()
   expect text_of(second, ".heading") == "Heading east"
@@ -94,9 +95,9 @@ test "a tab that's only named or left doesn't undo another's turn" {
   set_time_limit(2m)
   (first, second) = (with_one_cast(), set_out())
   turn(first)
-  wait(1250ms)
+  wait_for_save()
   name_chart(second, "Mud")
-  wait(1250ms)
+  wait_for_save()
   second.visit("/?delta=2")
   first.reload()
   expect lie_of(first) == "Heading west at Day 1, 07:02"

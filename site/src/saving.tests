@@ -1,12 +1,15 @@
 import json
 import test_tabs { BrowserTab, css, wait }
-import ./playing {
-  after, click_on_chart, hold_key, move_to, save_elsewhere, set_out, take_up, tear_up, text_of,
-}
 import ./rules/journal { Journal, Shelf }
 import ./rules/old_hand { explore }
-import ./rules/terrain { Number }
 import ./rules/tide
+import ./playing {
+  after, click_on_chart, hold_key, move_to, set_out, shows, take_up, tear_up, text_of,
+}
+import ./stored {
+  damage_notice, failure_notice, sail_elsewhere, save_elsewhere, store_text, stored_shelf,
+  stored_text, stored_voyage, unread_text, wait_for_save,
+}
 
 with test_tabs
 
@@ -66,9 +69,9 @@ test "a chart is torn up only if that's confirmed" {
 test "two tabs in one delta share a voyage" {
   (first, second) = (set_out(), set_out())
   first.press("space")
-  wait(1500ms)
+  wait_for_save()
   second.press("q")
-  wait(1500ms)
+  wait_for_save()
   for tab in [first, second] {
     expect tab.name_of(css(".chart canvas")) == "Your chart, with 2 depths"
   }
@@ -78,7 +81,9 @@ test "two tabs that cast in the same second keep both soundings" {
   (first, second) = (set_out(), set_out())
   first.press("space")
   second.press("q")
-  wait(2500ms)
+
+  // Each saves, and then hears what the other saved.
+  for _ in 0..2 { wait_for_save() }
   for tab in [first, second] {
     expect tab.name_of(css(".chart canvas")) == "Your chart, with 2 depths"
     expect text_of(tab, ".hour") == "Day 1, 07:04"
@@ -89,23 +94,10 @@ test "a tab that slept while another sailed on doesn't save over that voyage" {
   tab = take_up(after([:wait(2)]))
   save_elsewhere(tab, after([:wait(2), :wait(120)]), is_heard: false)
   tab.press("space")
-  wait(1500ms)
+  wait_for_save()
   expect text_of(tab, ".hour") == "Day 1, 09:04"
   tab.reload()
   expect text_of(tab, ".hour") == "Day 1, 09:04"
-}
-
-fn stored_shelf(tab: BrowserTab) -> Shelf {
-  json.decode<Shelf>(tab.stored(:local, "voyages") else "\{}")
-}
-
-// Saves a wait of ten minutes, as another tab would.
-fn sail_elsewhere(tab: BrowserTab, number: Number, is_heard: Bool) {
-  stored = stored_shelf(tab)
-  longer = Journal { number, acts: stored.journal_for(number).acts + [-10] }
-  others = stored.journals.filter(journal => journal.number != number)
-  saved = json.encode(Shelf { journals: others + [longer] })
-  tab.store(:local, "voyages", saved, is_heard: is_heard)
 }
 
 type Step = cast | sail_elsewhere(is_heard: Bool) | pause
@@ -122,7 +114,7 @@ fn take_step(tab: BrowserTab, step: Step) -> Int {
       10
     }
     :pause => {
-      wait(1250ms)
+      wait_for_save()
       0
     }
   }
@@ -151,21 +143,19 @@ test "two tabs that sail different deltas at once keep both voyages" {
   first.press("space")
   second.press("space")
   second.press("space")
-  wait(1500ms)
+  wait_for_save()
   first.reload()
   second.reload()
   expect text_of(first, ".hour") == "Day 1, 07:02" and text_of(second, ".hour") == "Day 1, 07:04"
 }
 
-const damage = "A saved chart couldn't be read"
-
 test "a save that can't be read gives a new voyage, and a notice that can be dismissed" {
   tab = set_out(saved: each(`{"journals":[{"number":1,"acts":[0,99999]}]}`, "mud"))
-  expect text_of(tab, ".hour") == "Day 1, 07:00" and shows(tab, damage)
+  expect text_of(tab, ".hour") == "Day 1, 07:00" and shows(tab, damage_notice)
   tab.click("Dismiss")
   tab.press("space")
-  wait(1500ms)
-  expect text_of(tab, ".hour") == "Day 1, 07:02" and not shows(tab, damage)
+  wait_for_save()
+  expect text_of(tab, ".hour") == "Day 1, 07:02" and not shows(tab, damage_notice)
 }
 
 test "one damaged voyage starts afresh, and the others open" {
@@ -173,17 +163,17 @@ test "one damaged voyage starts afresh, and the others open" {
   saved = `{"journals":[{"number":1,"acts":[-60]},{"number":2,"acts":[0,99999]},`
     + `{"number":3,"acts":[-120]}]}`
   tab = set_out(saved: saved)
-  expect text_of(tab, ".hour") == "Day 1, 08:00" and shows(tab, damage)
+  expect text_of(tab, ".hour") == "Day 1, 08:00" and shows(tab, damage_notice)
   move_to(tab, 2)
   expect text_of(tab, ".hour") == "Day 1, 07:00"
   move_to(tab, 3)
   expect text_of(tab, ".hour") == "Day 1, 09:00"
   tab.press("space")
   tab.reload()
-  expect text_of(tab, ".hour") == "Day 1, 09:02" and not shows(tab, damage)
+  expect text_of(tab, ".hour") == "Day 1, 09:02" and not shows(tab, damage_notice)
   move_to(tab, 1)
   expect text_of(tab, ".hour") == "Day 1, 08:00"
-  expect tab.stored(:local, "voyages.unread") == saved
+  expect unread_text(tab) == saved
 }
 
 test "however and wherever a voyage is damaged, the rest are kept, and no text is lost" {
@@ -203,14 +193,15 @@ test "however and wherever a voyage is damaged, the rest are kept, and no text i
     var voyages: List<Text> = [`{"number":1,"acts":[-60]}`, `{"number":3,"acts":[-120]}`]
     voyages.insert(index % 3, voyage)
     saved = `{"journals":[` + voyages.join(",") + "]}"
-    tab.store(:local, "voyages", saved, is_heard: false)
+    store_text(tab, saved, is_heard: false)
     tab.reload()
-    expect (voyage, text_of(tab, ".hour"), shows(tab, damage)) == (voyage, "Day 1, 08:00", true)
+    expect (voyage, text_of(tab, ".hour"), shows(tab, damage_notice))
+      == (voyage, "Day 1, 08:00", true)
     expect stored_shelf(tab).journal_for(3).acts == [-120]
 
     texts.push(saved)
-    set_aside = tab.stored(:local, "voyages.unread") else ""
-    expect texts.all(text => set_aside.contains(text))
+    unread = unread_text(tab) else ""
+    expect texts.all(text => unread.contains(text))
   }
 }
 
@@ -218,12 +209,12 @@ test "damaged text isn't saved over until there's room to set it aside" {
   tab = set_out(saved: "mud")
   tab.set_storage_full(true)
   tab.press("space")
-  wait(1500ms)
-  expect shows(tab, failure) and tab.stored(:local, "voyages") == "mud"
+  wait_for_save()
+  expect shows(tab, failure_notice) and stored_text(tab) == "mud"
   tab.set_storage_full(false)
   tab.press("space")
-  wait(1500ms)
-  expect not shows(tab, failure) and tab.stored(:local, "voyages.unread") == "mud"
+  wait_for_save()
+  expect not shows(tab, failure_notice) and unread_text(tab) == "mud"
   expect stored_shelf(tab).journal_for(1).acts.size == 2
 }
 
@@ -237,15 +228,11 @@ test "what couldn't be saved while the storage was full is saved on leaving, if 
   tab.press("space")
   if change == :sound_and_move_on { move_to(tab, 2) }
   if change == :tear_up { tear_up(tab) }
-  wait(1500ms)
+  wait_for_save()
   tab.set_storage_full(false)
   tab.visit("/?delta=1")
   expect text_of(tab, ".hour") == if change == :tear_up { "Day 1, 07:00" } else { "Day 1, 08:02" }
 }
-
-const failure = "Your changes couldn't be saved on this device."
-
-fn shows(tab: BrowserTab, notice: Str) -> Bool { tab.screen().contains(notice) }
 
 fn hour_and_depths(tab: BrowserTab) -> Text {
   "{text_of(tab, ".hour")}. {tab.name_of(css(".chart canvas"))}"
@@ -256,8 +243,8 @@ fn with_a_failed_save() -> BrowserTab {
   tab = take_up(after([:wait(60)]))
   tab.set_storage_full(true)
   tab.press("space")
-  wait(1500ms)
-  expect shows(tab, failure)
+  wait_for_save()
+  expect shows(tab, failure_notice)
   tab.set_storage_full(false)
   tab
 }
@@ -267,10 +254,10 @@ test "a tab whose save failed saves at its next act, though another has saved an
   first = with_a_failed_save()
   second = set_out(number: 2)
   second.press("space")
-  wait(1500ms)
+  wait_for_save()
   first.press("q")
-  wait(2s)
-  expect not shows(first, failure)
+  wait_for_save()
+  expect not shows(first, failure_notice)
   for tab in [first, second] { tab.reload() }
   expect hour_and_depths(first) == "Day 1, 08:04. Your chart, with 2 depths"
   expect hour_and_depths(second) == "Day 1, 07:02. Your chart, with 1 depth"
@@ -281,10 +268,10 @@ test "a tab whose save failed adds its acts to those that another has saved in t
   first = with_a_failed_save()
   second = set_out()
   second.press("e")
-  wait(1500ms)
+  wait_for_save()
   first.press("q")
-  wait(2s)
-  expect not shows(first, failure)
+  wait_for_save()
+  expect not shows(first, failure_notice)
   for tab in [first, second] {
     expect text_of(tab, ".hour") == "Day 1, 08:06"
     tab.reload()
@@ -308,8 +295,8 @@ test "whatever failed to save, and whatever was saved elsewhere, an act or leavi
 
     // A chart that was made again just as it's saved would need no room.
     tab.press(if is_heard { "space" } else { "q" })
-    wait(1250ms)
-    expect shows(tab, failure)
+    wait_for_save()
+    expect shows(tab, failure_notice)
     here = if change == :sound_and_move_on { 1 } else { 0 }
     minutes[0] = if change == :tear_up { 0 } else { minutes[0] + 2 }
     minutes[here] += 2
@@ -324,12 +311,11 @@ test "whatever failed to save, and whatever was saved elsewhere, an act or leavi
       minutes[here] += 2
     }
 
-    wait(1250ms)
-    stored = stored_shelf(tab)
-    sailed = [1, 2, 3].map(number => stored.journal_for(number).replay().minute - 7 * 60)
+    wait_for_save()
+    sailed = [1, 2, 3].map(number => stored_voyage(tab, number: number).minute - 7 * 60)
     expect (other, is_heard, sailed) == (other, is_heard, minutes)
     expect text_of(tab, ".hour") == "Day 1, {tide.clock(7 * 60 + minutes[here])}"
-    expect not shows(tab, failure)
+    expect not shows(tab, failure_notice)
     if change == :sound_and_move_on { move_to(tab, 1) }
   }
 }
@@ -378,7 +364,7 @@ test "a click that the line can't reach doesn't begin a chart" {
   tab = set_out(saved: saved)
   move_to(tab, 21)
   click_far_water(tab)
-  wait(1500ms)
+  wait_for_save()
   expect numbers_kept(tab).sorted() == List.filled_by(20, i => i + 1)
 }
 
@@ -388,7 +374,7 @@ fn numbers_kept(tab: BrowserTab) -> List<Int> {
 
 test "an open voyage goes on if its save goes missing from the shelf" {
   tab = take_up(after([:wait(60)]))
-  tab.store(:local, "voyages", `{"journals":[{"number":2,"acts":[0]}]}`)
+  store_text(tab, `{"journals":[{"number":2,"acts":[0]}]}`)
   tab.press("space")
   tab.reload()
   expect text_of(tab, ".hour") == "Day 1, 08:02"
@@ -412,7 +398,7 @@ test "every chart where time has passed is kept, in the order that they were las
     move_to(tab, number)
     look_around(tab)
     if sails { tab.press("space") }
-    wait(1250ms)
+    wait_for_save()
 
     is_charted = sails or expected.has(number)
     if is_charted {
@@ -428,13 +414,13 @@ test "a chart that's torn up in one tab is torn up in the other" {
   (first, second) = (take_up(after([:wait(60)])), set_out())
   tear_up(first)
   second.press("space")
-  wait(1500ms)
+  wait_for_save()
   for tab in [first, second] { expect text_of(tab, ".hour") == "Day 1, 07:02" }
 }
 
 fn cast_and_save(tab: BrowserTab, keys: [Str]) {
   for key in keys { tab.press(key) }
-  wait(1500ms)
+  wait_for_save()
 }
 
 fn hour_and_figures(tab: BrowserTab) -> (Text, List<Text>) {
@@ -452,7 +438,7 @@ fn with_a_late_tearing_up() -> (BrowserTab, BrowserTab) {
   second = set_out()
   first.set_storage_full(true)
   tear_up(first)
-  expect shows(first, failure)
+  expect shows(first, failure_notice)
   first.set_storage_full(false)
   (first, second)
 }
