@@ -1,11 +1,11 @@
 import test_tabs { BrowserTab, css, wait }
+import ./playing {
+  after, color_on_chart, download_chart, hold_key, move_to, name_chart, set_out, take_up, text_of,
+}
 import ./rules/compass
 import ./rules/journal { Journal }
 import ./rules/old_hand { explore }
 import ./rules/voyage { Act }
-import ./playing {
-  after, color_on_chart, download_chart, hold_key, move_to, name_chart, set_out, take_up, text_of,
-}
 import ./stored { shelf_text }
 
 with test_tabs
@@ -71,9 +71,7 @@ test "the last landfall ends the voyage once, and only then is the true bed on s
   tab.click("Show the true bed")
   expect color_on_chart(tab, 20.0, 4.0, scale: 1.0) == "blue"
 
-  tab.click("Another delta")
-  tab.type("Delta number", "2")
-  tab.click("Set out")
+  move_to(tab, 2)
   expect color_on_chart(tab, 56.0, 115.0) == "paper"
   tab.visit("/?delta=1")
   wait(4s)

@@ -1,13 +1,14 @@
 import test_tabs { BrowserTab, css, wait }
+import ./playing {
+  after, chart_label, click_on_chart, color_on_chart, hold_key, move_to, pixel_on_chart, set_out,
+  take_up, tear_up, text_of,
+}
 import ./rules/contours
 import ./rules/grid { Cell }
 import ./rules/network
 import ./rules/old_hand { explore }
 import ./rules/terrain
 import ./rules/voyage { Act, Voyage }
-import ./playing {
-  after, click_on_chart, color_on_chart, hold_key, pixel_on_chart, set_out, take_up, text_of,
-}
 import ./stored { save_elsewhere }
 
 with test_tabs
@@ -17,7 +18,7 @@ test "the chart is blank until it's sounded, and one reading leaves it pale" {
   expect color_on_chart(tab, 53.3, 115.6) == "paper"
   tab.press("q")
   expect color_on_chart(tab, 53.3, 115.6) == "pale"
-  expect tab.name_of(css(".chart canvas")) == "Your chart, with 1 depth"
+  expect chart_label(tab) == "Your chart, with 1 depth"
 }
 
 test "the boat is marked where it is, and moves with the paper when that's dragged" {
@@ -133,13 +134,10 @@ test "no contour is left on the blank chart of another delta, or after starting 
   tab = take_up(sounded(cells))
   for _ in 0..2 { tab.click("Zoom in") }
   expect color_on_chart(tab, 59.0 + 9.5 / 29.0, 118.0, scale: 7.0) == "ink"
-  tab.click("Another delta")
   if each(true, false) {
-    tab.click("Start no. 1 again")
-    tab.click("Tear it up")
+    tear_up(tab)
   } else {
-    tab.type("Delta number", "2")
-    tab.click("Set out")
+    move_to(tab, 2)
     for _ in 0..2 { tab.click("Zoom in") }
   }
 
@@ -167,7 +165,7 @@ test "another tab's voyage replaces the chart, though its clock reads the same" 
   tab = take_up(after([:cast(Cell { x: 54, y: 114 })]))
   expect color_on_chart(tab, 53.3, 115.6) == "pale"
   save_elsewhere(tab, after([:wait(2)]))
-  expect tab.name_of(css(".chart canvas")) == "Your chart, with 0 depths"
+  expect chart_label(tab) == "Your chart, with 0 depths"
   expect color_on_chart(tab, 53.3, 115.6) == "paper"
 }
 

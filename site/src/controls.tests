@@ -1,5 +1,5 @@
 import test_tabs { css, wait }
-import ./playing { click_on_chart, hold_key, set_out, text_of }
+import ./playing { click_on_chart, click_view, hold_key, pixel_ahead, set_out, text_of, too_far }
 
 with test_tabs
 
@@ -48,6 +48,8 @@ test "Enter on a button gives one short push" {
   tab = set_out()
   tab.set_frame_rate(10)
   tab.press_in("Pole ahead", "enter")
+
+  // The boat has come to rest by then.
   wait(1500ms)
   expect text_of(tab, ".hour") == "Day 1, 07:01"
 }
@@ -104,14 +106,10 @@ test "Space casts once, and doesn't press the button that was clicked last" {
 
 test "a click on the water casts there, if the line will reach" {
   tab = set_out()
-  view = css(".lookout canvas")
-  box = tab.bounding_box(view)
   for (share, hour) in [(0.2, "07:00"), (0.45, "07:00"), (0.75, "07:02")] {
-    tab.point_at(view, box.width / 2.0, box.height * share)
-    tab.pointer_down()
-    tab.pointer_up()
+    click_view(tab, pixel_ahead(tab, share))
     expect text_of(tab, ".hour") == "Day 1, {hour}"
-    expect tab.is_visible("The line won't reach that far.") == (share == 0.45)
+    expect tab.is_visible(too_far) == (share == 0.45)
   }
 }
 

@@ -1,9 +1,9 @@
 import json
 import test_tabs { BrowserTab, css, wait }
+import ./playing { after, chart_label, click_at, click_on_chart, set_out, take_up, text_of }
 import ./rules/grid { Cell, Point }
 import ./rules/journal { Journal }
 import ./rules/voyage { Act }
-import ./playing { after, click_on_chart, set_out, take_up, text_of }
 import ./stored { stored_voyage }
 
 with test_tabs
@@ -43,11 +43,7 @@ fn press_at(tab: BrowserTab, hand: Hand, at: Point) {
   layer = css(["html", "dialog", "dialog:not(.light)"][tab.count(css("dialog"))])
   page = tab.bounding_box(layer)
   match hand {
-    :mouse => {
-      tab.point_at(layer, at.x - page.x, at.y - page.y)
-      tab.pointer_down()
-      tab.pointer_up()
-    }
+    :mouse => click_at(tab, layer, Point { x: at.x - page.x, y: at.y - page.y })
     :finger => {
       tab.finger_down(layer, at.x - page.x, at.y - page.y)
       tab.finger_up()
@@ -123,7 +119,7 @@ test "a double click on Cast ahead casts twice" {
   tab = set_out()
   press_twice(tab, :mouse, "Cast ahead")
   expect text_of(tab, ".hour") == "Day 1, 07:04"
-  expect tab.name_of(css(".chart canvas")) == "Your chart, with 1 depth"
+  expect chart_label(tab) == "Your chart, with 1 depth"
 }
 
 // Each thing that goes when it's pressed, after the buttons that bring it up.

@@ -1,7 +1,7 @@
 import test_tabs { BrowserTab }
+import ./playing { after, set_out }
 import ./rules/grid { Cell }
 import ./rules/voyage { Act }
-import ./playing { after, set_out }
 import ./stored { save_elsewhere }
 
 with test_tabs

@@ -11,7 +11,7 @@ import ./rules/compass
 import ./rules/grid { Point }
 
 // The eye is this far behind the boat's position, so that the bow is drawn over the water it's in.
-const setback = 2.2
+pub const setback = 2.2
 
 fn camera_for(size: Point) -> Camera {
   Camera(game.helm.position - compass.along(game.helm.heading) * setback, game.helm.heading, size)

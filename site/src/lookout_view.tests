@@ -1,25 +1,9 @@
 import test_tabs { BrowserTab, TestColor, css, wait }
+import ./playing { after, move_to, pixel_in_view, set_out, take_up, wait_for_high_water }
 import ./rules/grid { Cell }
-import ./playing { after, set_out, take_up, wait_for_high_water }
 import ./stored { save_elsewhere }
 
 with test_tabs
-
-const start = Point { x: 56.0, y: 118.0 }
-
-// Where a point on the water is, as it's seen from a boat that faces north.
-fn pixel_in_view(tab: BrowserTab, x: F64, y: F64, boat: Point = start) -> Point {
-  box = tab.bounding_box(css(".lookout canvas"))
-  eye = Camera(Point { ..boat, y: boat.y + setback }, 0.0, Point { x: box.width, y: box.height })
-  eye.project(Point { x, y })
-}
-
-pub fn click_on_water(tab: BrowserTab, x: F64, y: F64, boat: Point = start) {
-  at = pixel_in_view(tab, x, y, boat: boat)
-  tab.point_at(css(".lookout canvas"), at.x, at.y)
-  tab.pointer_down()
-  tab.pointer_up()
-}
 
 // The color that's `above` pixels over a point on the water.
 fn color_over(tab: BrowserTab, x: F64, y: F64, above: F64 = 0.0) -> TestColor {
@@ -50,9 +34,7 @@ test "the flood covers a mud bank" {
 test "another delta has another view, though the hour and the boat's place are the same" {
   tab = set_out()
   before = List.filled_by(9, x => color_over(tab, F64(52 + x), 113.0))
-  tab.click("Another delta")
-  tab.type("Delta number", "2")
-  tab.click("Set out")
+  move_to(tab, 2)
   expect List.filled_by(9, x => color_over(tab, F64(52 + x), 113.0)) != before
 }
 
@@ -60,6 +42,8 @@ test "with the scenery moving, a cast plays out and leaves its tag" {
   tab = set_out()
   tab.set_reduced_motion(false)
   tab.press("q")
+
+  // The throw is over by then.
   wait(1500ms)
   expect color_over(tab, 54.0, 114.0, above: 29.0) == TestColor { r: 31, g: 90, b: 96, a: 255 }
 }

@@ -1,8 +1,10 @@
 import test_tabs { BrowserTab, css, wait }
-import ./lookout_view { click_on_water }
+import ./playing {
+  after, click_view, hour_and_depths, move_to, name_chart, pixel_in_view, set_out, shows, take_up,
+  tear_up, text_of,
+}
 import ./rules/grid { Cell }
 import ./rules/journal { Journal }
-import ./playing { after, move_to, name_chart, set_out, shows, take_up, tear_up, text_of }
 import ./stored { failure_notice, shelf_text, store_text, stored_shelf, unread_text, wait_for_save }
 
 with test_tabs
@@ -17,11 +19,7 @@ fn names(tab: BrowserTab) -> (Text, List<Text>) {
   shown
 }
 
-fn voyage_in(tab: BrowserTab) -> Text {
-  "{tab.address()} {text_of(tab, ".hour")}. {tab.name_of(css(".chart canvas"))}"
-}
-
-const one_cast = "/?delta=1 Day 1, 07:02. Your chart, with 1 depth"
+const one_cast = ("/?delta=1", "Day 1, 07:02. Your chart, with 1 depth")
 
 // Q casts at (54, 114).
 fn at_heron_reach() -> BrowserTab {
@@ -41,9 +39,10 @@ test "Enter saves a name without its spaces, and leaves the dialog open and the 
   tab.press("enter")
   expect tab.value(field) == "Heron Reach" and tab.is_visible("No. 1: Heron Reach")
   tab.click("Stay here")
-  expect voyage_in(tab) == one_cast
+  expect (tab.address(), hour_and_depths(tab)) == one_cast
   tab.reload()
-  expect voyage_in(tab) == one_cast and names(tab) == ("Heron Reach", ["No. 1: Heron Reach"])
+  expect (tab.address(), hour_and_depths(tab)) == one_cast
+    and names(tab) == ("Heron Reach", ["No. 1: Heron Reach"])
 }
 
 fn with_three_names() -> BrowserTab {
@@ -72,7 +71,7 @@ test "charts are listed by number, sailed or not, and the keyboard opens one" {
   expect names(tab).1 == ["No. 1: Heron Reach", "No. 3: Heron Reach", "No. 12: Égret's Way"]
   press_by_keyboard(tab, "Another delta")
   press_by_keyboard(tab, "No. 1: Heron Reach")
-  expect voyage_in(tab) == one_cast and tab.count(css("dialog")) == 0
+  expect (tab.address(), hour_and_depths(tab)) == one_cast and tab.count(css("dialog")) == 0
 }
 
 test "the bare address returns to a named chart where nothing has been done" {
@@ -80,7 +79,8 @@ test "the bare address returns to a named chart where nothing has been done" {
   tab = with_three_names()
   move_to(tab, 12)
   tab.visit("/")
-  expect voyage_in(tab) == "/?delta=12 Day 1, 07:00. Your chart, with 0 depths"
+  expect (tab.address(), hour_and_depths(tab))
+    == ("/?delta=12", "Day 1, 07:00. Your chart, with 0 depths")
 }
 
 test "a long name is refused, unsaved text is dropped, and a blank removes the name" {
@@ -117,7 +117,8 @@ test "tearing a chart up removes its name, and no other" {
   move_to(tab, 1)
   tear_up(tab)
   for _ in 0..2 {
-    expect voyage_in(tab) == "/?delta=1 Day 1, 07:00. Your chart, with 0 depths"
+    expect (tab.address(), hour_and_depths(tab))
+      == ("/?delta=1", "Day 1, 07:00. Your chart, with 0 depths")
     expect names(tab) == ("", ["No. 3: Heron Reach", "No. 12: Égret's Way"])
     tab.reload()
   }
@@ -127,7 +128,8 @@ test "a name that's full of punctuation comes back, with its voyage" {
   (tab, name) = (take_up(after([:cast(Cell { x: 54, y: 114 })])), `}{"a":<b>\u007b</b> {🦆}`)
   name_chart(tab, name)
   tab.reload()
-  expect voyage_in(tab) == one_cast and names(tab) == (name, ["No. 1: {name}"])
+  expect (tab.address(), hour_and_depths(tab)) == one_cast
+    and names(tab) == (name, ["No. 1: {name}"])
   expect unread_text(tab) is none
 }
 
@@ -164,11 +166,12 @@ test "a name that's given in one tab stands in the other, which sails on" {
   name_chart(second, "Slack Water")
   wait(250ms)
   expect names(first) == ("Slack Water", ["No. 1: Slack Water"])
-  click_on_water(first, 56.0, 115.0)
+  click_view(first, pixel_in_view(first, 56.0, 115.0))
   expect first.has_text(css(".remark"), "67")
   for tab in [first, second] { tab.reload() }
   for tab in [first, second] {
-    expect voyage_in(tab) == "/?delta=1 Day 1, 07:04. Your chart, with 2 depths"
+    expect (tab.address(), hour_and_depths(tab))
+      == ("/?delta=1", "Day 1, 07:04. Your chart, with 2 depths")
     expect names(tab) == ("Slack Water", ["No. 1: Slack Water"])
   }
 }
@@ -244,7 +247,7 @@ test "a chart that has gone missing from the shelf is put back whole, by naming 
   tab = at_heron_reach()
   store_text(tab, `{"journals":[]}`)
   name_chart(tab, "Mud")
-  expect voyage_in(tab) == one_cast
+  expect (tab.address(), hour_and_depths(tab)) == one_cast
   store_text(tab, `{"journals":[]}`)
   tab.press("space")
   tab.reload()

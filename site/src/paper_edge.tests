@@ -1,25 +1,13 @@
 // Casts from near the edge of the paper.
 import test_tabs { BrowserTab, css, wait }
-import ./lookout_view { click_on_water }
-import ./rules/grid { Cell }
+import ./playing { click_view, hold_key, hour_and_depths, pixel_in_view, take_up, text_of, too_far }
+import ./rules/grid { Cell, Point }
 import ./rules/old_hand { explore }
-import ./playing { hold_key, take_up, text_of }
 import ./stored { stored_voyage }
 
 with test_tabs
 
-const too_far = "The line won't reach that far."
 const off_paper = "That's beyond the edge of your chart."
-
-fn hour_and_depths(tab: BrowserTab) -> Text {
-  "{text_of(tab, ".hour")}. {tab.name_of(css(".chart canvas"))}"
-}
-
-fn click_view(tab: BrowserTab, x: F64, y: F64) {
-  tab.point_at(css(".lookout canvas"), x, y)
-  tab.pointer_down()
-  tab.pointer_up()
-}
 
 // Facing north from (73, 6).
 fn at_the_sea() -> BrowserTab {
@@ -34,7 +22,7 @@ test "at the sea, a click just under the horizon is out of reach" {
   set_time_limit(2m)
   tab = at_the_sea()
   (before, box) = (hour_and_depths(tab), tab.bounding_box(css(".lookout canvas")))
-  click_view(tab, 376.0 - box.x, 262.0 - box.y)
+  click_view(tab, Point { x: 376.0 - box.x, y: 262.0 - box.y })
   expect text_of(tab, ".remark") == too_far and hour_and_depths(tab) == before
 }
 
@@ -68,7 +56,7 @@ test "by any edge, a click sounds the very spot, or is refused for the right rea
   for ahead in [4, 5, 6, 7, 8, 30] {
     for across in [-4, -2, 0, 1, 4] {
       (x, y) = (boat.x + across, boat.y - ahead)
-      click_on_water(tab, F64(x), F64(y), boat: boat.middle())
+      click_view(tab, pixel_in_view(tab, F64(x), F64(y), boat: boat.middle()))
       if ahead * ahead + across * across > 49 {
         expect (x, y, text_of(tab, ".remark")) == (x, y, too_far)
       } else if Cell.at(x, y) is some(cell) {

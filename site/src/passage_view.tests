@@ -1,10 +1,11 @@
 import test_tabs { BrowserTab, becomes_true, css, wait }
+import ./playing {
+  after, chart_label, click_on_chart, click_view, color_on_chart, hold_key, hour_and_depths,
+  move_to, pixel_ahead, set_out, take_up, text_of,
+}
 import ./rules/grid { Cell, Direction, Point }
 import ./rules/old_hand { explore }
 import ./rules/voyage { Act, Voyage }
-import ./playing {
-  after, click_on_chart, color_on_chart, hold_key, move_to, set_out, take_up, text_of,
-}
 import ./stored { save_elsewhere, stored_voyage, wait_for_save }
 
 with test_tabs
@@ -57,11 +58,7 @@ test "a cast drops a plan that goes back round, and the new one goes straight ac
     == [true, false]
 
   // This is just beyond the bow, at (55, 118).
-  view = css(".lookout canvas")
-  box = tab.bounding_box(view)
-  tab.point_at(view, box.width / 2.0, box.height * 0.76)
-  tab.pointer_down()
-  tab.pointer_up()
+  click_view(tab, pixel_ahead(tab, 0.76))
   expect terms(tab) == no_plan
   tab.click("The start")
   expect terms(tab) == "The start: 2 lengths | Day 1, 07:12 at best | Day 1, 07:12 at the latest"
@@ -128,8 +125,6 @@ fn saved(tab: BrowserTab) -> Voyage {
   stored_voyage(tab)
 }
 
-fn depths(tab: BrowserTab) -> Text { tab.name_of(css(".chart canvas")) }
-
 // Opens the page at 16:18, after these moves.
 fn at_low_water(moves: [Act]) -> BrowserTab { take_up(after(moves + [:wait(558 - moves.size)])) }
 
@@ -140,7 +135,7 @@ test "Go takes the boat back over its track with no cast, and says when it has a
   plan_for_start(tab)
   tab.click("Go")
   expect terms(tab) == "The start: Day 1, 07:08 at the latest | Under way"
-  expect sail_out(tab) == "Day 1, 07:08" and depths(tab) == "Your chart, with 0 depths"
+  expect sail_out(tab) == "Day 1, 07:08" and chart_label(tab) == "Your chart, with 0 depths"
   expect text_of(tab, ".remark")
     == "The start: you've arrived. It's Day 1, 07:08, and the promise was Day 1, 07:08."
 }
@@ -168,7 +163,7 @@ test "at low water he casts his way home, and then a click on the chart plans th
     == ["16:18 115 67", "16:21 116 84", "16:24 117 89", "16:27 118 94"]
 
   tab.reload()
-  expect text_of(tab, ".hour") == "Day 1, 16:30" and depths(tab) == "Your chart, with 4 depths"
+  expect hour_and_depths(tab) == "Day 1, 16:30. Your chart, with 4 depths"
   tab.press("p")
   click_on_chart(tab, 56.0, 110.0)
   wait(1s)
@@ -199,7 +194,7 @@ fn wait_at_the_shoal() -> BrowserTab {
 test "he waits for a shoal, says until when, and doesn't strike it" {
   set_time_limit(2m)
   tab = wait_at_the_shoal()
-  expect sail_out(tab) == "Day 1, 19:14" and depths(tab) == "Your chart, with 5 depths"
+  expect sail_out(tab) == "Day 1, 19:14" and chart_label(tab) == "Your chart, with 5 depths"
   expect saved(tab).groundings.is_empty()
 }
 
@@ -209,7 +204,7 @@ test "a stranded boat can begin a passage" {
   plan_for_start(tab)
   expect terms(tab) == "The start: 4 lengths | Day 1, 16:22 at best | Day 1, 19:26 at the latest"
   tab.click("Go")
-  expect sail_out(tab) == "Day 1, 19:11" and depths(tab) == "Your chart, with 4 depths"
+  expect sail_out(tab) == "Day 1, 19:11" and chart_label(tab) == "Your chart, with 4 depths"
 }
 
 type Stopper = escape | button | cast | steering | chart | dialog | planning | reload | other_tab

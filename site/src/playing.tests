@@ -1,13 +1,17 @@
 // Steps and questions that the page's tests share.
 import test_tabs { BrowserTab, TestFile, css, open_blank_tab, wait }
 import ./chart_view
+import ./lookout/camera { Camera }
+import ./lookout_view { setback }
 import ./rules/grid { Point }
 import ./rules/journal { Journal }
 import ./rules/network
 import ./rules/terrain
 import ./rules/voyage { Act, Voyage }
-import ./viewport { Viewport }
 import ./stored { shelf_text, store_text }
+import ./viewport { Viewport }
+
+pub const too_far = "The line won't reach that far."
 
 // A delta at four frames a second. The boat then goes 0.625 lengths a frame. Frames are slow to
 // draw without a GPU, so the scenery is held still.
@@ -71,6 +75,11 @@ pub fn download_chart(tab: BrowserTab) -> TestFile {
 
 pub fn text_of(tab: BrowserTab, selector: Str) -> Text { tab.texts(css(selector)).join(" | ") }
 
+// The chart's label, which says how many depths it has.
+pub fn chart_label(tab: BrowserTab) -> Text { tab.name_of(css(".chart canvas")) }
+
+pub fn hour_and_depths(tab: BrowserTab) -> Text { "{text_of(tab, ".hour")}. {chart_label(tab)}" }
+
 pub fn shows(tab: BrowserTab, notice: Str) -> Bool { tab.screen().contains(notice) }
 
 // The first high water is three hours after the start, and a wait passes that much in a second.
@@ -85,6 +94,31 @@ pub fn hold_key(tab: BrowserTab, key: Str, time: Duration) {
   tab.key_up(key)
   wait(500ms)
 }
+
+// The pixel is counted from the target's top left corner.
+pub fn click_at(tab: BrowserTab, target: Str, pixel: Point) {
+  tab.point_at(target, pixel.x, pixel.y)
+  tab.pointer_down()
+  tab.pointer_up()
+}
+
+pub fn click_view(tab: BrowserTab, pixel: Point) { click_at(tab, css(".lookout canvas"), pixel) }
+
+// Where a point on the water is in the view, from a boat that faces north.
+pub fn pixel_in_view(tab: BrowserTab, x: F64, y: F64, boat: Point = network.head) -> Point {
+  box = tab.bounding_box(css(".lookout canvas"))
+  eye = Camera(Point { ..boat, y: boat.y + setback }, 0.0, Point { x: box.width, y: box.height })
+  eye.project(Point { x, y })
+}
+
+// The pixel that's straight ahead, and this share of the way down the view.
+pub fn pixel_ahead(tab: BrowserTab, share: F64) -> Point {
+  box = tab.bounding_box(css(".lookout canvas"))
+  Point { x: box.width / 2.0, y: box.height * share }
+}
+
+// Water that's just under the horizon, and out of the line's reach.
+pub fn far_water(tab: BrowserTab) -> Point { pixel_ahead(tab, 0.45) }
 
 // Where a point is on the chart, as it's framed around the boat.
 pub fn pixel_on_chart(
@@ -105,10 +139,7 @@ pub fn click_on_chart(
   scale: F64 = chart_view.first_scale,
   boat: Point = network.head,
 ) {
-  at = pixel_on_chart(tab, x, y, scale: scale, boat: boat)
-  tab.point_at(css(".chart canvas"), at.x, at.y)
-  tab.pointer_down()
-  tab.pointer_up()
+  click_at(tab, css(".chart canvas"), pixel_on_chart(tab, x, y, scale: scale, boat: boat))
 }
 
 const chart_colors: List<(Text, Int, Int, Int)> = [

@@ -1,9 +1,10 @@
 // A voyage reopens as it was left.
 import test_tabs { BrowserTab, css, wait }
-import ./rules/grid { Cell }
 import ./playing {
-  after, click_on_chart, hold_key, move_to, name_chart, set_out, take_up, tear_up, text_of,
+  after, chart_label, click_on_chart, hold_key, move_to, name_chart, set_out, take_up, tear_up,
+  text_of,
 }
+import ./rules/grid { Cell }
 import ./stored { wait_for_save }
 
 with test_tabs
@@ -21,7 +22,7 @@ test "a turn on the spot is kept by a reload, and by a visit to another delta" {
   turn(tab)
   tab.reload()
   expect lie_of(tab) == "Heading east at Day 1, 07:02"
-  expect tab.name_of(css(".chart canvas")) == "Your chart, with 1 depth"
+  expect chart_label(tab) == "Your chart, with 1 depth"
   turn(tab)
   move_to(tab, 2)
   move_to(tab, 1)

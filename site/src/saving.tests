@@ -1,11 +1,12 @@
 import json
 import test_tabs { BrowserTab, css, wait }
+import ./playing {
+  after, chart_label, click_on_chart, click_view, far_water, hold_key, hour_and_depths, move_to,
+  set_out, shows, take_up, tear_up, text_of, too_far,
+}
 import ./rules/journal { Journal, Shelf }
 import ./rules/old_hand { explore }
 import ./rules/tide
-import ./playing {
-  after, click_on_chart, hold_key, move_to, set_out, shows, take_up, tear_up, text_of,
-}
 import ./stored {
   damage_notice, failure_notice, sail_elsewhere, save_elsewhere, store_text, stored_shelf,
   stored_text, stored_voyage, unread_text, wait_for_save,
@@ -18,7 +19,7 @@ test "a reload keeps even the last cast, and the bare address comes back to it" 
   tab = set_out()
   tab.press("space")
   tab.reload()
-  expect tab.name_of(css(".chart canvas")) == "Your chart, with 1 depth"
+  expect chart_label(tab) == "Your chart, with 1 depth"
   tab.visit(each("/", "/?delta=1000", "/?delta=mud"))
   expect tab.address() == "/?delta=1" and text_of(tab, ".hour") == "Day 1, 07:02"
 }
@@ -72,9 +73,7 @@ test "two tabs in one delta share a voyage" {
   wait_for_save()
   second.press("q")
   wait_for_save()
-  for tab in [first, second] {
-    expect tab.name_of(css(".chart canvas")) == "Your chart, with 2 depths"
-  }
+  for tab in [first, second] { expect chart_label(tab) == "Your chart, with 2 depths" }
 }
 
 test "two tabs that cast in the same second keep both soundings" {
@@ -85,7 +84,7 @@ test "two tabs that cast in the same second keep both soundings" {
   // Each saves, and then hears what the other saved.
   for _ in 0..2 { wait_for_save() }
   for tab in [first, second] {
-    expect tab.name_of(css(".chart canvas")) == "Your chart, with 2 depths"
+    expect chart_label(tab) == "Your chart, with 2 depths"
     expect text_of(tab, ".hour") == "Day 1, 07:04"
   }
 }
@@ -234,10 +233,6 @@ test "what couldn't be saved while the storage was full is saved on leaving, if 
   expect text_of(tab, ".hour") == if change == :tear_up { "Day 1, 07:00" } else { "Day 1, 08:02" }
 }
 
-fn hour_and_depths(tab: BrowserTab) -> Text {
-  "{text_of(tab, ".hour")}. {tab.name_of(css(".chart canvas"))}"
-}
-
 // Delta no. 1 is saved at 08:00, and a cast after that couldn't be. There's room again now.
 fn with_a_failed_save() -> BrowserTab {
   tab = take_up(after([:wait(60)]))
@@ -325,14 +320,6 @@ fn twenty_charts() -> Text {
   json.encode(Shelf { journals: List.filled_by(20, i => Journal { number: i + 1, acts: [-60] }) })
 }
 
-fn click_far_water(tab: BrowserTab) {
-  box = tab.bounding_box(css(".lookout canvas"))
-  tab.point_at(css(".lookout canvas"), box.width / 2.0, box.height * 0.45)
-  tab.pointer_down()
-  tab.pointer_up()
-  expect text_of(tab, ".remark") == "The line won't reach that far."
-}
-
 test "a 21st voyage leaves the other twenty, with the finished one that was opened longest ago" {
   set_time_limit(2m)
   var shelf = json.decode<Shelf>(twenty_charts())
@@ -363,7 +350,8 @@ test "a click that the line can't reach doesn't begin a chart" {
   saved = twenty_charts()
   tab = set_out(saved: saved)
   move_to(tab, 21)
-  click_far_water(tab)
+  click_view(tab, far_water(tab))
+  expect text_of(tab, ".remark") == too_far
   wait_for_save()
   expect numbers_kept(tab).sorted() == List.filled_by(20, i => i + 1)
 }
@@ -382,7 +370,8 @@ test "an open voyage goes on if its save goes missing from the shelf" {
 
 // Uses each control that leaves the clock where it is.
 fn look_around(tab: BrowserTab) {
-  click_far_water(tab)
+  click_view(tab, far_water(tab))
+  expect text_of(tab, ".remark") == too_far
   click_on_chart(tab, 56.0, 110.0)
   hold_key(tab, "left", 250ms)
   tab.press("k")
