@@ -1,8 +1,5 @@
 import test_tabs { BrowserTab, css, wait }
-import ./playing {
-  after, click_view, hour_and_depths, move_to, name_chart, pixel_in_view, set_out, shows, take_up,
-  tear_up, text_of,
-}
+import ./playing { after, click_view, hour_and_depths, move_to, name_chart, pixel_in_view, set_out, shows, take_up, tear_up, text_of }
 import ./rules/grid { Cell }
 import ./rules/journal { Journal }
 import ./stored { failure_notice, shelf_text, store_text, stored_shelf, unread_text, wait_for_save }

@@ -1,8 +1,5 @@
 import test_tabs { BrowserTab, becomes_true, css, wait }
-import ./playing {
-  after, chart_label, click_on_chart, click_view, color_on_chart, hold_key, hour_and_depths,
-  move_to, pixel_ahead, set_out, take_up, text_of,
-}
+import ./playing { after, chart_label, click_on_chart, click_view, color_on_chart, hold_key, hour_and_depths, move_to, pixel_ahead, set_out, take_up, text_of }
 import ./rules/grid { Cell, Direction, Point }
 import ./rules/old_hand { explore }
 import ./rules/voyage { Act, Voyage }

@@ -1,9 +1,6 @@
 // A voyage reopens as it was left.
 import test_tabs { BrowserTab, css, wait }
-import ./playing {
-  after, chart_label, click_on_chart, hold_key, move_to, name_chart, set_out, take_up, tear_up,
-  text_of,
-}
+import ./playing { after, chart_label, click_on_chart, hold_key, move_to, name_chart, set_out, take_up, tear_up, text_of }
 import ./rules/grid { Cell }
 import ./stored { wait_for_save }
 
