@@ -1,5 +1,7 @@
 import test_tabs { BrowserTab, css, wait }
-import ./playing { after, color_on_chart, download_chart, hold_key, move_to, name_chart, set_out, take_up, text_of }
+import ./playing {
+  after, color_on_chart, download_chart, hold_key, move_to, name_chart, set_out, take_up, text_of,
+}
 import ./rules/compass
 import ./rules/journal { Journal }
 import ./rules/old_hand { explore }

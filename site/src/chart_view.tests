@@ -1,5 +1,8 @@
 import test_tabs { BrowserTab, css, wait }
-import ./playing { after, chart_label, click_on_chart, color_on_chart, hold_key, move_to, pixel_on_chart, set_out, take_up, tear_up, text_of }
+import ./playing {
+  after, chart_label, click_on_chart, color_on_chart, hold_key, move_to, pixel_on_chart, set_out,
+  take_up, tear_up, text_of,
+}
 import ./rules/contours
 import ./rules/grid { Cell }
 import ./rules/network

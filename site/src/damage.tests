@@ -2,7 +2,8 @@
 import test_tabs { wait }
 import ./playing { move_to, set_out, shows, text_of }
 import ./stored {
-  damage_notice, failure_notice, store_text, stored_shelf, stored_text, unread_text, wait_for_save,
+  damage_notice, failure_notice, store_text, stored_shelf, stored_text, stored_voyage, unread_text,
+  wait_for_save,
 }
 
 with test_tabs
@@ -74,4 +75,18 @@ test "damaged text isn't saved over until there's room to set it aside" {
   wait_for_save()
   expect not shows(tab, failure_notice) and unread_text(tab) == "mud"
   expect stored_shelf(tab).journal_for(1).acts.size == 2
+}
+
+test "each damaged text is kept once, on a line of its own" {
+  set_time_limit(2m)
+  tab = set_out()
+  for text in ["mud", "silt", "mud"] {
+    store_text(tab, text, is_heard: false)
+    tab.reload()
+    tab.press("space")
+    wait_for_save()
+    expect stored_voyage(tab).log.size == 1
+  }
+
+  expect unread_text(tab) == "mud\nsilt"
 }

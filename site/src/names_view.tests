@@ -1,5 +1,8 @@
 import test_tabs { BrowserTab, css, wait }
-import ./playing { after, click_view, hour_and_depths, move_to, name_chart, pixel_in_view, set_out, shows, take_up, tear_up, text_of }
+import ./playing {
+  after, click_view, hour_and_depths, move_to, name_chart, names, pixel_in_view, set_out, shows,
+  take_up, tear_up, text_of,
+}
 import ./rules/grid { Cell }
 import ./rules/journal { Journal }
 import ./stored { failure_notice, shelf_text, store_text, stored_shelf, unread_text, wait_for_save }
@@ -7,14 +10,6 @@ import ./stored { failure_notice, shelf_text, store_text, stored_shelf, unread_t
 with test_tabs
 
 const field = "Name this chart"
-
-// What Another delta has in its field, and in its list.
-fn names(tab: BrowserTab) -> (Text, List<Text>) {
-  tab.click("Another delta")
-  shown = (tab.value(field), tab.texts(css(".named li")))
-  tab.click("Stay here")
-  shown
-}
 
 const one_cast = ("/?delta=1", "Day 1, 07:02. Your chart, with 1 depth")
 

@@ -1,4 +1,4 @@
-// Casts from near the edge of the paper.
+// Casts and moves near the edge of the paper.
 import test_tabs { BrowserTab, css, wait }
 import ./playing { click_view, hold_key, hour_and_depths, pixel_in_view, take_up, text_of, too_far }
 import ./rules/grid { Cell, Point }
@@ -71,4 +71,15 @@ test "by any edge, a click sounds the very spot, or is refused for the right rea
   saved = stored_voyage(tab)
   expect saved.log[trip.log.size..].map(entry => entry.cell) == sounded
   expect saved.minute == trip.minute + 2 * sounded.size
+}
+
+test "the boat stops at the paper's edge, and loses no time there" {
+  set_time_limit(2m)
+  var trip = explore(1, 6)
+  for _ in 0..6 { _ = trip.perform(:pole(:north)) }
+  expect trip.boat == Cell { x: 73, y: 0 }
+  tab = take_up(trip)
+  hold_key(tab, "up", 1s)
+  expect text_of(tab, ".remark") == "Your paper ends here. Turn back to the delta."
+  expect text_of(tab, ".hour") == "Day 3, 10:57"
 }

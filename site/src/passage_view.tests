@@ -1,5 +1,8 @@
 import test_tabs { BrowserTab, becomes_true, css, wait }
-import ./playing { after, chart_label, click_on_chart, click_view, color_on_chart, hold_key, hour_and_depths, move_to, pixel_ahead, set_out, take_up, text_of }
+import ./playing {
+  after, chart_label, click_on_chart, click_view, color_on_chart, far_water, hold_key,
+  hour_and_depths, move_to, pixel_ahead, set_out, take_up, text_of, too_far,
+}
 import ./rules/grid { Cell, Direction, Point }
 import ./rules/old_hand { explore }
 import ./rules/voyage { Act, Voyage }
@@ -204,7 +207,17 @@ test "a stranded boat can begin a passage" {
   expect sail_out(tab) == "Day 1, 19:11" and chart_label(tab) == "Your chart, with 4 depths"
 }
 
-type Stopper = escape | button | cast | steering | chart | dialog | planning | reload | other_tab
+type Stopper =
+  | escape
+  | button
+  | cast
+  | far_cast
+  | steering
+  | chart
+  | dialog
+  | planning
+  | reload
+  | other_tab
 
 test "each thing that ends a passage stops the clock, and leaves the boat where it is" {
   set_time_limit(5m)
@@ -213,6 +226,10 @@ test "each thing that ends a passage stops the clock, and leaves the boat where 
     :escape => tab.press("escape")
     :button => tab.click("Stop")
     :cast => tab.press("space")
+    :far_cast => {
+      click_view(tab, far_water(tab))
+      expect text_of(tab, ".remark") == too_far
+    }
     :steering => tab.press("left")
     :chart => click_on_chart(tab, 56.0, 110.0)
     :dialog => tab.click("Log")

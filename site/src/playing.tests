@@ -64,6 +64,14 @@ pub fn name_chart(tab: BrowserTab, name: Str) {
   tab.click("Stay here")
 }
 
+// What Another delta has in its field, and in its list.
+pub fn names(tab: BrowserTab) -> (Text, List<Text>) {
+  tab.click("Another delta")
+  shown = (tab.value("Name this chart"), tab.texts(css(".named li")))
+  tab.click("Stay here")
+  shown
+}
+
 // The browser encodes the picture in real time, and any wait on the page's clock may be over
 // sooner. So it's the test's own time limit that ends this, if no picture comes.
 pub fn download_chart(tab: BrowserTab) -> TestFile {

@@ -1,8 +1,11 @@
 // A voyage reopens as it was left.
 import test_tabs { BrowserTab, css, wait }
-import ./playing { after, chart_label, click_on_chart, hold_key, move_to, name_chart, set_out, take_up, tear_up, text_of }
+import ./playing {
+  after, chart_label, click_on_chart, hold_key, move_to, name_chart, names, set_out, shows, take_up,
+  tear_up, text_of,
+}
 import ./rules/grid { Cell }
-import ./stored { wait_for_save }
+import ./stored { failure_notice, stored_shelf, stored_text, wait_for_save }
 
 with test_tabs
 
@@ -112,4 +115,48 @@ test "a turn that's saved doesn't stop or turn the boat in another tab" {
   second.click("Wait for low water at 16:18")
   wait(6s)
   expect lie_of(second) == "Heading south at Day 1, 16:18"
+}
+
+test "a turn that's saved late stands, beside a name that another tab has given since" {
+  set_time_limit(2m)
+  (first, second) = (take_up(after([:cast(Cell { x: 56, y: 114 })])), set_out())
+  first.set_storage_full(true)
+  turn(first)
+  wait_for_save()
+  expect shows(first, failure_notice)
+  first.set_storage_full(false)
+  name_chart(second, "Silt")
+  first.visit("/?delta=2")
+  second.reload()
+  expect lie_of(second) == "Heading east at Day 1, 07:02" and names(second).1 == ["No. 1: Silt"]
+}
+
+test "stamps from the year 2100 give way to a turn, a name and a tearing up, in the same form" {
+  set_time_limit(2m)
+  tab = set_out(
+    saved: `{"journals":[{"number":1,"heading":1.57,"acts":[12828],"name":"Mud",`
+      + `"named_at":4102444800000,"serial":7,"steered_at":4102444800000}]}`
+  )
+  expect lie_of(tab) == "Heading east at Day 1, 07:02"
+  turn(tab)
+  name_chart(tab, "Silt")
+  tab.reload()
+  expect lie_of(tab) == "Heading south at Day 1, 07:02" and names(tab).1 == ["No. 1: Silt"]
+  turned = stored_shelf(tab).journal_for(1)
+  steered_at = turned.steered_at else panic("the turn has no stamp")
+  expect stored_text(tab)
+    == `{"journals":[{"number":1,"heading":`
+      + "{turned.heading}"
+      + `,"acts":[12828],"name":"Silt",`
+      + `"named_at":4102444800001,"serial":7,"steered_at":`
+      + "{steered_at}}]}"
+
+  tear_up(tab)
+  tab.reload()
+  expect lie_of(tab) == "Heading north at Day 1, 07:00"
+  expect chart_label(tab) == "Your chart, with 0 depths" and names(tab) == ("", [])
+  expect stored_text(tab)
+    == `{"journals":[{"number":1,"heading":0,"acts":[],"named_at":4102444800002,"serial":8,`
+      + `"steered_at":`
+      + "{steered_at + 1}}]}"
 }
