@@ -12,7 +12,7 @@ limits site
   // This moves a point onto the paper, which would make the line land where it wasn't thrown.
   only site/src/chart_view, site/src/lookout/camera, site/src/paint/region, site/src/rules/terrain may use site/src/rules/grid.Cell.nearest
   // Every change to a saved chart goes through the backlog, and is saved in one place.
-  only site/src/rules/ may use site/src/rules/journal.Shelf.put, site/src/rules/journal.Shelf.tear_up
+  only site/src/rules/ may use site/src/rules/shelf.Shelf.put, site/src/rules/shelf.Shelf.tear_up
   only site/src/saving may use site/src/store.write
   // The sheet letters the figures last, and a mark that was drawn after it could hide one.
   only site/src/paper/sheet may use site/src/paper/marks.stet

@@ -3,8 +3,9 @@ import router
 import storage
 import ./game
 import ./rules/backlog { Backlog }
-import ./rules/journal { Journal, Shelf }
+import ./rules/journal { Journal }
 import ./rules/naming { NamedChart }
+import ./rules/shelf { Shelf }
 import ./rules/terrain { Number }
 import ./store
 

@@ -1,7 +1,7 @@
 // The shelf in the browser's storage, which every tab shares.
 import storage
 import widgets/toasts
-import ./rules/journal { Shelf }
+import ./rules/shelf { Shelf }
 import ./rules/transcript { Transcript }
 
 // These slots only write, and show the notice when that fails. After a failure, a slot's own value

@@ -1,7 +1,8 @@
 // What the page's tests share for reading and writing the browser's storage.
 import json
 import test_tabs { BrowserTab, wait }
-import ./rules/journal { Journal, Shelf }
+import ./rules/journal { Journal }
+import ./rules/shelf { Shelf }
 import ./rules/terrain { Number }
 import ./rules/voyage { Voyage }
 

@@ -1,6 +1,7 @@
 // What one tab has done that isn't saved yet. It's kept as changes, and not as a shelf, so that it
 // can be added to whatever other tabs have saved by the time that there's room.
-import ./journal { Journal, Shelf, is_another_voyage, naming_of }
+import ./journal { Journal, naming_of }
+import ./shelf { Shelf, is_another_voyage }
 import ./terrain { Number }
 
 data Sailing { journal: Journal, saved: Size } where saved <= journal.acts.size

@@ -1,4 +1,4 @@
-import ./journal { Code }
+import ./codes { Code }
 
 type Delta = Int where 1 <= it <= 2
 type Step = sail(Delta) | tear_up(Delta) | sail_elsewhere(Delta) | save

@@ -1,6 +1,6 @@
 // What a chart may be called, and the list of those that have a name.
 import unicode
-import ./journal { Shelf }
+import ./shelf { Shelf }
 import ./terrain { Number }
 
 pub const longest = 30

@@ -3,7 +3,8 @@
 // Reading or writing a hundred journals takes several frames. So a transcript is made with the help
 // of an earlier one, and only the journals that differ are read or written.
 import json
-import ./journal { Journal, Shelf }
+import ./journal { Journal }
+import ./shelf { Shelf }
 import ./terrain { Number }
 
 data Entry { journal: Journal, text: Text }

@@ -1,4 +1,4 @@
-import ./journal { Code }
+import ./codes { Code }
 
 type Voyages = List<List<Code>> where it.size <= 6
 
