@@ -1,6 +1,7 @@
 // What one tab has done that isn't saved yet. It's kept as changes, and not as a shelf, so that it
 // can be added to whatever other tabs have saved by the time that there's room.
 import ./journal { Journal, naming_of }
+import ./setting { Setting }
 import ./shelf { Shelf, is_another_voyage }
 import ./terrain { Number }
 
@@ -27,7 +28,7 @@ pub fn Backlog.sail(edit self, journal: Journal, saved: Size) {
     every earlier in old @changes {
       if naming_in(earlier, number) is some(waiting) {
         any change in @changes {
-          naming_in(change, number) is some(now) and (now == waiting or now.1 > waiting.1)
+          naming_in(change, number) is some(now) and (now == waiting or now.set_at > waiting.set_at)
         }
       }
     }
@@ -35,11 +36,11 @@ pub fn Backlog.sail(edit self, journal: Journal, saved: Size) {
 
   // However long the storage stays full, a stretch of sailing is one change.
   if @changes.last() is some(:sail(earlier)) and earlier.journal.number == journal.number {
-    longer = Journal {
-      ..journal,
-      acts: earlier.journal.acts + journal.acts[saved..],
-    }.with_latest_name(earlier.journal)
-
+    // Sailing sets the heading afresh, so the newer journal's is the one to save. It doesn't set
+    // the name, which is only what the tab last knew, so that mustn't push out one that's waiting.
+    naming = earlier.journal.naming().or_later(journal.naming())
+    acts = earlier.journal.acts + journal.acts[saved..]
+    longer = Journal { ..journal, acts }.with_naming(naming)
     @changes[@changes.size - 1] = :sail(Sailing { journal: longer, saved: earlier.saved })
   } else {
     @changes.push(:sail(Sailing { journal, saved }))
@@ -100,15 +101,15 @@ spec fn has_last_name(number: Number, changes: [Change], before: Shelf, after: S
   (was, now) = (naming_of(before.journal_for(number)), naming_of(after.journal_for(number)))
   is_one_of_them = now == was or changes.any(change => naming_in(change, number) == now)
   is_one_of_them
-    and (now == was or now.1 > was.1)
-    and changes.all(change => if naming_in(change, number) is some((_, at)) {
-      at <= now.1
+    and (now == was or now.set_at > was.set_at)
+    and changes.all(change => if naming_in(change, number) is some(waiting) {
+      waiting.set_at <= now.set_at
     } else {
       true
     })
 }
 
-spec fn naming_in(change: Change, number: Number) -> (Text?, Int)? {
+spec fn naming_in(change: Change, number: Number) -> Setting<Text?>? {
   if change is :sail(sailing) and sailing.journal.number == number {
     naming_of(sailing.journal)
   } else {

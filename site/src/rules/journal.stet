@@ -2,14 +2,15 @@
 // voyage keeps every rule, whatever has happened to the saved text.
 import json { Json }
 import ./codes { Code, decode, encode }
+import ./setting { Setting }
 import ./terrain
 import ./voyage { Voyage }
 
 // Milliseconds since 1970.
 type Stamp = Int where it > 0
 
-// `named_at` is when the name was last given or removed. A tab may save long after that, so it's
-// what tells which of two names stands. `steered_at` does the same for the heading.
+// These are the fields of the saved text, in its order. `name` and `named_at` make one Setting, and
+// `heading` and `steered_at` make another. Removing a name sets it too.
 //
 // `serial` tells a voyage from any other that its delta has had. It starts from the clock, and goes
 // up by one at each tearing up. A voyage that an older version of the page saved has none.
@@ -47,39 +48,39 @@ pub fn Journal.continues(self, torn: Journal) -> Bool {
     and @acts.starts_with(torn.acts)
 }
 
-// The new name counts as later than the old one, even if the device's clock has been set back.
+pub fn Journal.naming(self) -> Setting<Text?> { Setting { value: @name, set_at: @named_at else 0 } }
+
+pub fn Journal.steering(self) -> Setting<F64> {
+  Setting { value: @heading, set_at: @steered_at else 0 }
+}
+
+pub fn Journal.with_naming(take self, naming: Setting<Text?>) -> Journal {
+  Journal { ..self, name: naming.value, named_at: Stamp.of(naming.set_at) }
+}
+
+pub fn Journal.with_steering(take self, steering: Setting<F64>) -> Journal {
+  Journal { ..self, heading: steering.value, steered_at: Stamp.of(steering.set_at) }
+}
+
 pub fn Journal.renamed(self, name: Text?, now: Int) -> Journal {
   claim identical(result, Journal { ..self, name, named_at: result.named_at })
-  claim naming_of(result).1 >= now and naming_of(result).1 > naming_of(self).1
+  claim naming_of(result).set_at >= now and naming_of(result).set_at > naming_of(self).set_at
 
-  Journal { ..self, name, named_at: max(now, (@named_at else 0) + 1) }
+  @with_naming(@naming().changed_to(name, now))
 }
 
-fn Journal.is_named_after(self, other: Journal) -> Bool {
-  (@named_at else 0) > (other.named_at else 0)
-}
-
-// This journal, with whichever of the two names was given last.
-pub fn Journal.with_latest_name(self, other: Journal) -> Journal {
-  latest = if @is_named_after(other) { self } else { other }
-  Journal { ..self, name: latest.name, named_at: latest.named_at }
-}
-
-// A name, and when it was given.
-pub spec fn naming_of(journal: Journal) -> (Text?, Int) { (journal.name, journal.named_at else 0) }
-
-// As with a name, the new heading counts as later than the old one.
 pub fn Journal.steered(self, heading: F64, now: Int) -> Journal {
   claim identical(result, Journal { ..self, heading, steered_at: result.steered_at })
-  claim steering_time(result) >= now and steering_time(result) > steering_time(self)
+  claim steering_of(result).set_at >= now and steering_of(result).set_at > steering_of(self).set_at
 
-  Journal { ..self, heading, steered_at: max(now, (@steered_at else 0) + 1) }
+  @with_steering(@steering().changed_to(heading, now))
 }
 
-// This journal, with the other's heading if that was set later.
-pub fn Journal.with_latest_heading(self, other: Journal) -> Journal {
-  latest = if (other.steered_at else 0) > (@steered_at else 0) { other } else { self }
-  Journal { ..self, heading: latest.heading, steered_at: latest.steered_at }
+// The claims read the saved fields by these two, so that a slip in the methods above can't hide.
+pub spec fn naming_of(journal: Journal) -> Setting<Text?> {
+  Setting { value: journal.name, set_at: journal.named_at else 0 }
 }
 
-pub spec fn steering_time(journal: Journal) -> Int { journal.steered_at else 0 }
+pub spec fn steering_of(journal: Journal) -> Setting<F64> {
+  Setting { value: journal.heading, set_at: journal.steered_at else 0 }
+}

@@ -1,6 +1,6 @@
 // All the saved voyages, and the two changes that a save can make to them.
 import json { Json }
-import ./journal { Journal, naming_of, steering_time }
+import ./journal { Journal, naming_of, steering_of }
 import ./terrain
 
 // The journal of each delta that has been sailed or named, with the one that was last opened at the
@@ -52,14 +52,14 @@ pub fn Shelf.put(edit self, journal: Journal, saved: Size) {
   // A name is only ever replaced by one that was given to the same chart, and later.
   claim every number: terrain.Number {
     before = naming_of(old @journal_for(number))
-    is_later = number == journal.number and naming_of(journal).1 > before.1
+    is_later = number == journal.number and naming_of(journal).set_at > before.set_at
     naming_of(@journal_for(number)) == if is_later { naming_of(journal) } else { before }
   }
 
   // The heading is this journal's, unless one that was set later is saved already.
   claim if not expected.is_empty() {
     before = old @journal_for(journal.number)
-    latest = if steering_time(before) > steering_time(journal) { before } else { journal }
+    latest = if steering_of(before).set_at > steering_of(journal).set_at { before } else { journal }
     after = @journal_for(journal.number)
     identical(after.heading, latest.heading) and after.steered_at == latest.steered_at
   }
@@ -77,7 +77,12 @@ pub fn Shelf.put(edit self, journal: Journal, saved: Size) {
 
   if acts.is_empty() and journal.named_at is none { return }
   known = @journal_for(journal.number)
-  merged = Journal { ..journal, acts, serial }.with_latest_name(known).with_latest_heading(known)
+
+  // Every save carries its tab's name along, so if that won a tie, two tabs could swap it back and
+  // forth. A heading has to win one, since an old voyage's has no time, just as a blank journal's.
+  naming = known.naming().or_later(journal.naming())
+  steering = journal.steering().or_later(known.steering())
+  merged = Journal { ..journal, acts, serial }.with_naming(naming).with_steering(steering)
   @journals.retain(other => other.number != journal.number)
   @journals.push(merged)
 }

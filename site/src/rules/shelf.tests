@@ -20,3 +20,11 @@ test "a chart that's torn up stays so, and the others are left" {
   shelf.put(Journal { number: 5, acts: [0, 1] }, 1)
   expect shelf.journal_for(5).acts == [1]
 }
+
+test "of two that were set at the same time, the saved name stands, and the new heading" {
+  at = each(none, some(5))
+  saved = Journal { number: 1, heading: 1.0, acts: [0], name: "Mud", named_at: at, steered_at: at }
+  var shelf = Shelf { journals: [saved] }
+  shelf.put(Journal { ..saved, heading: 2.0, name: "Silt" }, 1)
+  expect shelf.journals == [Journal { ..saved, heading: 2.0 }]
+}
