@@ -41,11 +41,8 @@ pub fn open(number: Number) {
   @named_charts = naming.named_charts(latest)
   router.replace("?delta={number}")
 
-  // This adds no acts, but makes the chart the one that the bare address returns to.
-  if game.voyage.has_begun() or journal.name is not none {
-    @backlog.sail(journal, journal.acts.size)
-  }
-
+  // The bare address returns to the chart that was last opened, unless that's blank and unnamed.
+  if game.voyage.has_begun() or journal.name is not none { @backlog.reopen(journal) }
   save()
 }
 
@@ -71,7 +68,7 @@ fn note_changes() {
   if not @has_changed { return }
   sailed = Journal.of(game.number, game.voyage, game.helm.heading)
   journal = Journal { ..@kept, acts: sailed.acts }.steered(sailed.heading, Clock.now().ms())
-  @backlog.sail(journal, @kept.acts.size)
+  @backlog.put(journal, @kept.acts.size)
   @kept = journal
 }
 

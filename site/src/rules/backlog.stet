@@ -5,11 +5,12 @@ import ./setting { Setting }
 import ./shelf { Shelf, is_another_voyage }
 import ./terrain { Number }
 
-data Sailing { journal: Journal, saved: Size } where saved <= journal.acts.size
-type Change = sail(Sailing) | tear_up(Journal)
+// Each change is one call of the Shelf's method of that name.
+type Change = put(Update) | tear_up(Journal)
+data Update { journal: Journal, saved: Size } where saved <= journal.acts.size
 
 table Change.number(self) -> Int {
-  :sail(sailing) => sailing.journal.number
+  :put(update)   => update.journal.number
   :tear_up(torn) => torn.number
 }
 
@@ -19,8 +20,9 @@ pub fn Backlog.new() -> Backlog { Backlog { changes: [] } }
 
 pub fn Backlog.is_empty(self) -> Bool { @changes.is_empty() }
 
-// The journal's first `saved` acts are on the shelf already, or in this backlog.
-pub fn Backlog.sail(edit self, journal: Journal, saved: Size) {
+// Saves whatever is new in a journal, which may be acts, a heading or a name. Its first `saved`
+// acts are on the shelf already, or in this backlog.
+pub fn Backlog.put(edit self, journal: Journal, saved: Size) {
   require saved <= journal.acts.size
 
   // A name that's waiting to be saved gives way only to a later one.
@@ -34,30 +36,33 @@ pub fn Backlog.sail(edit self, journal: Journal, saved: Size) {
     }
   }
 
-  // However long the storage stays full, a stretch of sailing is one change.
-  if @changes.last() is some(:sail(earlier)) and earlier.journal.number == journal.number {
+  // However long the storage stays full, all that's done in a row to one chart is one change.
+  if @changes.last() is some(:put(earlier)) and earlier.journal.number == journal.number {
     // Sailing sets the heading afresh, so the newer journal's is the one to save. It doesn't set
     // the name, which is only what the tab last knew, so that mustn't push out one that's waiting.
     naming = earlier.journal.naming().or_later(journal.naming())
     acts = earlier.journal.acts + journal.acts[saved..]
     longer = Journal { ..journal, acts }.with_naming(naming)
-    @changes[@changes.size - 1] = :sail(Sailing { journal: longer, saved: earlier.saved })
+    @changes[@changes.size - 1] = :put(Update { journal: longer, saved: earlier.saved })
   } else {
-    @changes.push(:sail(Sailing { journal, saved }))
+    @changes.push(:put(Update { journal, saved }))
   }
 }
 
-// All the journal's acts are on the shelf already, or in this backlog.
+// Makes this the chart that was last opened. All its acts are on the shelf already, or in this
+// backlog.
+pub fn Backlog.reopen(edit self, journal: Journal) { @put(journal, journal.acts.size) }
+
+// Here too, none of the journal's acts is new.
 pub fn Backlog.rename(edit self, journal: Journal, name: Text?, now: Int) {
-  @sail(journal.renamed(name, now), journal.acts.size)
+  @put(journal.renamed(name, now), journal.acts.size)
 }
 
-// `torn` is the chart as it's saved now. Its acts that haven't been saved never will be. Even an
-// unnamed chart has its name removed, since another tab may have given it one that isn't saved yet.
+// `torn` is the chart as it's saved now. Its acts that haven't been saved never will be.
 pub fn Backlog.tear_up(edit self, torn: Journal, now: Int) {
   @changes.retain(change => change.number() != torn.number)
   @changes.push(:tear_up(torn))
-  @rename(Journal { ..torn, acts: [], serial: now }.steered(0.0, now), none, now)
+  @put(torn.started_again(now), 0)
 }
 
 pub fn Backlog.applied_to(self, take shelf: Shelf) -> Shelf {
@@ -73,7 +78,7 @@ pub fn Backlog.applied_to(self, take shelf: Shelf) -> Shelf {
 
   for change in @changes {
     match change {
-      :sail(sailing) => shelf.put(sailing.journal, sailing.saved)
+      :put(update) => shelf.put(update.journal, update.saved)
       :tear_up(torn) => shelf.tear_up(torn)
     }
   }
@@ -91,9 +96,9 @@ spec fn is_spared(number: Number, changes: [Change], before: Shelf, after: Shelf
 }
 
 spec fn has_no_new_acts(change: Change, shelf: Shelf) -> Bool {
-  change is :sail(sailing)
-    and sailing.saved == sailing.journal.acts.size
-    and sailing.journal.acts == shelf.journal_for(sailing.journal.number).acts
+  change is :put(update)
+    and update.saved == update.journal.acts.size
+    and update.journal.acts == shelf.journal_for(update.journal.number).acts
 }
 
 // Of the name that was on the shelf and those that were waiting, the chart has the one given last.
@@ -110,8 +115,8 @@ spec fn has_last_name(number: Number, changes: [Change], before: Shelf, after: S
 }
 
 spec fn naming_in(change: Change, number: Number) -> Setting<Text?>? {
-  if change is :sail(sailing) and sailing.journal.number == number {
-    naming_of(sailing.journal)
+  if change is :put(update) and update.journal.number == number {
+    naming_of(update.journal)
   } else {
     none
   }

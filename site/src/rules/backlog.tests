@@ -13,7 +13,7 @@ test "every act is saved once, unless its chart was torn up afterward" (steps: S
     match step {
       :sail(number) => {
         acts = backlog.applied_to(shelf).journal_for(number).acts
-        backlog.sail(Journal { number, acts: acts + [act] }, acts.size)
+        backlog.put(Journal { number, acts: acts + [act] }, acts.size)
         expected[number - 1].push(act)
       }
       :tear_up(number) => {
@@ -53,7 +53,7 @@ test "the name last given stands, however late each of three tabs saves" (deeds:
   for now, (tab, number, deed) in deeds + [(0, 1, :save), (1, 1, :save), (2, 1, :save)] {
     edit backlog = backlogs[tab]
     match deed {
-      :sail => backlog.sail(Journal { ..known[tab][number - 1], acts: [0] }, 0)
+      :sail => backlog.put(Journal { ..known[tab][number - 1], acts: [0] }, 0)
       :rename(name) => {
         backlog.rename(backlog.applied_to(shelf).journal_for(number), name, now + 1)
         known[tab][number - 1] = backlog.applied_to(shelf).journal_for(number)
@@ -98,7 +98,7 @@ test "a saved act is lost only when its own voyage is torn up" (moves: Moves) {
   for step, (tab, move) in moves + [(0, :save), (1, :save), (2, :save)] {
     if move is :sail | :sail_and_save {
       known = backlogs[tab].applied_to(shelf).journal_for(1)
-      backlogs[tab].sail(Journal { ..known, acts: known.acts + [0] }, known.acts.size)
+      backlogs[tab].put(Journal { ..known, acts: known.acts + [0] }, known.acts.size)
       unsaved[tab].acts += 1
     }
 

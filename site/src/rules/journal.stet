@@ -76,6 +76,14 @@ pub fn Journal.steered(self, heading: F64, now: Int) -> Journal {
   @with_steering(@steering().changed_to(heading, now))
 }
 
+// The blank chart that takes this one's place, with the boat facing north. Even an unnamed chart
+// has its name removed, since another tab may have given it one that isn't saved yet. The serial
+// counts only if the shelf has no journal for this delta when it's saved.
+pub fn Journal.started_again(self, now: Int) -> Journal {
+  blank = Journal { ..self, acts: [], serial: now }
+  blank.steered(0.0, now).renamed(none, now)
+}
+
 // The claims read the saved fields by these two, so that a slip in the methods above can't hide.
 pub spec fn naming_of(journal: Journal) -> Setting<Text?> {
   Setting { value: journal.name, set_at: journal.named_at else 0 }
