@@ -3,10 +3,9 @@ import ./playing {
   after, color_on_chart, download_chart, hold_key, move_to, name_chart, set_out, take_up, text_of,
 }
 import ./rules/compass
-import ./rules/journal { Journal }
 import ./rules/old_hand { explore }
 import ./rules/voyage { Act }
-import ./stored { shelf_text }
+import ./stored { journal_of, shelf_text }
 
 with test_tabs
 
@@ -104,7 +103,7 @@ test "the ending waits until a question about tearing up the chart has been answ
 
 test "a delta, finished or not, opens as it would after a reload, whatever was done in the last" {
   set_time_limit(2m)
-  journals = [Journal.of(1, explore(1, 6), 0.0), Journal.of(2, explore(2, each(1, 6)), 0.0)]
+  journals = [journal_of(1, explore(1, 6), 0.0), journal_of(2, explore(2, each(1, 6)), 0.0)]
   saved = shelf_text(journals)
   tab = set_out(saved: saved)
   tab.press("space")

@@ -2,9 +2,8 @@ import json
 import test_tabs { BrowserTab, css, wait }
 import ./playing { after, chart_label, click_at, click_on_chart, set_out, take_up, text_of }
 import ./rules/grid { Cell, Point }
-import ./rules/journal { Journal }
 import ./rules/voyage { Act }
-import ./stored { stored_voyage }
+import ./stored { journal_of, stored_voyage }
 
 with test_tabs
 
@@ -142,7 +141,7 @@ const closers: List<List<Text>> = [
 fn shown_after(hand: Hand, buttons: [Text], presses: Int) -> Text {
   // Delta no. 2 has a name, and a damaged chart brings up a notice.
   saved = `{"journals":[{"number":2,"name":"Mud","named_at":1},`
-    + "mud,{json.encode(Journal.of(1, after(opening), 0.0))}]}"
+    + "mud,{json.encode(journal_of(1, after(opening), 0.0))}]}"
   tab = set_out(saved: saved, by_touch: hand == :finger)
   if hand == :finger { tab.resize(390, 844) } else { tab.resize(1280, 800) }
   last = buttons[buttons.size - 1]

@@ -4,11 +4,10 @@ import ./chart_view
 import ./lookout/camera { Camera }
 import ./lookout_view { setback }
 import ./rules/grid { Point }
-import ./rules/journal { Journal }
 import ./rules/network
 import ./rules/terrain
 import ./rules/voyage { Act, Voyage }
-import ./stored { shelf_text, store_text }
+import ./stored { journal_of, shelf_text, store_text }
 import ./viewport { Viewport }
 
 pub const too_far = "The line won't reach that far."
@@ -32,7 +31,7 @@ pub fn set_out(
 
 // Opens the page on a voyage through delta no. 1.
 pub fn take_up(trip: Voyage, heading: F64 = 0.0, by_touch: Bool = false) -> BrowserTab {
-  saved = shelf_text([Journal.of(1, trip, heading)])
+  saved = shelf_text([journal_of(1, trip, heading)])
   set_out(saved: saved, by_touch: by_touch)
 }
 

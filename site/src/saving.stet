@@ -13,7 +13,8 @@ live other_tabs = storage.watch(store.key, on.outside_change: hear_other_tab())
 
 var backlog = Backlog()
 
-// The voyage as this tab last loaded it, or added it to the backlog.
+// The voyage as this tab last loaded it, added it to the backlog, or caught up with it. Whatever
+// the game has that differs from this is still to be noted.
 var kept = Journal { number: 1 }
 live has_new_acts = game.voyage.has_begun() and game.voyage.acts.size != @kept.acts.size
 live has_changed = @has_new_acts or game.voyage.has_begun() and game.helm.heading != @kept.heading
@@ -66,8 +67,7 @@ fn load(journal: Journal) {
 
 fn note_changes() {
   if not @has_changed { return }
-  sailed = Journal.of(game.number, game.voyage, game.helm.heading)
-  journal = Journal { ..@kept, acts: sailed.acts }.steered(sailed.heading, Clock.now().ms())
+  journal = @kept.with_acts_of(game.voyage).steered(game.helm.heading, Clock.now().ms())
   @backlog.put(journal, @kept.acts.size)
   @kept = journal
 }
@@ -86,12 +86,15 @@ fn hear_other_tab() {
 }
 
 // If another tab has sailed on in this delta, or started it again, this one joins it. A voyage that
-// is just missing from the shelf goes on, and its next save puts it back. A new name or heading
-// alone doesn't stop the boat, or turn it.
+// is just missing from the shelf goes on, and its next save puts it back.
 fn catch_up(latest: Shelf) {
   @named_charts = naming.named_charts(latest)
   journal = latest.find(game.number) else return
   if journal.acts != @kept.acts { return load(journal) }
+
+  // A new name or heading alone doesn't stop the boat, or turn it. So the heading stays this tab's
+  // own, or it would seem to have turned, and would save over the other's. But the heading's time
+  // is the other tab's, so that this one's next turn counts as later, whatever the clock says.
   @kept = Journal { ..journal, heading: @kept.heading }
 }
 

@@ -6,7 +6,7 @@ import ./playing {
 }
 import ./rules/journal { Journal }
 import ./rules/old_hand { explore }
-import ./stored { shelf_text, store_text, stored_shelf, wait_for_save }
+import ./stored { journal_of, shelf_text, store_text, stored_shelf, wait_for_save }
 
 with test_tabs
 
@@ -70,7 +70,7 @@ test "there's no setting out for a delta that doesn't exist" {
 
 test "a 21st voyage leaves the other twenty, with the finished one that was opened longest ago" {
   set_time_limit(2m)
-  journals = [Journal.of(1, explore(1, 6), 0.0)] + twenty_charts[1..]
+  journals = [journal_of(1, explore(1, 6), 0.0)] + twenty_charts[1..]
   saved = shelf_text(journals)
   tab = set_out(saved: saved, number: 21)
   tab.press("space")

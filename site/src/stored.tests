@@ -22,6 +22,10 @@ pub fn stored_voyage(tab: BrowserTab, number: Number = 1) -> Voyage {
   stored_shelf(tab).journal_for(number).replay()
 }
 
+pub fn journal_of(number: Number, trip: Voyage, heading: F64) -> Journal {
+  Journal { number, heading }.with_acts_of(trip)
+}
+
 pub fn shelf_text(take journals: List<Journal>) -> Text { json.encode(Shelf { journals }) }
 
 // Writes the text, as another tab would.
@@ -31,7 +35,7 @@ pub fn store_text(tab: BrowserTab, text: Str, is_heard: Bool = true) {
 
 // Saves just this voyage through delta no. 1, as another tab would.
 pub fn save_elsewhere(tab: BrowserTab, trip: Voyage, is_heard: Bool = true) {
-  store_text(tab, shelf_text([Journal.of(1, trip, 0.0)]), is_heard: is_heard)
+  store_text(tab, shelf_text([journal_of(1, trip, 0.0)]), is_heard: is_heard)
   wait(250ms)
 }
 

@@ -26,10 +26,10 @@ pub data Journal {
 
 pub Journal is Json
 
-pub fn Journal.of(number: terrain.Number, voyage: Voyage, heading: F64) -> Journal {
-  claim result.number == number and result.acts.map(decode) == voyage.acts
+pub fn Journal.with_acts_of(self, voyage: Voyage) -> Journal {
+  claim result.number == @number and result.acts.map(decode) == voyage.acts
 
-  Journal { number, heading, acts: voyage.acts.map(encode) }
+  Journal { ..self, acts: voyage.acts.map(encode) }
 }
 
 pub fn Journal.replay(self) -> Voyage {

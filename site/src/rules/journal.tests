@@ -2,7 +2,7 @@ import ./old_hand { explore }
 
 test "a whole voyage is restored exactly" {
   trip = explore(2, 6)
-  saved = json.encode(Journal.of(2, trip, 0.0))
+  saved = json.encode(Journal { number: 2 }.with_acts_of(trip))
   expect json.decode<Journal>(saved).replay() == trip
 }
 
