@@ -3,7 +3,7 @@
 must only panic explicitly
 
 import ./bed { draft, is_route }
-import ./grid { Cell, Direction }
+import ./grid { Cell }
 import ./tide
 import ./voyage { Voyage, is_found }
 
@@ -51,13 +51,5 @@ internal fn pole_when_possible(edit trip: Voyage, next: Cell) {
   needed = draft - min(trip.delta.bed.at(trip.boat), trip.delta.bed.at(next))
   delay = tide.next_reaching(trip.minute, max(0, needed)) - trip.minute
   if delay > 0 { _ = trip.perform(:wait(delay)) }
-  _ = trip.perform(:pole(direction_to(trip.boat, next)))
-}
-
-fn direction_to(from: Cell, to: Cell) -> Direction {
-  if to.x != from.x {
-    return if to.x > from.x { :east } else { :west }
-  }
-
-  if to.y > from.y { :south } else { :north }
+  _ = trip.perform(:pole(trip.boat.direction_to(next)))
 }

@@ -53,6 +53,17 @@ pub fn Cell.touches(self, other: Cell) -> Bool {
   (@x - other.x).abs() + (@y - other.y).abs() == 1
 }
 
+pub fn Cell.direction_to(self, neighbor: Cell) -> Direction {
+  require @touches(neighbor)
+  claim @next(result) == neighbor
+
+  if neighbor.x != @x {
+    return if neighbor.x > @x { :east } else { :west }
+  }
+
+  if neighbor.y > @y { :south } else { :north }
+}
+
 pub fn Cell.squared_distance(self, other: Cell) -> Int {
   (dx, dy) = (@x - other.x, @y - other.y)
   dx * dx + dy * dy

@@ -5,6 +5,10 @@ test "there's no cell past an edge" {
   expect Cell.nearest(Point { x: 500.0, y: -3.0 }) == corner
 }
 
+test "the direction to a neighbor is the one that leads there" (cell: Cell, way: Direction) {
+  if cell.next(way) is some(neighbor) { expect cell.direction_to(neighbor) == way }
+}
+
 test "the cells around one make a disk, which the edges cut" {
   expect Cell { x: 50, y: 50 }.around(3).size == 29
   expect Cell { x: 0, y: 0 }.around(3).size == 11

@@ -110,9 +110,7 @@ fn Helm.follow_course(edit self, edit voyage: Voyage, seconds: F64) -> Outcome? 
   var distance = @turn_to_course(seconds)
   while @course.last() is some(next) {
     if not @run_to_border(voyage.boat, edit distance) { break }
-    direction = Direction.all.first_where(way => voyage.boat.next(way) == next)
-      else panic("the course has a gap")
-    outcome = voyage.perform(:pole(direction))
+    outcome = voyage.perform(:pole(voyage.boat.direction_to(next)))
     if outcome != :moved { return @halt(voyage, outcome) }
     _ = @course.pop()
   }

@@ -78,11 +78,7 @@ pub fn Passage.next_step(self, voyage: Voyage) -> Step? {
   next = @plan.course[@made + 1].cell
   chance = voyage.proven.first_chance(voyage.boat, next, voyage.minute)
     else panic("the course leaves proven water")
-  if chance == voyage.minute {
-    direction = Direction.all.first_where(way => voyage.boat.next(way) == next)
-      else panic("the course has a gap")
-    return :pole(direction)
-  }
+  if chance == voyage.minute { return :pole(voyage.boat.direction_to(next)) }
 
   // The cast fits in the wait, so it can't make him late.
   has_time = chance - voyage.minute >= minutes_to_cast
