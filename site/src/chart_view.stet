@@ -57,7 +57,7 @@ fn keep_drawn(canvas: HTMLCanvasElement) {
       name: saving.name,
       height: tide.height(game.foreseen else game.voyage.minute),
       helm: game.helm,
-      course: planning.offered?.course else game.helm.passage?.ahead() else [],
+      course: planning.offered?.course else game.helm.passage()?.ahead() else [],
       shows_bed: @wants_bed,
     }
 

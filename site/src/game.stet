@@ -26,10 +26,10 @@ pub var voyage = Voyage(terrain.generate(@number))
 pub var helm = Helm(@voyage, 0.0)
 var news: Text? = remarks.welcome
 
-live advice = if @helm.passage is none {
-  remarks.advice(@voyage, @keeps_sounding)
-} else {
+live advice = if @helm.guide is :passage(_) {
   remarks.on_passage
+} else {
+  remarks.advice(@voyage, @keeps_sounding)
 }
 
 pub live remark = @news else @advice
@@ -113,14 +113,7 @@ task pass_time {
   loop {
     now = await Window.next_frame()
     seconds = min((now - last_frame) / 1000.0, longest_frame)
-    if @waiting_until is some(until) {
-      idle(until, seconds)
-    } else if @helm.passage is not none {
-      sail(seconds)
-    } else {
-      advance(seconds)
-    }
-
+    if @waiting_until is some(until) { idle(until, seconds) } else { move_boat(seconds) }
     last_frame = now
   }
 }
@@ -135,7 +128,7 @@ pub fn make_for(goal: Cell) {
 
 fn dismiss_pilot() {
   end_passage()
-  if @helm.course.is_empty() { return }
+  if @helm.guide is not :pilot(_) { return }
   @helm.stop()
   @news = none
 }
@@ -151,22 +144,9 @@ pub fn embark(plan: Plan) {
 }
 
 pub fn end_passage() {
-  if @helm.passage is none { return }
+  if @helm.guide is not :passage(_) { return }
   @helm.stop()
   say(remarks.passage_stopped)
-}
-
-fn sail(seconds: F64) {
-  (found, step) = (@voyage.arrivals.size, @helm.next_step(@voyage))
-  if not @voyage.boat.is_within(remark_range, @remarked_at) { @news = none }
-  outcome = @helm.sail(edit @voyage, seconds, minutes_waited_in(seconds))
-  if (step, outcome) is (some(:cast(cell)), some(reading)) { report_cast(cell, reading) }
-  if @helm.passage is some(passage) and passage.has_arrived() {
-    say(remarks.on_passage_made(passage.plan, @voyage))
-    @helm.stop()
-  }
-
-  note_landfall(found)
 }
 
 pub fn look_ahead(minutes: Int) {
@@ -205,26 +185,42 @@ action celebrate(site: Site) {
   @landfall = none
 }
 
-fn advance(seconds: F64) {
-  if not pilot.is_clear_ahead(@voyage, @helm.course) {
-    halt()
-    return say(remarks.course_shut)
+fn move_boat(seconds: F64) {
+  found = @voyage.arrivals.size
+  if not @voyage.boat.is_within(remark_range, @remarked_at) { @news = none }
+  match @helm.guide {
+    :pilot(course) if not pilot.is_clear_ahead(@voyage, course) => {
+      halt()
+      say(remarks.course_shut)
+    }
+    :hand | :pilot(_) => steer(seconds)
+    :passage(_) => sail(seconds)
   }
 
-  found = @voyage.arrivals.size
-  was_piloted = not @helm.course.is_empty()
-  if not @voyage.boat.is_within(remark_range, @remarked_at) { @news = none }
+  note_landfall(found)
+}
+
+fn steer(seconds: F64) {
+  was_piloted = @helm.guide is :pilot(_)
   if @helm.steer(edit @voyage, @held, seconds) is some(obstacle) {
     // A key that's still down mustn't run the boat aground again.
     halt()
     report(obstacle)
-  } else if was_piloted and @helm.course.is_empty() {
+  } else if was_piloted and @helm.guide is :hand {
     @news = none
   } else if @keeps_sounding and (@helm.position - @thrown_from).length() >= sounding_interval {
     if leadsman.next_target(@voyage, @helm) is some(cell) { sound(cell) }
   }
+}
 
-  note_landfall(found)
+fn sail(seconds: F64) {
+  step = @helm.next_step(@voyage)
+  outcome = @helm.sail(edit @voyage, seconds, minutes_waited_in(seconds))
+  if (step, outcome) is (some(:cast(cell)), some(reading)) { report_cast(cell, reading) }
+  if @helm.guide is :passage(passage) and passage.has_arrived() {
+    say(remarks.on_passage_made(passage.plan, @voyage))
+    @helm.stop()
+  }
 }
 
 // Stops for any place that has been found since there were this many.

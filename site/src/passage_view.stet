@@ -8,7 +8,7 @@ import ./rules/tide
 
 pub view PassageView() {
   if planning.is_open { <Planner/> }
-  if game.helm.passage is some(under_way) { <Promise plan={under_way.plan}/> }
+  if game.helm.guide is :passage(under_way) { <Promise plan={under_way.plan}/> }
 }
 
 view Planner() {

@@ -64,13 +64,7 @@ fn write_with_unread(voyages: Str) -> Bool {
 
 // Starts a new line for `more`, unless the text has that already.
 fn appended(text: Str, more: Str) -> Text {
-  if text.contains(more) {
-    text
-  } else if text.is_empty() {
-    more
-  } else {
-    "{text}\n{more}"
-  }
+  if text.contains(more) { text } else if text.is_empty() { more } else { "{text}\n{more}" }
 }
 
 type Attempt = saved | no_room_for_unread | no_room_for_voyages

@@ -4,7 +4,7 @@ import math { tau }
 import ../paint/pen { Pen, add_line, fill_oval, fill_polygon, serif }
 import ../rules/compass
 import ../rules/delta { Site }
-import ../rules/grid { Point, columns }
+import ../rules/grid { Cell, Point, columns }
 import ../rules/helm { Helm }
 import ../rules/rumor { Rumor }
 import ../rules/voyage { Grounding, Voyage }
@@ -23,8 +23,7 @@ pub fn draw(pen: Pen, frame: Frame, voyage: Voyage, helm: Helm?) -> List<Bounds>
   }
 
   if helm is some(steered) {
-    // The dots would hide whether the track under a passage is broken.
-    if steered.passage is none { draw_course(pen, frame, steered) }
+    if steered.guide is :pilot(course) { draw_course(pen, frame, course) }
     covered += draw_boat(pen, frame, steered)
   }
 
@@ -122,10 +121,11 @@ fn write_name(pen: Pen, frame: Frame, point: Point, name: Str, color: Str) -> Bo
   Bounds.of_text(pen, name, Point { x, y: at.y + size }).grown(2.0)
 }
 
-fn draw_course(pen: Pen, frame: Frame, helm: Helm) {
+// The pilot's dots. A passage has none, since they would hide whether the track under it is broken.
+fn draw_course(pen: Pen, frame: Frame, course: [Cell]) {
   pen.fill_style = inks.red_ink
-  for index in 1..helm.course.size {
-    at = frame.pixel_of(helm.course[index - 1].middle().mix(helm.course[index].middle(), 0.5))
+  for index in 1..course.size {
+    at = frame.pixel_of(course[index - 1].middle().mix(course[index].middle(), 0.5))
     fill_oval(pen, at.x, at.y, 1.7, 1.7)
   }
 }

@@ -20,13 +20,14 @@ pub table Control | label: Str    | push: F64 | turn: F64 {
   right           | "Turn right"  | 0.0       | 1.0
 }
 
-// `course` is the cells that the pilot has still to pass through, last first. On a `passage`
-// they're the rest of its course, so whatever stops the pilot ends that too.
+// What the boat is steered by. The pilot's course is the cells that he has still to pass through,
+// last first, and he hands the boat back as soon as there are none.
+pub type Guide = hand | pilot(course: List<Cell>) | passage(Passage)
+
 pub type Helm {
   pub readonly position: Point,
   pub readonly heading: F64,
-  pub readonly course: List<Cell> = [],
-  pub readonly passage: Passage? = none,
+  pub readonly guide: Guide = :hand,
   speed: F64 = 0.0,
 }
 
@@ -34,19 +35,29 @@ pub fn Helm.new(voyage: Voyage, heading: F64) -> Helm {
   Helm { position: voyage.boat.middle(), heading }
 }
 
-pub fn Helm.is_moving(self) -> Bool { @speed != 0.0 or not @course.is_empty() }
-
-pub fn Helm.stop(edit self) { @set_course([]) }
-
-pub fn Helm.set_course(edit self, take course: List<Cell>) {
-  @speed = 0.0
-  @course = course
-  @passage = none
+pub fn Helm.is_moving(self) -> Bool {
+  match @guide {
+    :hand => @speed != 0.0
+    :pilot(_) => true
+    :passage(under_way) => not under_way.has_arrived()
+  }
 }
 
-pub fn Helm.embark(edit self, take plan: Plan) {
-  @set_course(plan.course[1..].map(waypoint => waypoint.cell).reversed())
-  @passage = Passage(plan)
+pub fn Helm.passage(self) -> read Passage? {
+  if @guide is :passage(under_way) { under_way } else { none }
+}
+
+pub fn Helm.stop(edit self) { @hand_over(:hand) }
+
+pub fn Helm.set_course(edit self, take course: List<Cell>) {
+  @hand_over(if course.is_empty() { :hand } else { :pilot(course) })
+}
+
+pub fn Helm.embark(edit self, take plan: Plan) { @hand_over(:passage(Passage(plan))) }
+
+fn Helm.hand_over(edit self, take guide: Guide) {
+  @speed = 0.0
+  @guide = guide
 }
 
 // Goes on with the passage for a frame, which is one cast, part of a wait, or a run that ends at
@@ -61,22 +72,21 @@ pub fn Helm.sail(edit self, edit voyage: Voyage, seconds: F64, patience: Pause) 
   while @next_step(voyage) is some(:pole(_)) and voyage.arrivals.size == found {
     if not @run_to_border(voyage.boat, edit distance) { break }
     _ = @carry_on(edit voyage, patience)
-    _ = @course.pop()
   }
 
   none
 }
 
-pub fn Helm.next_step(self, voyage: Voyage) -> Step? { (try @passage).next_step(voyage) }
+pub fn Helm.next_step(self, voyage: Voyage) -> Step? { (try @passage()).next_step(voyage) }
 
 fn Helm.carry_on(edit self, edit voyage: Voyage, patience: Pause) -> Outcome {
-  edit under_way = @passage else panic("there's no passage")
+  :passage(under_way) = edit @guide else panic("there's no passage")
   under_way.carry_on(edit voyage, patience)
 }
 
-// Returns what stopped the boat, if anything did.
+// Goes on for a frame by hand, or under the pilot. Returns what stopped the boat, if anything did.
 pub fn Helm.steer(edit self, edit voyage: Voyage, held: [Control], seconds: F64) -> Outcome? {
-  if not @course.is_empty() { return @follow_course(edit voyage, seconds) }
+  if @guide is :pilot(_) { return @follow_course(edit voyage, seconds) }
 
   @heading += held.sum(control => control.turn) * turning_speed * seconds
   wanted = held.sum(control => control.push) * top_speed
@@ -90,7 +100,7 @@ pub fn Helm.steer(edit self, edit voyage: Voyage, held: [Control], seconds: F64)
   target = @position + compass.along(@heading) * (@speed * seconds)
   for direction in borders_crossed(voyage.boat, @position, target) {
     outcome = voyage.perform(:pole(direction))
-    if outcome != :moved { return @halt(voyage, outcome) }
+    if outcome != :moved { return @rebound(voyage, outcome) }
   }
 
   @position = target
@@ -108,19 +118,34 @@ fn borders_crossed(cell: Cell, from: Point, to: Point) -> List<Direction> {
 
 fn Helm.follow_course(edit self, edit voyage: Voyage, seconds: F64) -> Outcome? {
   var distance = @turn_to_course(seconds)
-  while @course.last() is some(next) {
+  while @guide is :pilot(_) {
     if not @run_to_border(voyage.boat, edit distance) { break }
-    outcome = voyage.perform(:pole(voyage.boat.direction_to(next)))
-    if outcome != :moved { return @halt(voyage, outcome) }
-    _ = @course.pop()
+    outcome = voyage.perform(:pole(voyage.boat.direction_to(@spot_ahead(1))))
+    if outcome != :moved { return @rebound(voyage, outcome) }
+    @tick_off_spot()
   }
 
   none
 }
 
+fn Helm.tick_off_spot(edit self) {
+  :pilot(course) = edit @guide else panic("there's no pilot")
+  _ = course.pop()
+  if course.is_empty() { @stop() }
+}
+
+// The spot that's so many lengths further along the course, or else its last.
+fn Helm.spot_ahead(self, lengths: Size) -> Cell {
+  match @guide {
+    :hand => panic("there's no course")
+    :pilot(course) => course[max(0, course.size - lengths)]
+    :passage(under_way) => under_way.spot_ahead(lengths)
+  }
+}
+
 // Returns how far the boat can run in this time, which is less in a sharp turn.
 fn Helm.turn_to_course(edit self, seconds: F64) -> F64 {
-  mark = @course[max(0, @course.size - 5)].middle()
+  mark = @spot_ahead(5).middle()
   turn = compass.turn(@heading, compass.bearing(@position, mark))
   @heading += turn * min(1.0, seconds * 3.0)
   piloted_speed * seconds * max(0.0, turn.cos())
@@ -129,7 +154,7 @@ fn Helm.turn_to_course(edit self, seconds: F64) -> F64 {
 // The boat runs from the middle of one border to the next, which smooths a staircase into a line.
 // Returns whether `distance` was enough to get there, and leaves what's over.
 fn Helm.run_to_border(edit self, boat: Cell, edit distance: F64) -> Bool {
-  border = boat.middle().mix(@course[@course.size - 1].middle(), 0.5)
+  border = boat.middle().mix(@spot_ahead(1).middle(), 0.5)
   gap = (border - @position).length()
   if gap > distance {
     @position = @position.mix(border, distance / gap)
@@ -141,8 +166,8 @@ fn Helm.run_to_border(edit self, boat: Cell, edit distance: F64) -> Bool {
   true
 }
 
-// The boat rebounds a little from the border, which leaves it room to turn away.
-fn Helm.halt(edit self, voyage: Voyage, outcome: Outcome) -> Outcome {
+// The boat stops a little way back from the border, which leaves it room to turn away.
+fn Helm.rebound(edit self, voyage: Voyage, outcome: Outcome) -> Outcome {
   slack = Point { x: 0.3, y: 0.3 }
   @position = @position.max(voyage.boat.middle() - slack).min(voyage.boat.middle() + slack)
   @stop()

@@ -55,6 +55,11 @@ pub fn Passage.has_arrived(self) -> Bool { @made == @plan.lengths() }
 // The rest of the course, from the boat's own spot.
 pub fn Passage.ahead(self) -> List<Waypoint> { @plan.course[@made..] }
 
+// The spot that's so many lengths further along the course, or else its last.
+pub fn Passage.spot_ahead(self, lengths: Size) -> Cell {
+  @plan.course[min(@made + lengths, @plan.lengths())].cell
+}
+
 // What the boatman does next, by all that's proven now.
 pub fn Passage.next_step(self, voyage: Voyage) -> Step? {
   claim (result is none) == @has_arrived()
