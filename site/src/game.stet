@@ -73,9 +73,47 @@ pub fn resume(journal: Journal) {
   say(if journal.acts.is_empty() { remarks.welcome } else { remarks.welcome_back })
 }
 
+// What ends each thing that goes on by itself. No two of those are ever under way at once.
+table Interruption | ends_wait: Bool | ends_pilot: Bool | ends_passage: Bool {
+  halting          | true            | true             | true
+  steering         | true            | true             | true
+  casting          | true            | false            | true
+  escape_or_stop   | false           | false            | true
+}
+
+fn interrupt(cause: Interruption) {
+  if cause.ends_wait and @waiting_until is not none { end_wait() }
+  if cause.ends_pilot and @helm.guide is :pilot(_) {
+    @helm.stop()
+    @news = none
+  }
+
+  if cause.ends_passage and @helm.guide is :passage(_) {
+    @helm.stop()
+    say(remarks.passage_stopped)
+  }
+}
+
+pub fn end_passage() { interrupt(:escape_or_stop) }
+
+// Brings everything to rest, as for a dialog, a landfall, or a new wait, course or passage.
+pub fn halt() {
+  nudge.stop()
+  interrupt(:halting)
+  @held.clear()
+  @helm.stop()
+}
+
+// A key that's let go in another window is never reported.
+task halt_when_unfocused {
+  loop {
+    await Window.wait_for(["blur"])
+    halt()
+  }
+}
+
 pub fn hold(control: Control) {
-  stop_waiting()
-  dismiss_pilot()
+  interrupt(:steering)
   if not @held.has(control) { @held.push(control) }
 }
 
@@ -88,22 +126,6 @@ pub action nudge(control: Control) {
   hold(control)
   await sleep(400ms)
   release(control)
-}
-
-pub fn halt() {
-  nudge.stop()
-  stop_waiting()
-  dismiss_pilot()
-  @held.clear()
-  @helm.stop()
-}
-
-// A key that's let go in another window is never reported.
-task halt_when_unfocused {
-  loop {
-    await Window.wait_for(["blur"])
-    halt()
-  }
 }
 
 task pass_time {
@@ -126,13 +148,6 @@ pub fn make_for(goal: Cell) {
   @helm.set_course(course)
 }
 
-fn dismiss_pilot() {
-  end_passage()
-  if @helm.guide is not :pilot(_) { return }
-  @helm.stop()
-  @news = none
-}
-
 pub fn embark(plan: Plan) {
   require plan.lengths() > 0
 
@@ -141,12 +156,6 @@ pub fn embark(plan: Plan) {
   halt()
   @helm.embark(plan)
   @news = none
-}
-
-pub fn end_passage() {
-  if @helm.guide is not :passage(_) { return }
-  @helm.stop()
-  say(remarks.passage_stopped)
 }
 
 pub fn look_ahead(minutes: Int) {
@@ -163,26 +172,16 @@ pub fn wait_until(minute: Minute) {
 
 fn idle(until: Minute, seconds: F64) {
   _ = @voyage.perform(:wait(min(minutes_waited_in(seconds), until - @voyage.minute)))
-  if @voyage.minute == until { stop_waiting() }
+  if @voyage.minute == until { end_wait() }
+}
+
+fn end_wait() {
+  @waiting_until = none
+  report(if @voyage.is_afloat() { :waited } else { :stranded })
 }
 
 fn minutes_waited_in(seconds: F64) -> Pause {
   (seconds * minutes_waited_a_second).round().to_int_clamped(1, tide.period)
-}
-
-fn stop_waiting() {
-  if @waiting_until.take() is none { return }
-  report(if @voyage.is_afloat() { :waited } else { :stranded })
-}
-
-// Shows a place's name over the view for a while.
-action celebrate(site: Site) {
-  restart if running
-
-  @landfall = Landfall { name: site.name, news: remarks.on_arrival(site, @voyage) }
-  sounds.chime()
-  await sleep(7s)
-  @landfall = none
 }
 
 fn move_boat(seconds: F64) {
@@ -231,13 +230,22 @@ fn note_landfall(found: Size) {
   @is_ending_due = @voyage.is_complete()
 }
 
+// Shows a place's name over the view for a while.
+action celebrate(site: Site) {
+  restart if running
+
+  @landfall = Landfall { name: site.name, news: remarks.on_arrival(site, @voyage) }
+  sounds.chime()
+  await sleep(7s)
+  @landfall = none
+}
+
 pub fn note_ending_shown() { @is_ending_due = false }
 
 pub fn cast(aim: Aim) { cast_at(aim.target(@helm)) }
 
 pub fn cast_at(target: Point) {
-  stop_waiting()
-  end_passage()
+  interrupt(:casting)
   match leadsman.landing(@voyage.boat, target) {
     :on(cell) => sound(cell)
     :too_far => report(:too_far)

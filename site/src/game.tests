@@ -51,3 +51,12 @@ test "the pilot won't take a stranded boat" {
   expect text_of(tab, ".remark") == "The ebb has stranded you. You'll float again at 19:01."
   expect text_of(tab, ".hour") == "Day 1, 16:18"
 }
+
+test "Escape doesn't end a wait" {
+  tab = set_out()
+  tab.click("Wait for low water at 16:18")
+  wait(500ms)
+  tab.press("escape")
+  wait(4s)
+  expect text_of(tab, ".hour") == "Day 1, 16:18"
+}
