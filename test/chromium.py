@@ -17,14 +17,9 @@ import tempfile
 import threading
 import time
 
+from voyages import shelf_text
+
 HERE = pathlib.Path(__file__).parent
-
-# The old hand's voyage through delta no. 1, which ends at the sea.
-FINISHED = json.loads((HERE / "finished.json").read_text())
-
-
-def shelf_text(journals):
-    return json.dumps({"journals": journals}, separators=(",", ":"))
 
 
 class Tab:

@@ -2,16 +2,17 @@
 """Goes on saving beside a damaged chart, within the browser's real quota."""
 import json
 
-from chromium import FINISHED, open_tab, shelf_text
+from chromium import open_tab
+from voyages import FINISHED, NORTH, as_text, cast, shelf_text
 
-ONE_CAST = {"number": 1, "acts": [4 + 114 * 112 + 56]}
+ONE_CAST = {"number": 1, "acts": [cast(56, 114)]}
 DAMAGE = "A saved chart couldn't be read"
 FAILURE = "Your changes couldn't be saved"
 
 
 def spoil(journals, number):
     """Changes the first digit of one chart's acts. Gives the shelf's text, and that chart's."""
-    whole = json.dumps(next(it for it in journals if it["number"] == number), separators=(",", ":"))
+    whole = as_text(next(it for it in journals if it["number"] == number))
     digit = next(at for at in range(whole.index("["), len(whole)) if whole[at].isdigit())
     spoiled = whole[:digit] + "x" + whole[digit + 1:]
     return shelf_text(journals).replace(whole, spoiled), spoiled
@@ -89,7 +90,7 @@ def damage_never_takes_the_room_that_a_save_needs(tab, text, spoiled, others, ro
 with open_tab() as tab:
     one_chart_of_999_is_damaged(tab)
     readable = [{**FINISHED, "number": n} for n in [3, 4, 1]]
-    for acts in [[0], FINISHED["acts"] * 10]:
+    for acts in [[NORTH], FINISHED["acts"] * 10]:
         text, spoiled = spoil([{"number": 2, "acts": acts}] + readable, 2)
         copy = len("voyages.unread") + len(text)
         for room in [0, 200, len(spoiled) + 200, copy - 1, copy, 3 * copy]:

@@ -1,6 +1,7 @@
 #!/usr/bin/env -S python3 -B
 """Zooms right in on a finished chart, and looks at the picture that's downloaded."""
-from chromium import FINISHED, HERE, open_tab
+from chromium import HERE, open_tab
+from voyages import FINISHED
 
 # Gives the outermost columns and rows of the file that are a third ink, which only a border is.
 FIND_BORDERS = """(async () => {

@@ -1,18 +1,12 @@
 #!/usr/bin/env -S python3 -B
 """Crowds each kind of mark with figures, and checks that none is hidden at any zoom."""
-from chromium import FINISHED, HERE, open_tab
-
-STEPS = [(0, -1), (1, 0), (0, 1), (-1, 0)]
+from chromium import HERE, open_tab
+from voyages import EAST, FINISHED, NORTH, WEST, cast, spot_after, square_around, wait
 
 
 def sounded_all_round(acts):
     """Adds a cast at every spot within reach of where these acts leave the boat."""
-    x, y = 56, 118
-    for act in acts:
-        if 0 <= act < 4:
-            x, y = x + STEPS[act][0], y + STEPS[act][1]
-    near = [(x + dx, y + dy) for dx in range(-7, 8) for dy in range(-7, 8)]
-    return acts + [4 + row * 112 + column for column, row in near if 0 <= row < 128]
+    return acts + [cast(*spot) for spot in square_around(*spot_after(acts))]
 
 
 def check(tab, what, may_be_bare=False):
@@ -25,8 +19,9 @@ VOYAGES = {
     "the rumor": sounded_all_round(FINISHED["acts"][:56]),
     "Saltpost": sounded_all_round(FINISHED["acts"][:71]),
     "the sea": sounded_all_round(FINISHED["acts"]),
-    "the buoy": sounded_all_round(FINISHED["acts"]) + [1] * 5,
-    "red crosses": sounded_all_round([]) + [-620] + [1] * 5 + [3] * 9 + [1] * 3 + [0] * 7,
+    "the buoy": sounded_all_round(FINISHED["acts"]) + [EAST] * 5,
+    "red crosses": sounded_all_round([]) + [wait(620)]
+    + [EAST] * 5 + [WEST] * 9 + [EAST] * 3 + [NORTH] * 7,
 }
 
 with open_tab() as tab:
@@ -53,7 +48,7 @@ with open_tab() as tab:
             check(tab, f"{name}, at a width of {width}")
 
     # The pilot's dots lie over the water that has been sounded.
-    tab.open([{"number": 1, "acts": sounded_all_round([-186])}])
+    tab.open([{"number": 1, "acts": sounded_all_round([wait(186)])}])
     x, y = tab.run("""{
         const box = document.querySelector('.chart canvas').getBoundingClientRect();
         [box.x + box.width / 2, box.y + box.height / 2]

@@ -3,7 +3,8 @@
 import collections
 import re
 
-from chromium import FINISHED, HERE, open_tab
+from chromium import HERE, open_tab
+from voyages import FINISHED
 
 CHART = "document.querySelector('.chart canvas')"
 VIEW = "document.querySelector('.lookout canvas')"

@@ -2,7 +2,8 @@
 """Reads back a named chart's title, on the screen and in the download, and measures its ink."""
 import json
 
-from chromium import FINISHED, HERE, open_tab
+from chromium import HERE, open_tab
+from voyages import FINISHED, cast
 
 CHART = "document.querySelector('.chart canvas')"
 UNNAMED = ["A chart of", "Delta no. 1", "Inches below low water"]
@@ -46,7 +47,7 @@ def expect_title(tab, lines):
 
 
 def the_name_is_the_title(tab):
-    tab.open([{"number": 1, "acts": [4 + 114 * 112 + 54]}])
+    tab.open([{"number": 1, "acts": [cast(54, 114)]}])
     expect_title(tab, UNNAMED)
     for name, least in [("Heron Reach", 8), ("W" * 30, 15), ("f" * 30, 10), ("fW" * 14 + "Wf", 15)]:
         give_name(tab, f"  {name} ")

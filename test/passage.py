@@ -1,8 +1,10 @@
 #!/usr/bin/env -S python3 -B
 """Plans over a chart that's sounded from bank to bank, and sails a passage in real time."""
-from chromium import FINISHED, HERE, open_tab
+import math
 
-STEPS = [(0, -1), (1, 0), (0, 1), (-1, 0)]
+from chromium import HERE, open_tab
+from voyages import EAST, FINISHED, LONGEST_CAST, SOUTH, START, STEPS, cast, spot_after, square_around, wait
+
 PERIOD = 744
 
 # Gives the milliseconds that choosing a goal takes.
@@ -16,16 +18,16 @@ CHOOSE = """(async () => {
 
 def sounded_throughout(acts):
     """After each move, casts at every new spot within reach, and waits for the same tide."""
-    x, y, sounded, longer = 56, 118, set(), []
+    boat, sounded, longer = START, set(), []
     for act in acts:
         longer.append(act)
-        if 0 <= act < 4:
-            x, y = x + STEPS[act][0], y + STEPS[act][1]
-            near = {(x + dx, y + dy) for dx in range(-7, 8) for dy in range(-7, 8)
-                    if dx * dx + dy * dy <= 49 and 0 <= x + dx < 112 and 0 <= y + dy < 128}
-            casts = [4 + row * 112 + column for column, row in sorted(near - sounded)]
-            sounded |= near
-            longer += casts + [2 * len(casts) - PERIOD] if casts else []
+        if act in STEPS:
+            boat = spot_after([act], start=boat)
+            new = [spot for spot in square_around(*boat)
+                   if math.dist(spot, boat) <= LONGEST_CAST and spot not in sounded]
+            sounded.update(new)
+            if new:
+                longer += [cast(*spot) for spot in new] + [wait(PERIOD - 2 * len(new))]
     return longer
 
 
@@ -37,7 +39,7 @@ with open_tab() as tab:
     there = sounded_throughout(FINISHED["acts"])
     slowest = 0
     for hours in range(0, 12, 2):
-        tab.open([{"number": 1, "acts": there + [-1 - 62 * hours]}])
+        tab.open([{"number": 1, "acts": there + [wait(1 + 62 * hours)]}])
         tab.click("Passage")
         slowest = max(slowest, min(tab.run(CHOOSE % goal) for goal in [1, 2, 0]))
         assert "at the latest" in text(tab, ".terms")
@@ -45,9 +47,9 @@ with open_tab() as tab:
     # It takes about 10 ms, with 3,472 figures.
     assert slowest < 500, f"a plan took {slowest:.0f} ms"
 
-    # The ticket's fourth case, with no figure hidden by the course or the track.
+    # He goes home round the shoal at low water, with no figure hidden by the course or the track.
     tab.before_each_page(HERE / "watch_figures.js")
-    tab.open([{"number": 1, "acts": [1, 1, 1, 1, 2, -553]}])
+    tab.open([{"number": 1, "acts": [EAST] * 4 + [SOUTH, wait(553)]}])
     for button in ["Zoom in", "Zoom in", "Passage", "The start", "Go"]:
         tab.click(button)
     tab.wait_for("!document.querySelector('.promise')")

@@ -3,7 +3,8 @@
 import json
 import time
 
-from chromium import FINISHED, open_tab
+from chromium import open_tab
+from voyages import FINISHED
 
 NOTICE = "document.body.innerText.includes(`Your changes couldn't be saved on this device.`)"
 

@@ -1,9 +1,9 @@
 #!/usr/bin/env -S python3 -B
 """Runs the track up to a figure from the west, where it mustn't look like a minus sign."""
 from chromium import HERE, open_tab
+from voyages import EAST, NORTH, WEST, cast, wait
 
-NORTH, EAST, WEST = 0, 1, 3
-CAST = 4 + 118 * 112 + 57
+CAST = cast(57, 118)
 
 # Whether there's any track along the middle of a stretch of row 118. The title is at column 37.5, so
 # that and the figure at (57, 118) give the scale.
@@ -20,7 +20,7 @@ with open_tab() as tab:
     tab.before_each_page(HERE / "watch_figures.js")
 
     # The track is solid at 07:10, and mostly broken at low water.
-    for waits in [[], [-548]]:
+    for waits in [[], [wait(548)]]:
         for size in [(1280, 800), (1920, 1200), (390, 844), (844, 390)]:
             tab.resize(*size)
             tab.open([{"number": 1, "acts": [CAST] + [WEST] * 2 + [EAST] * 3 + [NORTH] * 3 + waits}])
@@ -33,7 +33,7 @@ with open_tab() as tab:
 
     # A figure that has given way to the boat leaves no gap, so the track is as it is with no figure.
     pictures = []
-    for first in [CAST, -2]:
+    for first in [CAST, wait(2)]:
         tab.open([{"number": 1, "acts": [first] + [WEST] * 2 + [EAST] * 3}])
         assert not tab.run("painting.length")
         pictures.append(tab.run("track.getImageData(0, 0, 2000, 2000).data.reduce((a, b) => a + b)"))

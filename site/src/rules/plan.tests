@@ -46,7 +46,7 @@ test "a bar that's proven only for the top of the tide takes several tides" {
   expect measure(water_of([List.filled(41, 48)]), 599, spot(40, 0)) == (40, 2 * tide.period + 10)
 }
 
-// Follows the ticket's words a minute at a time, keeping the fewest lengths to each spot so far.
+// Tries every move at every minute, keeping the fewest lengths to each spot so far.
 fn measure_slowly(rows: [List<Int>], now: Minute, goal: Cell) -> (Int, Int)? {
   var fewest = Map<Cell, Int>()
   fewest[spot(0, 0)] = 0
