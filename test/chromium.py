@@ -21,6 +21,14 @@ from voyages import shelf_text
 
 HERE = pathlib.Path(__file__).parent
 
+DAMAGE_NOTICE = "A saved chart couldn't be read"
+FAILURE_NOTICE = "Your changes couldn't be saved on this device."
+
+
+def wait_until(condition):
+    while not condition():
+        time.sleep(0.02)
+
 
 class Tab:
     def __init__(self, browser, address):
@@ -55,9 +63,8 @@ class Tab:
         assert "exceptionDetails" not in reply, reply
         return reply["result"].get("value")
 
-    def wait_for(self, condition):
-        while not self.run(f"Boolean({condition})"):
-            time.sleep(0.02)
+    def wait_for(self, script):
+        wait_until(lambda: self.run(f"Boolean({script})"))
 
     def draw(self):
         """Waits until the page has painted what has been done so far."""
@@ -107,6 +114,26 @@ class Tab:
             .find(button => (button.ariaLabel ?? button.textContent).startsWith({json.dumps(label)}))
             .click()""")
         self.draw()
+
+    def tear_up(self):
+        """Starts delta no. 1 again."""
+        for button in ["Another delta", "Start no. 1 again", "Tear it up"]:
+            self.click(button)
+
+    def text(self, selector):
+        return self.run(f"document.querySelector({json.dumps(selector)}).innerText")
+
+    def shows(self, notice):
+        return notice in self.text("body")
+
+    def stored_text(self):
+        return self.run("localStorage.voyages")
+
+    def stored_journals(self):
+        return json.loads(self.stored_text())["journals"]
+
+    def unread_text(self):
+        return self.run("localStorage['voyages.unread'] ?? ''")
 
 
 class QuietHandler(http.server.SimpleHTTPRequestHandler):

@@ -1,13 +1,9 @@
 #!/usr/bin/env -S python3 -B
 """Goes on saving beside a damaged chart, within the browser's real quota."""
-import json
-
-from chromium import open_tab
+from chromium import DAMAGE_NOTICE, FAILURE_NOTICE, open_tab
 from voyages import FINISHED, NORTH, as_text, cast, shelf_text
 
 ONE_CAST = {"number": 1, "acts": [cast(56, 114)]}
-DAMAGE = "A saved chart couldn't be read"
-FAILURE = "Your changes couldn't be saved"
 
 
 def spoil(journals, number):
@@ -18,27 +14,17 @@ def spoil(journals, number):
     return shelf_text(journals).replace(whole, spoiled), spoiled
 
 
-def shows(tab, text):
-    return text in tab.run("document.body.innerText")
-
-
 def reopened(tab, number):
     tab.visit(number)
-    return tab.run("""document.querySelector('.hour').innerText + '. '
-        + document.querySelector('.chart canvas').ariaLabel""")
-
-
-def start_again(tab):
-    for button in ["Another delta", "Start no. 1 again", "Tear it up"]:
-        tab.click(button)
+    return tab.text(".hour") + ". " + tab.run("document.querySelector('.chart canvas').ariaLabel")
 
 
 def others_saved(tab):
-    return [it for it in json.loads(tab.run("localStorage.voyages"))["journals"] if it["number"] != 1]
+    return [it for it in tab.stored_journals() if it["number"] != 1]
 
 
-def kept_aside(tab):
-    return tab.run("localStorage['voyages.unread'] ?? ''")
+def acts_saved(tab):
+    return len(tab.stored_journals()[-1]["acts"])
 
 
 def one_chart_of_999_is_damaged(tab):
@@ -46,52 +32,52 @@ def one_chart_of_999_is_damaged(tab):
     text, spoiled = spoil([ONE_CAST] + others, 500)
     tab.store(text)
     tab.visit(1)
-    assert shows(tab, DAMAGE)
+    assert tab.shows(DAMAGE_NOTICE)
     tab.click("Cast left")
     assert (seen := reopened(tab, 1)) == "Day 1, 07:04. Your chart, with 2 depths", seen
-    start_again(tab)
+    tab.tear_up()
     for number in [1, 500]:
         assert (seen := reopened(tab, number)) == "Day 1, 07:00. Your chart, with 0 depths", seen
-    assert spoiled in kept_aside(tab)
+    assert spoiled in tab.unread_text()
     assert others_saved(tab) == [it for it in others if it["number"] != 500]
 
 
-def acts_saved(tab):
-    return len(json.loads(tab.run("localStorage.voyages"))["journals"][-1]["acts"])
-
-
-def damage_never_takes_the_room_that_a_save_needs(tab, text, spoiled, others, room):
+def check_with_room(tab, text, spoiled, others, room):
     """A cast needs under 200 characters, and tearing up a finished chart needs none."""
     tab.store(text)
     tab.fill_storage(room)
     tab.visit(1)
-    assert shows(tab, DAMAGE)
+    assert tab.shows(DAMAGE_NOTICE)
     for casts in [1, 2]:
         tab.click("Cast left")
         tab.run("dispatchEvent(new Event('blur'))")
         tab.draw()
-        assert shows(tab, FAILURE) == (room < 200), (room, casts)
+        assert tab.shows(FAILURE_NOTICE) == (room < 200), (room, casts)
         if room < 200:
-            assert tab.run("localStorage.voyages") == text
+            assert tab.stored_text() == text
         else:
             assert acts_saved(tab) == len(FINISHED["acts"]) + casts, (room, casts)
 
         # Whatever room a copy of the whole text has left may run out later.
         if room > 2 * len(text):
-            assert casts == 2 or kept_aside(tab) == text
+            assert casts == 2 or tab.unread_text() == text
             tab.run("localStorage.removeItem('filler')")
             tab.fill_storage()
 
-    start_again(tab)
-    assert not shows(tab, FAILURE) and acts_saved(tab) == 0, room
-    assert kept_aside(tab).count(spoiled) == 1 and others_saved(tab) == others, room
+    tab.tear_up()
+    assert not tab.shows(FAILURE_NOTICE) and acts_saved(tab) == 0, room
+    assert tab.unread_text().count(spoiled) == 1 and others_saved(tab) == others, room
 
 
-with open_tab() as tab:
-    one_chart_of_999_is_damaged(tab)
+def damage_never_takes_the_room_that_a_save_needs(tab):
     readable = [{**FINISHED, "number": n} for n in [3, 4, 1]]
     for acts in [[NORTH], FINISHED["acts"] * 10]:
         text, spoiled = spoil([{"number": 2, "acts": acts}] + readable, 2)
         copy = len("voyages.unread") + len(text)
         for room in [0, 200, len(spoiled) + 200, copy - 1, copy, 3 * copy]:
-            damage_never_takes_the_room_that_a_save_needs(tab, text, spoiled, readable[:2], room)
+            check_with_room(tab, text, spoiled, readable[:2], room)
+
+
+with open_tab() as tab:
+    one_chart_of_999_is_damaged(tab)
+    damage_never_takes_the_room_that_a_save_needs(tab)

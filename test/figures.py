@@ -1,6 +1,6 @@
 #!/usr/bin/env -S python3 -B
 """Crowds each kind of mark with figures, and checks that none is hidden at any zoom."""
-from chromium import HERE, open_tab
+from chromium import HERE, open_tab, wait_until
 from voyages import EAST, FINISHED, NORTH, WEST, cast, spot_after, square_around, wait
 
 
@@ -24,8 +24,8 @@ VOYAGES = {
     + [EAST] * 5 + [WEST] * 9 + [EAST] * 3 + [NORTH] * 7,
 }
 
-with open_tab() as tab:
-    tab.before_each_page(HERE / "watch_figures.js")
+
+def no_mark_hides_a_figure_at_any_scale(tab):
     heading = 0
     for name, acts in VOYAGES.items():
         for size in [(1280, 800), (844, 390), (1920, 1200)]:
@@ -47,7 +47,9 @@ with open_tab() as tab:
             tab.draw()
             check(tab, f"{name}, at a width of {width}")
 
-    # The pilot's dots lie over the water that has been sounded.
+
+def the_pilots_dots_hide_no_figure(tab):
+    # They lie over the water that has been sounded.
     tab.open([{"number": 1, "acts": sounded_all_round([wait(186)])}])
     x, y = tab.run("""{
         const box = document.querySelector('.chart canvas').getBoundingClientRect();
@@ -55,5 +57,11 @@ with open_tab() as tab:
     }""")
     for event in ["mousePressed", "mouseReleased"]:
         tab.send("Input.dispatchMouseEvent", type=event, x=x, y=y, button="left", clickCount=1)
-    tab.wait_for("document.querySelector('.hour').textContent >= 'Day 1, 15:08'")
+    wait_until(lambda: tab.text(".hour") >= "Day 1, 15:08")
     check(tab, "under the pilot")
+
+
+with open_tab() as tab:
+    tab.before_each_page(HERE / "watch_figures.js")
+    no_mark_hides_a_figure_at_any_scale(tab)
+    the_pilots_dots_hide_no_figure(tab)

@@ -3,7 +3,7 @@
 import collections
 import re
 
-from chromium import HERE, open_tab
+from chromium import HERE, open_tab, wait_until
 from voyages import FINISHED
 
 CHART = "document.querySelector('.chart canvas')"
@@ -21,7 +21,7 @@ def figures(tab, canvas):
 def a_figure_has_its_own_digits(tab):
     tab.open([])
     tab.click("Cast left")
-    assert "111 in on the line − 24 of tide" in tab.run("document.querySelector('.remark').textContent")
+    assert "111 in on the line − 24 of tide" in tab.text(".remark")
     assert figures(tab, CHART) == ["87"], figures(tab, CHART)
 
 
@@ -50,7 +50,7 @@ def a_tag_gives_the_water_that_is_there_now(tab):
     assert texts(tab, VIEW) == ["65 in"], texts(tab, VIEW)
     for tide, hour, tag in [("high", "10:06", "89 in"), ("low", "16:18", "41 in")]:
         tab.click(f"Wait for {tide} water")
-        tab.wait_for(f"document.querySelector('.hour').textContent == 'Day 1, {hour}'")
+        wait_until(lambda: tab.text(".hour") == f"Day 1, {hour}")
         tab.draw()
         assert texts(tab, VIEW) == [tag], texts(tab, VIEW)
 

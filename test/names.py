@@ -3,7 +3,7 @@
 import json
 
 from chromium import HERE, open_tab
-from voyages import FINISHED, cast
+from voyages import FINISHED, cast, shelf_text
 
 CHART = "document.querySelector('.chart canvas')"
 UNNAMED = ["A chart of", "Delta no. 1", "Inches below low water"]
@@ -63,7 +63,7 @@ def the_name_is_the_title(tab):
 def the_title_follows_another_tab(tab):
     tab.open([{"number": 1, "name": "Heron Reach", "named_at": 1}])
     assert title(tab, CHART)[1] == "Heron Reach"
-    renamed = json.dumps({"journals": [{"number": 1, "name": "Slack Water", "named_at": 2}]})
+    renamed = shelf_text([{"number": 1, "name": "Slack Water", "named_at": 2}])
 
     # A frame's writes are heard as another tab's are.
     tab.run(f"""document.body.appendChild(document.createElement('iframe'))

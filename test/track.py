@@ -15,10 +15,8 @@ HAS_TRACK = """((from, to) => {
     return track.getImageData(left, figure[2], right - left, 1).data.some(value => value > 100)
 })(%f, %f)"""
 
-with open_tab() as tab:
-    tab.before_each_page(HERE / "watch_text.js")
-    tab.before_each_page(HERE / "watch_figures.js")
 
+def the_track_stops_short_of_a_figure(tab):
     # The track is solid at 07:10, and mostly broken at low water.
     for waits in [[], [wait(548)]]:
         for size in [(1280, 800), (1920, 1200), (390, 844), (844, 390)]:
@@ -31,10 +29,19 @@ with open_tab() as tab:
                 assert tab.run(HAS_TRACK % (54, 55)), where
                 tab.click("Zoom in")
 
-    # A figure that has given way to the boat leaves no gap, so the track is as it is with no figure.
+
+def a_figure_that_is_left_out_leaves_no_gap(tab):
+    # The figure has given way to the boat, so the track should be as it is with no figure.
     pictures = []
     for first in [CAST, wait(2)]:
         tab.open([{"number": 1, "acts": [first] + [WEST] * 2 + [EAST] * 3}])
         assert not tab.run("painting.length")
         pictures.append(tab.run("track.getImageData(0, 0, 2000, 2000).data.reduce((a, b) => a + b)"))
     assert pictures[0] == pictures[1] > 0, pictures
+
+
+with open_tab() as tab:
+    tab.before_each_page(HERE / "watch_text.js")
+    tab.before_each_page(HERE / "watch_figures.js")
+    the_track_stops_short_of_a_figure(tab)
+    a_figure_that_is_left_out_leaves_no_gap(tab)
